@@ -1,0 +1,28 @@
+# Notes
+
+## Open questions about the spec
+SPEC.md is a brief, so these were decided here. The owner may want them otherwise.
+
+- **Where can a person touch something live?** The spec doesn't say. Bonded equipment may stand
+  anywhere in the `yard`, and a person can reach it from 1 m away. With no `yard` line, the yard is
+  the convex hull of the bonded conductors that the designer drew. Metal that comes up to the
+  surface can be touched too, bonded or not, at its own voltage.
+- **Which metal is "the grid"?** The conductor where the fault current enters, and all that is
+  joined to it. Conductors are joined where their metal meets, so wires that cross at one depth
+  count as welded.
+- **Does unconnected metal fail a design?** Not by itself. It's listed, it bends the field, and the
+  steps and touches around it count like any others. Voltage that it carries beyond its drawn ends
+  isn't judged.
+- **Is the soil layered?** No. The spec gives one resistivity. Any allowance for crushed rock or
+  for the fault's duration belongs in the limits that the designer enters.
+- **Is wire limited too?** No. The spec gives a stock only for rods.
+
+## Rules that must always hold
+1. A design passes only when every sampled step and touch is within its limit.
+2. Nothing is added outside the property, not even the middle of a wire whose ends are inside.
+3. No more rods are added than are in stock.
+4. Metal that isn't connected to the grid is listed, and is never treated as bonded. Nothing that's
+   added touches it.
+5. The voltages are those of the physics: all the fault current leaves through the grid, and
+   unconnected metal gives back as much as it picks up.
+6. The added copper never leaves the worst spot worse than the designer had it.
