@@ -1,0 +1,121 @@
+// The site seen from above. Positions are whole millimetres, so that "inside the property" is
+// decided exactly, with no rounding.
+import vectors { Vec2, vec2 }
+
+// 10,000 km either way has room for any surveyor's coordinates.
+pub type Mm = Int where -10_000_000_000 <= it <= 10_000_000_000
+
+pub data Point { x: Mm, y: Mm }
+
+// A position in metres, for the physics.
+pub type Spot = Vec2<F64>
+
+pub fn metres(length: Mm) -> F64 { F64(length) / 1000.0 }
+
+// Returns the nearest whole millimetre, or none if that's out of range.
+pub fn millimetres(length: F64) -> Mm? { Mm.of(try (length * 1000.0).round().to_int()) }
+
+pub fn Point.spot(self) -> Spot { vec2(metres(@x), metres(@y)) }
+
+pub fn Point.nearest_to(spot: Spot) -> Point? {
+  Point { x: try millimetres(spot.x), y: try millimetres(spot.y) }
+}
+
+// Returns 1 if the point halfway between p and q is to the left of the line from a to b, -1 if
+// it's to the right, and 0 if it's on the line.
+fn side_of_midpoint(a: Point, b: Point, p: Point, q: Point) -> Int {
+  area = i128(b.x - a.x) * (p.y + q.y - 2 * a.y) - i128(b.y - a.y) * (p.x + q.x - 2 * a.x)
+  if area > 0 { 1 } else if area < 0 { -1 } else { 0 }
+}
+
+fn side(a: Point, b: Point, p: Point) -> Int { side_of_midpoint(a, b, p, p) }
+
+data Edge { from: Point, to: Point }
+
+fn Edge.has_midpoint(self, p: Point, q: Point) -> Bool {
+  side_of_midpoint(@from, @to, p, q) == 0
+    and 2 * min(@from.x, @to.x) <= p.x + q.x <= 2 * max(@from.x, @to.x)
+    and 2 * min(@from.y, @to.y) <= p.y + q.y <= 2 * max(@from.y, @to.y)
+}
+
+fn Edge.has(self, p: Point) -> Bool { @has_midpoint(p, p) }
+
+// Edges that only touch don't cross.
+fn Edge.crosses(self, other: Edge) -> Bool {
+  side(@from, @to, other.from) * side(@from, @to, other.to) < 0
+    and side(other.from, other.to, @from) * side(other.from, other.to, @to) < 0
+}
+
+// A closed outline, whose boundary counts as inside.
+pub data Outline { corners: List<Point> }
+
+fn Outline.edge(self, index: Size) -> Edge {
+  Edge { from: @corners[index], to: @corners[(index + 1) % @corners.size] }
+}
+
+// Returns whether the outline encloses an area, and never touches or crosses itself.
+pub fn Outline.is_simple(self) -> Bool {
+  if @corners.size < 3 { return false }
+  for i in 0..@corners.size {
+    edge = @edge(i)
+    for j, corner in @corners {
+      is_own_corner = j == i or j == (i + 1) % @corners.size
+      if edge.crosses(@edge(j)) or (edge.has(corner) and not is_own_corner) { return false }
+    }
+  }
+
+  true
+}
+
+// Counts the edges that a ray to the east meets.
+fn Outline.covers_midpoint(self, p: Point, q: Point) -> Bool {
+  var is_inside = false
+  for i in 0..@corners.size {
+    edge = @edge(i)
+    if edge.has_midpoint(p, q) { return true }
+
+    ends_above = 2 * edge.to.y > p.y + q.y
+    starts_above = 2 * edge.from.y > p.y + q.y
+    is_left = side_of_midpoint(edge.from, edge.to, p, q) > 0
+    if starts_above != ends_above and is_left == ends_above { is_inside = not is_inside }
+  }
+
+  is_inside
+}
+
+// Returns whether all of the straight line between two points is inside.
+pub fn Outline.covers(self, from: Point, to: Point) -> Bool {
+  line = Edge { from, to }
+  for i in 0..@corners.size {
+    if line.crosses(@edge(i)) { return false }
+  }
+
+  // The line can still slip out through a corner. Each piece between two such stops is all inside
+  // or all outside, so its midpoint decides.
+  var stops = @corners.filter(corner => line.has(corner))
+  stops.extend([from, to])
+  stops.all(p => stops.all(q => @covers_midpoint(p, q)))
+}
+
+// The convex hull. It has only two corners if the points are in a line, and one if they coincide.
+pub fn Outline.around(points: [Point]) -> Outline {
+  var sorted = points.sorted_by(point => (point.x, point.y))
+  sorted.dedup()
+  if sorted.size <= 2 { return Outline { corners: sorted } }
+  Outline { corners: half_hull(sorted) + half_hull(sorted.reversed()) }
+}
+
+// Leaves out the last point, which begins the other half.
+fn half_hull(sorted: [Point]) -> List<Point> {
+  var hull = List<Point>()
+  for point in sorted {
+    while hull.size >= 2 and side(hull[hull.size - 2], hull[hull.size - 1], point) <= 0 {
+      _ = hull.pop()
+    }
+
+    hull.push(point)
+  }
+
+  _ = hull.pop()
+  hull
+}
