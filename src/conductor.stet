@@ -1,0 +1,36 @@
+// A straight piece of buried metal.
+import vectors { Vec3 }
+import ./line { Line, Position }
+import ./plan { Mm, Point, metres }
+
+pub type Depth = Mm where it >= 0
+
+// In millimetres. Positions are rounded to 1 mm, so thinner metal could miss its joints.
+pub type Diameter = F64 where 1.0 <= it <= 10_000.0
+
+pub data Place { point: Point, depth: Depth }
+
+// Wires and rods are the designer's copper. `metal` is anything else, such as a pipe or a post.
+pub type Kind = wire | rod | metal
+
+pub data Conductor { kind: Kind, from: Place, to: Place, diameter: Diameter }
+
+pub fn Place.position(self) -> Position { Vec3.of(@point.spot(), metres(@depth)) }
+
+pub fn Conductor.axis(self) -> Line { Line { from: @from.position(), to: @to.position() } }
+
+pub fn Conductor.length(self) -> F64 { @axis().length() }
+
+// In metres.
+pub fn Conductor.radius(self) -> F64 { @diameter / 2000.0 }
+
+// The thickness of the soil between two conductors, which is negative if they overlap.
+pub fn Conductor.clearance(self, other: Conductor) -> F64 {
+  @axis().gap(other.axis()) - @radius() - other.radius()
+}
+
+pub fn Conductor.touches(self, other: Conductor) -> Bool { @clearance(other) <= 0.0 }
+
+pub fn Conductor.contains(self, place: Place) -> Bool {
+  @axis().distance(place.position()) <= @radius()
+}

@@ -1,0 +1,18 @@
+// Short ways for tests to write conductors, in metres.
+import vectors { vec2 }
+import ./conductor { Conductor, Depth, Place }
+import ./plan { Point, millimetres }
+
+pub fn point(x: F64, y: F64) -> Point { Point.nearest_to(vec2(x, y)) else panic("out of range") }
+
+pub fn place(x: F64, y: F64, depth: F64) -> Place {
+  Place { point: point(x, y), depth: Depth(millimetres(depth) else panic("out of range")) }
+}
+
+pub fn wire(x1: F64, y1: F64, x2: F64, y2: F64, depth: F64 = 0.5) -> Conductor {
+  Conductor { kind: :wire, from: place(x1, y1, depth), to: place(x2, y2, depth), diameter: 10.0 }
+}
+
+pub fn rod(x: F64, y: F64, top: F64, length: F64) -> Conductor {
+  Conductor { kind: :rod, from: place(x, y, top), to: place(x, y, top + length), diameter: 16.0 }
+}

@@ -1,0 +1,42 @@
+// Straight lines in the soil, in metres. z is the depth below the surface.
+import vectors { Vec3, vec3 }
+
+pub type Position = Vec3<F64>
+
+pub data Line { from: Position, to: Position }
+
+pub fn Line.length(self) -> F64 { (@to - @from).length() }
+
+// The fraction is 0 at one end and 1 at the other.
+pub fn Line.at(self, fraction: F64) -> Position { @from + (@to - @from) * fraction }
+
+pub fn Line.part(self, start: F64, end: F64) -> Line { Line { from: @at(start), to: @at(end) } }
+
+// The line's reflection in the surface.
+pub fn Line.mirrored(self) -> Line {
+  Line { from: vec3(@from.x, @from.y, -@from.z), to: vec3(@to.x, @to.y, -@to.z) }
+}
+
+// The fraction of the way along the line that's nearest to the position.
+pub fn Line.nearest_fraction(self, position: Position) -> F64 {
+  along = @to - @from
+  if along.length_squared() == 0.0 { return 0.0 }
+  ((position - @from).dot(along) / along.length_squared()).clamp(0.0, 1.0)
+}
+
+pub fn Line.nearest(self, position: Position) -> Position { @at(@nearest_fraction(position)) }
+
+pub fn Line.distance(self, position: Position) -> F64 { (position - @nearest(position)).length() }
+
+// The shortest distance between two lines. It's at an end of one, or else where they pass.
+pub fn Line.gap(self, other: Line) -> F64 {
+  at_ends = min(
+    min(@distance(other.from), @distance(other.to)),
+    min(other.distance(@from), other.distance(@to)),
+  )
+
+  normal = (@to - @from).cross(other.to - other.from)
+  if normal.length_squared() == 0.0 { return at_ends }
+  passing = (other.from - @from).cross(other.to - other.from).dot(normal) / normal.length_squared()
+  min(at_ends, other.distance(@at(passing.clamp(0.0, 1.0))))
+}
