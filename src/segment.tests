@@ -1,0 +1,64 @@
+import vectors { vec2 }
+import ./fixtures { rod, wire }
+
+fn whole(conductor: Conductor) -> Segment { cut(conductor, [], 1000.0)[0] }
+
+fn lengths(conductor: Conductor, earlier: [Conductor]) -> List<F64> {
+  cut(conductor, earlier, 2.0).map(segment => segment.length.round_to(3))
+}
+
+test "a conductor is cut into equal segments, whatever crosses or meets it" {
+  expect lengths(wire(0, 0, 6, 0), []) == [2.0, 2.0, 2.0]
+  expect lengths(rod(0, 0, 0.5, 3), [wire(0, 0, 6, 0)]) == [1.5, 1.5]
+  expect lengths(wire(0, 0, 4, 0), [wire(1, -1, 2, 1), wire(4, 0, 9, 0)]) == [2.0, 2.0]
+}
+
+test "a stretch inside an earlier conductor is left out" {
+  expect lengths(wire(0, 0, 6, 0), [wire(9, 0, -1, 0)]) == []
+  expect lengths(wire(0, 0, 6, 0), [wire(5, 0, 8, 0), wire(1, 0, 4.5, 0)]) == [1.0, 0.5]
+  expect lengths(wire(0, 0, 4, 0), [wire(0, 0.02, 4, 0.02)]) == [2.0, 2.0]
+}
+
+test "a rod's own resistance is Dwight's" {
+  driven = whole(rod(0, 0, 0, 3))
+  dwight = ((4.0 * 3.0 / 0.008).ln() - 1.0) / (2.0 * pi * 3.0)
+  expect (driven.mutual_resistance(driven) / dwight).is_near(1.0, 0.001)
+}
+
+// Treats a segment as 400 points, and adds up what each raises.
+fn from_points(source: Segment, position: Position) -> F64 {
+  var total = 0.0
+  for k in 0..400 {
+    point = source.axis.at((F64(k) + 0.5) / 400.0)
+    across = (point.x - position.x).hypot(point.y - position.y).hypot(source.radius)
+    total += 1.0 / across.hypot(point.z - position.z) + 1.0 / across.hypot(point.z + position.z)
+  }
+
+  total / 400.0 / (4.0 * pi)
+}
+
+test "voltages match a sum over point sources, near and far" {
+  source = whole(wire(0, 0, 2, 0))
+  target = whole(
+    each(
+      wire(0, 0, 2, 0),
+      wire(2, 0, 4, 0),
+      wire(1, -1, 1, 1),
+      wire(0, 0, 2, 0.05),
+      wire(0.5, 0.1, 1, 0.1, depth: 0),
+      wire(7, 0, 9, 0),
+      wire(50, 9, 51, 8, depth: 4),
+    )
+  )
+
+  var mean = 0.0
+  for k in 0..400 {
+    mean += from_points(source, target.axis.at((F64(k) + 0.5) / 400.0)) / 400.0
+  }
+
+  expect (source.mutual_resistance(target) / mean).is_near(1.0, 0.001)
+  expect (target.mutual_resistance(source) / mean).is_near(1.0, 0.001)
+
+  spot = vec2(target.axis.to.x, target.axis.to.y)
+  expect (source.surface_voltage(spot) / from_points(source, Vec3.of(spot, 0.0))).is_near(1.0, 1e-5)
+}
