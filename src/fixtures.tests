@@ -16,3 +16,9 @@ pub fn wire(x1: F64, y1: F64, x2: F64, y2: F64, depth: F64 = 0.5) -> Conductor {
 pub fn rod(x: F64, y: F64, top: F64, length: F64) -> Conductor {
   Conductor { kind: :rod, from: place(x, y, top), to: place(x, y, top + length), diameter: 16.0 }
 }
+
+// A square with a corner at the origin, and `count` wires each way.
+pub fn mesh(side: F64, count: Int) -> List<Conductor> {
+  offsets = List.filled_by(count, k => side * F64(k) / F64(count - 1))
+  offsets.map(y => wire(0, y, side, y)) + offsets.map(x => wire(x, 0, x, side))
+}

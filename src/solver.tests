@@ -1,0 +1,95 @@
+import vectors { vec2 }
+import ./conductor { Place }
+import ./fixtures { mesh, rod, wire }
+
+fn model_of(conductors: [Conductor]) -> Model {
+  Model.new(conductors, bonding.groups(conductors, 0), 2.0)
+}
+
+fn is_within(found: F64, wanted: F64, share: F64) -> Bool {
+  (found - wanted).abs() <= share * wanted.abs()
+}
+
+test "a buried wire's resistance is Sunde's" {
+  field = model_of([wire(0, 0, 100, 0)]).solve(200.0, 1.0)
+  sunde = 200.0 / (math.pi * 100.0) * ((2.0 * 100.0 / (2.0 * 0.005 * 0.5).sqrt()).ln() - 1.0)
+  expect is_within(field.grid_voltage(), sunde, 0.01)
+}
+
+// IEEE Std 80's first worked example, whose computed answers are 2.67 Ω and a touch of 984 V.
+test "a 70 m grid agrees with the standard's example" {
+  field = model_of(mesh(70, 11)).solve(400.0, 1908.0)
+  expect is_within(field.grid_voltage() / 1908.0, 2.67, 0.015)
+
+  diagonal = List.filled_by(70, k => field.surface_voltage(vec2(F64(k), F64(k)) / 10.0))
+  expect is_within(field.grid_voltage() - diagonal[10..].sorted_by(v => v)[0], 984.0, 0.05)
+}
+
+test "from far away a grid is a point, and a loose rod takes the soil's voltage" {
+  field = model_of(mesh(10, 3) + [rod(5, 505, 0, 3)]).solve(100.0, 50.0)
+  point_source = 100.0 * 50.0 / (2.0 * math.pi * 500.0)
+  expect is_within(field.surface_voltage(vec2(505.0, 5.0)), point_source, 0.001)
+  expect is_within(field.voltages[1], point_source, 0.001)
+}
+
+test "a loose pipe picks up current near the grid, and gives it back far away" {
+  field = model_of(mesh(10, 3) + [wire(5, 5, 65, 5, depth: 1)]).solve(100.0, 50.0)
+  expect 0.0 < field.voltages[1] < field.grid_voltage() / 2.0
+  expect field.leakage[field.leakage.size - 30] < 0.0 < field.leakage[field.leakage.size - 1]
+}
+
+type Step = Int where 0 <= it <= 3
+type Level = Int where 0 <= it <= 2
+data Corner { x: Step, y: Step, level: Level }
+data Piece { from: Corner, to: Corner, is_thick: Bool }
+
+fn Corner.place(self) -> Place {
+  fixtures.place(F64(@x) * 2.0, F64(@y) * 2.0, F64(@level) / 2.0)
+}
+
+// Conductors on a few places, so that they often cross, overlap or just miss.
+fn tangle(pieces: [Piece]) -> List<Conductor> {
+  [wire(0, 0, 6, 0)] + pieces.filter(piece => piece.from != piece.to).map(piece => Conductor {
+    kind: :metal,
+    from: piece.from.place(),
+    to: piece.to.place(),
+    diameter: if piece.is_thick { 150.0 } else { 10.0 },
+  })
+}
+
+test "in any tangle, current is conserved and joined metal is at one voltage" (
+  pieces: List<Piece>,
+) {
+  model = model_of(tangle(pieces))
+  field = model.solve(100.0, 50.0)
+
+  var totals = List.filled(field.voltages.size, 0.0)
+  for i, target in field.segments {
+    group = model.groups[target.conductor]
+    totals[group] += field.leakage[i]
+
+    var volts = 0.0
+    for j, source in field.segments {
+      volts += 100.0 * field.leakage[j] * source.mutual_resistance(target)
+    }
+
+    expect is_within(volts, field.voltages[group], 0.001)
+  }
+
+  expect totals[grid].is_near(50.0, 1e-6)
+  expect totals[1..].all(total => total.is_near(0.0, 1e-6))
+  expect field.voltages[1..].all(volts => 0.0 < volts < field.grid_voltage())
+}
+
+test "adding to a model gives what solving it afresh does" (pieces: List<Piece>, split: u8) {
+  conductors = tangle(pieces)
+  groups = bonding.groups(conductors, 0)
+  first = 1 + Int(split) % conductors.size
+  var grown = Model.new(conductors[..first], groups[..first], 2.0)
+  grown.add(conductors[first..], groups[first..])
+
+  afresh = model_of(conductors).solve(100.0, 50.0)
+  for i, amperes in grown.solve(100.0, 50.0).leakage {
+    expect amperes.is_near(afresh.leakage[i], 1e-6)
+  }
+}
