@@ -1,0 +1,32 @@
+// What the designer enters.
+import ./conductor { Conductor, Diameter }
+import ./plan { Mm, Outline }
+
+// A resistivity, a current or a voltage. Real ones are far inside this range.
+pub type Quantity = F64 where 0.001 <= it <= 1e9
+
+// How finely to cut conductors or sample the ground, in metres.
+pub type Resolution = F64 where 0.01 <= it <= 100.0
+
+pub type Length = Mm where it > 0
+
+// The most volts that a person may meet.
+pub data Limits { step: Quantity, touch: Quantity }
+
+pub data Stock { rods: Size, length: Length, diameter: Diameter }
+
+pub data Design {
+  resistivity: Quantity,
+  fault_current: Quantity,
+  limits: Limits,
+  property: Outline,
+  yards: List<Outline>,  // where bonded equipment stands, or empty for the whole grid
+  stock: Stock?,
+  conductors: List<Conductor>,
+  lines: List<Int>,  // where each conductor is in the design file
+  feed: Size,        // the conductor where the fault current enters
+  segment_length: Resolution,
+  sample_spacing: Resolution,
+} where feed < conductors.size and lines.size == conductors.size
+
+pub fn Design.rods_in_stock(self) -> Size { @stock?.rods else 0 }

@@ -1,0 +1,94 @@
+// How a design file writes its numbers, places and conductors.
+import ./conductor { Conductor, Depth, Diameter, Kind, Place }
+import ./design { Length, Quantity, Resolution }
+import ./plan { Mm, Outline, Point, metres, millimetres }
+
+pub data Mistake { message: Text }
+
+fn expected(what: Str, word: Str) -> Mistake {
+  Mistake { message: "expected {what}, but found \"{word}\"" }
+}
+
+pub fn quantity(word: Str) -> Quantity {
+  if word.to_float() is some(number) and Quantity.of(number) is some(found) { return found }
+  fail expected("a number from 0.001 to 1e9", word)
+}
+
+pub fn resolution(word: Str) -> Resolution {
+  if word.to_float() is some(number) and Resolution.of(number) is some(found) { return found }
+  fail expected("0.01 to 100 metres", word)
+}
+
+pub fn diameter(word: Str) -> Diameter {
+  if word.to_float() is some(number) and Diameter.of(number) is some(found) { return found }
+  fail expected("a diameter of 1 to 10000 millimetres", word)
+}
+
+pub fn count(word: Str) -> Size {
+  if word.to_int() is some(number) and Size.of(number) is some(found) { return found }
+  fail expected("a count", word)
+}
+
+fn distance(word: Str) -> Mm {
+  if word.to_float() is some(number) and millimetres(number) is some(found) { return found }
+  fail expected("a number of metres, within 10,000 km", word)
+}
+
+pub fn length(word: Str) -> Length {
+  Length.of(distance(word)) else fail expected("a length above 0", word)
+}
+
+pub fn depth(word: Str) -> Depth {
+  Depth.of(distance(word)) else fail expected("a depth of 0 or more", word)
+}
+
+pub fn point(word: Str) -> Point {
+  [x, y] = word.split(',').list() else fail expected("X,Y", word)
+  Point { x: distance(x), y: distance(y) }
+}
+
+pub fn place(word: Str) -> Place {
+  [x, y, down] = word.split(',').list() else fail expected("X,Y,DEPTH", word)
+  Place { point: Point { x: distance(x), y: distance(y) }, depth: depth(down) }
+}
+
+// The first corner may be repeated at the end.
+pub fn outline(words: [Str]) -> Outline {
+  var corners = words.map(word => point(word))
+  if corners.size > 1 and corners.first() == corners.last() { _ = corners.pop() }
+
+  found = Outline { corners }
+  if not found.is_simple() {
+    fail Mistake { message: "an outline has to enclose an area, and can't touch or cross itself" }
+  }
+
+  found
+}
+
+pub fn conductor(kind: Kind, from: Place, to: Place, diameter: Diameter) -> Conductor {
+  found = Conductor { kind, from, to, diameter }
+  if found.length() <= 2.0 * found.radius() {
+    fail Mistake { message: "a conductor has to be longer than its diameter" }
+  }
+
+  found
+}
+
+pub fn rod(top: Place, length: Length, diameter: Diameter) -> Conductor {
+  bottom = Depth.of(top.depth + length) else fail Mistake { message: "the rod goes too deep" }
+  conductor(:rod, top, Place { point: top.point, depth: bottom }, diameter)
+}
+
+pub fn point_text(point: Point) -> Text { "{metres(point.x)},{metres(point.y)}" }
+
+pub fn place_text(place: Place) -> Text { "{point_text(place.point)},{metres(place.depth)}" }
+
+// The line of a design file that draws this conductor.
+pub fn conductor_text(conductor: Conductor) -> Text {
+  extent = match conductor.kind {
+    :rod => "length {metres(conductor.to.depth - conductor.from.depth)}"
+    :wire | :metal => place_text(conductor.to)
+  }
+
+  "{conductor.kind.name} {place_text(conductor.from)} {extent} diameter {conductor.diameter}"
+}
