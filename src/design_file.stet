@@ -1,0 +1,179 @@
+// Reads a design file, which has one statement on each line. README.md describes it.
+import ./conductor { Conductor, Depth, Diameter, Kind, Place }
+import ./design { Design, Limits, Quantity, Resolution, Stock }
+import ./notation { Mistake }
+import ./plan { Mm, Outline, Point }
+
+// A mistake that's in no one line has none.
+pub data Invalid { line: Int?, message: Text }
+
+// The matrix for this many takes 10 GB.
+const max_segments = 50_000
+
+table Keyword | word: Str     | form: Str                                       | may_repeat: Bool {
+  soil        | "soil"        | "OHM_METRES"                                    | false
+  fault       | "fault"       | "AMPERES at X,Y,DEPTH"                          | false
+  step_limit  | "step-limit"  | "VOLTS"                                         | false
+  touch_limit | "touch-limit" | "VOLTS"                                         | false
+  property    | "property"    | "X,Y X,Y X,Y ..."                               | false
+  yard        | "yard"        | "X,Y X,Y X,Y ..."                               | true
+  stock       | "stock"       | "COUNT rods length METRES diameter MM"          | false
+  mesh        | "mesh"        | "X,Y X,Y depth METRES wires N by N diameter MM" | true
+  wire        | "wire"        | "X,Y,DEPTH X,Y,DEPTH ... diameter MM"           | true
+  rod         | "rod"         | "X,Y,DEPTH length METRES diameter MM"           | true
+  metal       | "metal"       | "X,Y,DEPTH X,Y,DEPTH ... diameter MM"           | true
+  segment     | "segment"     | "METRES"                                        | false
+  sample      | "sample"      | "METRES"                                        | false
+}
+
+data Fault { amperes: Quantity, entry: Place, line: Int }
+
+// What has been read so far.
+type Draft {
+  seen: Set<Keyword> = Set(),
+  resistivity: Quantity? = none,
+  fault: Fault? = none,
+  step_limit: Quantity? = none,
+  touch_limit: Quantity? = none,
+  property: Outline? = none,
+  yards: List<Outline> = [],
+  stock: Stock? = none,
+  conductors: List<Conductor> = [],
+  lines: List<Int> = [],
+  segment_length: Resolution = 2.0,
+  sample_spacing: Resolution = 1.0,
+}
+
+pub fn parse(text: Str) -> Design {
+  var draft = Draft {}
+  for index, line in text.trim_prefix("\u{feff}").lines() {
+    words = line.cut('#').0.words().list()
+    if words.is_empty() { continue }
+    draft.read(words, index + 1) catch e { fail Invalid { line: index + 1, message: e.message } }
+    draft.lines.grow_to(draft.conductors.size, index + 1)
+  }
+
+  draft.finish()
+}
+
+fn Draft.read(edit self, words: [Str], line: Int) {
+  keyword = Keyword.all.first_where(known => known.word == words[0]) else {
+    known = Keyword.all.map(known => known.word).join(", ")
+    fail Mistake { message: "\"{words[0]}\" isn't one of {known}" }
+  }
+
+  if @seen.has(keyword) and not keyword.may_repeat {
+    fail Mistake { message: "there's already a {keyword.word} line" }
+  }
+
+  @seen.add(keyword)
+  rest = words[1..]
+  match (keyword, rest) {
+    (:soil, [ohm_metres]) => @resistivity = notation.quantity(ohm_metres)
+    (:fault, [amperes, "at", entry]) => {
+      @fault = Fault { amperes: notation.quantity(amperes), entry: notation.place(entry), line }
+    }
+    (:step_limit, [volts]) => @step_limit = notation.quantity(volts)
+    (:touch_limit, [volts]) => @touch_limit = notation.quantity(volts)
+    (:property, [_, _, _, ..]) => @property = notation.outline(rest)
+    (:yard, [_, _, _, ..]) => @yards.push(notation.outline(rest))
+    (:stock, [count, "rods", "length", length, "diameter", mm]) => @stock = stock(count, length, mm)
+    (:mesh, [from, to, "depth", depth, "wires", columns, "by", rows, "diameter", mm]) => {
+      corners = (notation.point(from), notation.point(to))
+      counts = (wire_count(columns), wire_count(rows))
+      @conductors.append(mesh(corners, counts, notation.depth(depth), notation.diameter(mm)))
+    }
+    (:wire, [_, _, .., "diameter", mm]) => @conductors.append(run(:wire, rest[..rest.size - 2], mm))
+    (:metal, [_, _, .., "diameter", mm]) =>
+      @conductors.append(run(:metal, rest[..rest.size - 2], mm))
+    (:rod, [top, "length", length, "diameter", mm]) => {
+      @conductors.push(
+        notation.rod(notation.place(top), notation.length(length), notation.diameter(mm))
+      )
+    }
+    (:segment, [metres]) => @segment_length = notation.resolution(metres)
+    (:sample, [metres]) => @sample_spacing = notation.resolution(metres)
+    else => fail Mistake { message: "write this as: {keyword.word} {keyword.form}" }
+  }
+}
+
+fn stock(count: Str, length: Str, diameter: Str) -> Stock {
+  found = Stock {
+    rods: notation.count(count),
+    length: notation.length(length),
+    diameter: notation.diameter(diameter),
+  }
+
+  // A rod in stock has to be one that could be drawn.
+  _ = notation.rod(Place { point: Point { x: 0, y: 0 }, depth: 0 }, found.length, found.diameter)
+  found
+}
+
+// A conductor from each place to the next.
+fn run(kind: Kind, words: [Str], mm: Str) -> List<Conductor> {
+  places = words.map(word => notation.place(word))
+  diameter = notation.diameter(mm)
+  List.filled_by(places.size - 1, i => notation.conductor(kind, places[i], places[i + 1], diameter))
+}
+
+type WireCount = Int where 2 <= it <= max_segments
+
+fn wire_count(word: Str) -> WireCount {
+  WireCount.of(notation.count(word))
+    else fail Mistake { message: "a mesh has 2 to {max_segments} wires each way" }
+}
+
+// The first count is of the wires that are spaced along x.
+fn mesh(
+  corners: (Point, Point),
+  counts: (WireCount, WireCount),
+  depth: Depth,
+  diameter: Diameter,
+) -> List<Conductor> {
+  (from, to) = corners
+  columns = spaced(from.x, to.x, counts.0).map(x => (Point { x, y: from.y }, Point { x, y: to.y }))
+  rows = spaced(from.y, to.y, counts.1).map(y => (Point { x: from.x, y }, Point { x: to.x, y }))
+  (columns + rows).map(((a, b)) => {
+    notation.conductor(:wire, Place { point: a, depth }, Place { point: b, depth }, diameter)
+  })
+}
+
+fn spaced(first: Mm, last: Mm, count: WireCount) -> List<Mm> {
+  List.filled_by(count, k => Mm(first + (last - first) * k / (count - 1)))
+}
+
+fn missing(keyword: Keyword) -> Invalid {
+  Invalid { line: none, message: "this line is missing: {keyword.word} {keyword.form}" }
+}
+
+fn Draft.finish(self) -> Design {
+  resistivity = @resistivity else fail missing(:soil)
+  fault = @fault else fail missing(:fault)
+  step = @step_limit else fail missing(:step_limit)
+  touch = @touch_limit else fail missing(:touch_limit)
+  property = @property else fail missing(:property)
+  feed = @conductors.find_where(conductor => conductor.contains(fault.entry)) else {
+    message = "the fault enters at {notation.place_text(fault.entry)}, but no conductor is there"
+    fail Invalid { line: fault.line, message }
+  }
+
+  segments = @conductors.sum(conductor => (conductor.length() / @segment_length).ceil())
+  if segments > max_segments {
+    message = "{segments} segments won't fit in memory; set a longer `segment`"
+    fail Invalid { line: none, message }
+  }
+
+  Design {
+    resistivity,
+    fault_current: fault.amperes,
+    limits: Limits { step, touch },
+    property,
+    yards: @yards,
+    stock: @stock,
+    conductors: @conductors,
+    lines: @lines,
+    feed,
+    segment_length: @segment_length,
+    sample_spacing: @sample_spacing,
+  }
+}

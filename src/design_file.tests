@@ -1,0 +1,77 @@
+import ./fixtures { point, rod, wire }
+
+const settings = """
+  soil 400   # measured in August
+  fault 1908 at 5,0,0.5
+  step-limit 2686
+  touch-limit 838
+  property -5,-5 75,-5 75,75
+
+  """
+
+const everything = settings + """
+  metal 0,9,0 0,9,1 9,9,1 diameter 10
+
+  mesh 0,0 10,4 depth 0.5 wires 3 by 2 diameter 10
+  rod 0,0,0.5 length 3 diameter 16
+  wire 10,0,0.5 12.5,0,0.5 diameter 10
+  yard 0,0 10,0 10,4
+  stock 6 rods length 2.4 diameter 14.2
+  segment 1
+  sample 0.5
+  """
+
+test "every kind of line is read" {
+  design = parse(each(everything, "\u{feff}" + everything.replace("\n", "\r\n")))
+  expect (design.resistivity, design.fault_current) == (400.0, 1908.0)
+  expect design.limits == Limits { step: 2686.0, touch: 838.0 }
+  expect design.property.corners == [point(-5, -5), point(75, -5), point(75, 75)]
+  expect design.yards == [Outline { corners: [point(0, 0), point(10, 0), point(10, 4)] }]
+  expect design.stock == Stock { rods: 6, length: 2400, diameter: 14.2 }
+  expect (design.segment_length, design.sample_spacing) == (1.0, 0.5)
+  expect design.conductors[1] == Conductor { ..wire(0, 9, 9, 9, depth: 1), kind: :metal }
+  expect design.conductors[2..] == [
+    wire(0, 0, 0, 4),
+    wire(5, 0, 5, 4),
+    wire(10, 0, 10, 4),
+    wire(0, 0, 10, 0),
+    wire(0, 4, 10, 4),
+    rod(0, 0, 0.5, 3),
+    wire(10, 0, 12.5, 0),
+  ]
+  expect design.lines == [6, 6, 8, 8, 8, 8, 8, 9, 10]
+  expect design.feed == 3
+}
+
+test "a conductor reads back as it's written" {
+  design = parse(everything)
+  written = design.conductors.map(conductor => notation.conductor_text(conductor)).join("\n")
+  expect parse(settings + written).conductors == design.conductors
+}
+
+fn mistake_in(text: Str) -> Text {
+  _ = parse(text) catch e { return "{e.line else 0}: {e.message}" }
+  "none"
+}
+
+test "a mistake is named, with its line" {
+  expect mistake_in("") == "0: this line is missing: soil OHM_METRES"
+  expect mistake_in(settings) == "2: the fault enters at 5,0,0.5, but no conductor is there"
+  expect mistake_in(settings + "soil 3") == "6: there's already a soil line"
+  expect mistake_in(settings + "wier 1").starts_with(`6: "wier" isn't one of soil, fault,`)
+  expect mistake_in(settings + "rod 0,0,0 length 3")
+    == "6: write this as: rod X,Y,DEPTH length METRES diameter MM"
+  expect mistake_in(settings + "wire 0,0 1,1 diameter 9")
+    == `6: expected X,Y,DEPTH, but found "0,0"`
+  expect mistake_in(settings + "mesh 0,0 9,9 depth 1 wires 1 by 5 diameter 9")
+    == "6: a mesh has 2 to 50000 wires each way"
+  expect mistake_in(settings + "wire 0,0,0.5 1e6,0,0.5 diameter 9")
+    == "0: 500000 segments won't fit in memory; set a longer `segment`"
+}
+
+test "a damaged file is read or refused, and never crashes" (position: u16, byte: u8?) {
+  var text = copy everything.bytes
+  index = Int(position) % text.size
+  if byte is some(new) { text[index] = new } else { text.truncate(index) }
+  _ = mistake_in(text.utf8_lossy())
+}
