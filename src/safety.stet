@@ -1,0 +1,74 @@
+// Judges the voltages that a person could meet.
+import ./design { Limits }
+import ./plan { Spot }
+import ./solver { Field }
+
+// A touch is from a hand on a group of metal to feet on the ground. A step is from foot to foot.
+pub type Probe = touch(feet: Spot, group: Size) | step(from: Spot, to: Spot)
+
+pub data Reading { probe: Probe, volts: F64 }
+
+pub fn Probe.spot(self) -> Spot {
+  match self {
+    :touch(feet, _) => feet
+    :step(from, _) => from
+  }
+}
+
+pub fn measure(field: Field, probe: Probe) -> Reading {
+  claim identical(result.probe, probe)
+
+  difference = match probe {
+    :touch(feet, group) => field.voltages[group] - field.surface_voltage(feet)
+    :step(from, to) => field.surface_voltage(from) - field.surface_voltage(to)
+  }
+
+  Reading { probe, volts: difference.abs() }
+}
+
+pub fn Reading.limit(self, limits: Limits) -> F64 {
+  match @probe {
+    :touch(_, _) => limits.touch
+    :step(_, _) => limits.step
+  }
+}
+
+// A reading that isn't a number isn't within any limit.
+pub fn Reading.is_within(self, limits: Limits) -> Bool { @volts <= @limit(limits) }
+
+// 1 at the limit, and more above it.
+pub fn Reading.severity(self, limits: Limits) -> F64 { @volts / @limit(limits) }
+
+// The rule in the spec's words. It shares no helper with the code.
+pub spec fn all_within(readings: [Reading], limits: Limits) -> Bool {
+  every reading in readings {
+    (reading.probe is :step(_, _) and reading.volts <= limits.step)
+      or (reading.probe is :touch(_, _) and reading.volts <= limits.touch)
+  }
+}
+
+pub fn passes(readings: [Reading], limits: Limits) -> Bool {
+  claim result == all_within(readings, limits)
+
+  // A calculation that has gone wrong never passes.
+  claim if result {
+    every reading in readings { not reading.volts.is_nan() }
+  }
+
+  readings.all(reading => reading.is_within(limits))
+}
+
+// Readings that are closer than this, in metres, describe the same spot.
+const spot_size = 3.0
+
+// Returns up to `count` readings from different spots, worst first.
+pub fn worst_spots(readings: [Reading], limits: Limits, count: Size) -> List<Reading> {
+  var worst = List<Reading>()
+  for reading in readings.sorted_by(reading => -reading.severity(limits)) {
+    if worst.size == count { break }
+    spot = reading.probe.spot()
+    if worst.all(known => (known.probe.spot() - spot).length() >= spot_size) { worst.push(reading) }
+  }
+
+  worst
+}
