@@ -1,7 +1,7 @@
 // A straight piece of buried metal.
 import vectors { Vec3 }
 import ./line { Line, Position }
-import ./plan { Mm, Point, metres }
+import ./plan { Mm, Point, Spot, metres }
 
 pub type Depth = Mm where it >= 0
 
@@ -18,6 +18,9 @@ pub data Conductor { kind: Kind, from: Place, to: Place, diameter: Diameter }
 pub fn Place.position(self) -> Position { Vec3.of(@point.spot(), metres(@depth)) }
 
 pub fn Conductor.axis(self) -> Line { Line { from: @from.position(), to: @to.position() } }
+
+// Its ends, seen from above.
+pub fn Conductor.ends(self) -> [Spot; 2] { [@from.point.spot(), @to.point.spot()] }
 
 pub fn Conductor.length(self) -> F64 { @axis().length() }
 

@@ -12,6 +12,11 @@ pub fn Line.at(self, fraction: F64) -> Position { @from + (@to - @from) * fracti
 
 pub fn Line.part(self, start: F64, end: F64) -> Line { Line { from: @at(start), to: @at(end) } }
 
+// The same line, from its shallower end.
+pub fn Line.downward(self) -> Line {
+  if @from.z <= @to.z { self } else { Line { from: @to, to: @from } }
+}
+
 // The line's reflection in the surface.
 pub fn Line.mirrored(self) -> Line {
   Line { from: vec3(@from.x, @from.y, -@from.z), to: vec3(@to.x, @to.y, -@to.z) }

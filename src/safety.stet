@@ -58,13 +58,21 @@ pub fn passes(readings: [Reading], limits: Limits) -> Bool {
   readings.all(reading => reading.is_within(limits))
 }
 
+pub fn steps(readings: [Reading]) -> List<Reading> {
+  readings.filter(each => each.probe is :step(_, _))
+}
+
+pub fn touches(readings: [Reading]) -> List<Reading> {
+  readings.filter(each => each.probe is :touch(_, _))
+}
+
 // Readings that are closer than this, in metres, describe the same spot.
 const spot_size = 3.0
 
 // Returns up to `count` readings from different spots, worst first.
-pub fn worst_spots(readings: [Reading], limits: Limits, count: Size) -> List<Reading> {
+pub fn worst_spots(readings: [Reading], count: Size, badness: fn(Reading) -> F64) -> List<Reading> {
   var worst = List<Reading>()
-  for reading in readings.sorted_by(reading => -reading.severity(limits)) {
+  for reading in readings.sorted_by(reading => -badness(reading)) {
     if worst.size == count { break }
     spot = reading.probe.spot()
     if worst.all(known => (known.probe.spot() - spot).length() >= spot_size) { worst.push(reading) }

@@ -17,5 +17,6 @@ test "a reading at its limit passes, and one that's a hair above fails" {
 
 test "the worst spots go by each reading's own limit, and stand apart" {
   readings = [step(0, 330), touch(10, 120), touch(11, 150), touch(20, 90), touch(30, 80)]
-  expect worst_spots(readings, limits, 3) == [touch(11, 150), step(0, 330), touch(20, 90)]
+  expect worst_spots(readings, 3, reading => reading.severity(limits))
+    == [touch(11, 150), step(0, 330), touch(20, 90)]
 }

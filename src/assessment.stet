@@ -1,0 +1,56 @@
+// Solves a design, samples the ground and gives the verdict.
+import ./bonding { grid }
+import ./conductor { Conductor }
+import ./design { Design }
+import ./plan { Outline, Point }
+import ./safety { Reading, all_within }
+import ./sampling
+import ./solver { Field, Model }
+
+// Where bonded equipment stands. Added copper is buried, so it never widens this.
+pub fn yards(design: Design) -> List<Outline> {
+  if not design.yards.is_empty() { return design.yards }
+
+  bonded = bonding.joined_to(design.conductors, design.feed).map(index => design.conductors[index])
+  [Outline.around(bonded.map(each => each.from.point) + bonded.map(each => each.to.point))]
+}
+
+pub type Assessment {
+  pub readonly design: Design,
+  pub readonly model: Model,
+  pub readonly field: Field,
+  pub readonly readings: List<Reading>,
+  pub readonly passes: Bool,
+}
+  claim @passes == all_within(@readings, @design.limits)
+
+// Assesses the design with these conductors added to it. What's bonded is worked out from where the
+// metal is, and not from what anyone meant it to touch.
+pub fn assess(design: Design, added: [Conductor] = []) -> Assessment {
+  conductors = design.conductors + added
+  groups = bonding.groups(conductors, design.feed)
+  survey(design, Model.new(conductors, groups, design.segment_length))
+}
+
+pub fn survey(design: Design, take model: Model) -> Assessment {
+  field = model.solve(design.resistivity, design.fault_current)
+  readings = sampling.readings(model, field, yards(design), design.sample_spacing)
+  Assessment { design, model, field, passes: safety.passes(readings, design.limits), readings }
+}
+
+// The worst reading, as a multiple of its limit.
+pub fn Assessment.severity(self) -> F64 {
+  @readings.map(reading => reading.severity(@design.limits)).max() else panic("there are readings")
+}
+
+// The indexes of the conductors that aren't connected to the grid.
+pub fn Assessment.unbonded(self) -> List<Size> {
+  claim every index in 0..@model.groups.size { result.has(index) == (@model.groups[index] != grid) }
+
+  var found = List<Size>()
+  for index, group in @model.groups {
+    if group != grid { found.push(index) }
+  }
+
+  found
+}

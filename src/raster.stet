@@ -1,0 +1,56 @@
+// The ground's voltage on a square lattice.
+import parallel
+import vectors { vec2 }
+import ./plan { Spot }
+import ./solver { Field }
+
+pub data Area { low: Spot, high: Spot }
+
+// The smallest area that has `margin` metres to spare around each spot.
+pub fn Area.around(spots: [Spot], margin: F64) -> Area {
+  var low = spots[0], high = spots[0]
+  for spot in spots {
+    low = vec2(min(low.x, spot.x), min(low.y, spot.y))
+    high = vec2(max(high.x, spot.x), max(high.y, spot.y))
+  }
+
+  Area { low: low - vec2(margin, margin), high: high + vec2(margin, margin) }
+}
+
+pub fn Area.extent(self) -> Spot { @high - @low }
+
+// `volts` has the southern row first. `origin` is the middle of the south-western cell.
+pub data Raster { origin: Spot, spacing: F64, columns: Size, rows: Size, volts: List<F64> }
+
+// The cells cover the area. Their edges are at multiples of the spacing, so a larger area keeps the
+// points of a smaller one, and wires at round positions run between the points.
+pub fn Raster.new(field: Field, area: Area, spacing: F64) -> Raster {
+  first = (area.low / spacing).map(cells => cells.floor())
+  counts = (area.high / spacing).map(cells => cells.ceil()) - first
+  blank = Raster {
+    origin: (first + 0.5) * spacing,
+    spacing,
+    columns: Size(counts.x.to_int() else panic("an area is finite")),
+    rows: Size(counts.y.to_int() else panic("an area is finite")),
+    volts: [],
+  }
+
+  volts = parallel.filled_by(blank.columns * blank.rows, index => {
+    field.surface_voltage(blank.spot(index % blank.columns, index / blank.columns))
+  })
+
+  Raster { ..blank, volts }
+}
+
+pub fn Raster.spot(self, column: Int, row: Int) -> Spot {
+  @origin + vec2(F64(column), F64(row)) * @spacing
+}
+
+pub fn Raster.at(self, column: Int, row: Int) -> F64 { @volts[row * @columns + column] }
+
+// The direction in which the voltage falls fastest, or east where it's flat.
+pub fn Raster.downhill(self, column: Int, row: Int) -> Spot {
+  east = @at(max(column - 1, 0), row) - @at(min(column + 1, @columns - 1), row)
+  north = @at(column, max(row - 1, 0)) - @at(column, min(row + 1, @rows - 1))
+  vec2(east, north).normalize() else vec2(1.0, 0.0)
+}

@@ -1,0 +1,165 @@
+// Chooses the steps and touches to measure. A lattice covers the ground, but the worst ones are on
+// narrow ridges between its points: just beside a conductor, and at the end of a person's reach. So
+// those places get probes of their own, and the worst probes then climb to the peaks near them.
+import math { tau }
+import parallel
+import vectors { vec2 }
+import ./bonding { grid }
+import ./conductor { Conductor }
+import ./line { Line }
+import ./plan { Outline, Point, Spot }
+import ./raster { Area, Raster }
+import ./safety { Probe, Reading, measure, steps, touches, worst_spots }
+import ./solver { Field, Model }
+
+// These are in metres. The stride and the reach are those of IEEE Std 80.
+const stride = 1.0
+pub const reach = 1.0
+pub const margin = 5.0
+
+// How many ways a person may face, at a corner or the end of a conductor.
+const headings = 16
+
+// With their readings, the probes for this many points take about 10 GB.
+const max_points = 20_000_000
+
+pub data TooManySamples {}
+
+// How many of the worst steps, and of the worst touches, are followed to their peaks.
+const climbs = 16
+
+pub fn readings(model: Model, field: Field, yards: [Outline], spacing: F64) -> List<Reading> {
+  sampled = parallel.map(probes(model, field, yards, spacing), probe => measure(field, probe))
+  starts = worst_spots(steps(sampled), climbs, reading => reading.volts)
+    + worst_spots(touches(sampled), climbs, reading => reading.volts)
+  sampled + parallel.map(starts, start => climb(field, start, yards))
+}
+
+fn probes(model: Model, field: Field, yards: [Outline], spacing: F64) -> List<Probe> {
+  var extremes = yards.flat_map(yard => yard.corners.map(corner => corner.spot()))
+  for index, conductor in model.conductors {
+    if model.groups[index] == grid { extremes.extend(conductor.ends()) }
+  }
+
+  area = Area.around(extremes, margin)
+  points_along_metal = model.conductors.sum(conductor => conductor.length()) / spacing
+  points_on_lattice = area.extent().x * area.extent().y / (spacing * spacing)
+  if points_along_metal + points_on_lattice > max_points { fail TooManySamples {} }
+
+  var found = on_lattice(Raster.new(field, area, spacing), yards)
+  for yard in yards {
+    for index, corner in yard.corners {
+      next = yard.corners[(index + 1) % yard.corners.size]
+      found.append(touches_beside(corner.spot(), next.spot(), grid, spacing))
+    }
+  }
+
+  for index, conductor in model.conductors {
+    found.append(steps_beside(conductor, spacing))
+    if exposed_part(conductor) is some(part) {
+      found.append(touches_beside(part.from.xy(), part.to.xy(), model.groups[index], spacing))
+    }
+  }
+
+  found
+}
+
+// A step downhill from every point, and a touch at each that's in a yard.
+fn on_lattice(raster: Raster, yards: [Outline]) -> List<Probe> {
+  var found = List<Probe>()
+  for row in 0..raster.rows {
+    for column in 0..raster.columns {
+      spot = raster.spot(column, row)
+      found.push(:step(spot, spot + raster.downhill(column, row) * stride))
+      if is_in(yards, spot) { found.push(:touch(spot, grid)) }
+    }
+  }
+
+  found
+}
+
+// The part of a conductor that shows above the ground.
+fn exposed_part(conductor: Conductor) -> Line? {
+  downward = conductor.axis().downward()
+  if downward.from.z > conductor.radius() { return none }
+  if downward.to.z <= conductor.radius() { return downward }
+  downward.part(0.0, (conductor.radius() - downward.from.z) / (downward.to.z - downward.from.z))
+}
+
+// A place on a line, as a fraction of its length, and a way to face from there.
+data Stance { fraction: F64, facing: Spot }
+
+// Faces every way from each end of a line, and to both sides along it.
+fn stances(from: Spot, to: Spot, spacing: F64) -> List<Stance> {
+  compass = List.filled_by(headings, k => toward(tau * F64(k) / headings))
+  var found = compass.map(facing => Stance { fraction: 0.0, facing })
+  along = (to - from).normalize() else return found
+  found.append(compass.map(facing => Stance { fraction: 1.0, facing }))
+
+  left = vec2(-along.y, along.x)
+  count = ((to - from).length() / spacing).ceil().to_int() else panic("a length is finite")
+  for k in 0..=count {
+    fraction = F64(k) / F64(count)
+    found.extend([Stance { fraction, facing: left }, Stance { fraction, facing: -left }])
+  }
+
+  found
+}
+
+fn touches_beside(from: Spot, to: Spot, group: Size, spacing: F64) -> List<Probe> {
+  var found = List<Probe>()
+  for stance in stances(from, to, spacing) {
+    for distance in [reach / 2.0, reach] {
+      found.push(:touch(from.mix(to, stance.fraction) + stance.facing * distance, group))
+    }
+  }
+
+  found
+}
+
+pub fn steps_beside(conductor: Conductor, spacing: F64) -> List<Probe> {
+  downward = conductor.axis().downward()
+  stances(downward.from.xy(), downward.to.xy(), spacing).map(stance => {
+    // Beside a long wire at this depth, the worst step begins this far from right above it.
+    below = downward.at(stance.fraction)
+    lead = below.z.hypot(stride / 2.0) - stride / 2.0
+    from = below.xy() + stance.facing * lead
+    Probe.step(from, from + stance.facing * stride)
+  })
+}
+
+// Moves a probe for as long as that makes its reading worse, by ever smaller shifts.
+fn climb(field: Field, start: Reading, yards: [Outline]) -> Reading {
+  var worst = start
+  for shift in [0.4, 0.2, 0.1, 0.05, 0.025] {
+    for _ in 0..8 {
+      tried = neighbours(worst.probe, shift, yards).map(probe => measure(field, probe))
+      next = tried.max_by(reading => reading.volts) else break
+      if next.volts <= worst.volts { break }
+      worst = next
+    }
+  }
+
+  worst
+}
+
+fn neighbours(probe: Probe, shift: F64, yards: [Outline]) -> List<Probe> {
+  moves = [vec2(shift, 0.0), vec2(-shift, 0.0), vec2(0.0, shift), vec2(0.0, -shift)]
+  match probe {
+    :touch(feet, group) if group == grid => {
+      moves.filter(move => is_in(yards, feet + move)).map(move => Probe.touch(feet + move, grid))
+    }
+    :touch(_, _) => []
+    :step(from, to) => {
+      heading = (to.y - from.y).atan2(to.x - from.x)
+      turned = [shift, -shift].map(turn => Probe.step(from, from + toward(heading + turn) * stride))
+      turned + moves.map(move => Probe.step(from + move, to + move))
+    }
+  }
+}
+
+fn toward(angle: F64) -> Spot { vec2(angle.cos(), angle.sin()) }
+
+fn is_in(yards: [Outline], spot: Spot) -> Bool {
+  Point.nearest_to(spot) is some(point) and yards.any(yard => yard.covers(point, point))
+}

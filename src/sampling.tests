@@ -1,0 +1,89 @@
+import ./fixtures { mesh, point, rod, wire }
+
+data Sampled { field: Field, probes: List<Probe> }
+
+fn sampled(conductors: [Conductor], yard: [Point]) -> Sampled {
+  model = Model.new(conductors, bonding.groups(conductors, 0), 2.0)
+  field = model.solve(100.0, 100.0)
+  found = readings(model, field, [Outline { corners: copy yard }], 1.0)
+  Sampled { probes: found.map(reading => reading.probe), field }
+}
+
+fn Sampled.worst(self, is_wanted: fn(Probe) -> Bool) -> F64 {
+  @probes.filter(is_wanted).map(probe => measure(@field, probe).volts).max() else panic("no probes")
+}
+
+fn square(low: F64, high: F64) -> List<Point> {
+  [point(low, low), point(high, low), point(high, high), point(low, high)]
+}
+
+// Every 10 cm from -2 m to 8 m each way.
+fn fine_spots() -> List<Spot> {
+  List.filled_by(101 * 101, k => vec2(F64(k % 101 - 20), F64(k / 101 - 20)) / 10.0)
+}
+
+type Layout = shallow | deep | slanting | with_rod | close
+
+fn Layout.conductors(self) -> List<Conductor> {
+  match self {
+    :shallow => mesh(6, 2)
+    :deep => [wire(0, 0, 6, 0, depth: 1.5), wire(0, 0, 0, 6, depth: 1.5)]
+    :slanting => [wire(0.3, 0.2, 5.1, 3.7, depth: 0.2), wire(5.1, 3.7, 2.2, 5.9, depth: 0.2)]
+    :close => mesh(6, 4)
+    :with_rod => mesh(6, 3) + [rod(6, 6, 0.1, 3)]
+  }
+}
+
+test "the worst sampled step is within 3% of the worst that a fine search finds" {
+  site = sampled(each(Layout.all).conductors(), square(0, 6))
+  var searched = 0.0
+  for spot in fine_spots() {
+    here = site.field.surface_voltage(spot)
+    for k in 0..24 {
+      angle = tau * F64(k) / 24.0
+      there = site.field.surface_voltage(spot + vec2(angle.cos(), angle.sin()))
+      searched = max(searched, (here - there).abs())
+    }
+  }
+
+  expect (site.worst(probe => probe is :step(_, _)) / searched).is_near(1.0, 0.03)
+}
+
+test "the worst sampled touch is within 3% of the worst in reach of the yard" {
+  (low, high) = each((0.0, 6.0), (1.5, 4.5))
+  site = sampled(each(Layout.all).conductors(), square(low, high))
+  var searched = 0.0
+  for spot in fine_spots() {
+    if (spot - spot.map(value => value.clamp(low, high))).length() <= 1.0 {
+      searched = max(searched, site.field.grid_voltage() - site.field.surface_voltage(spot))
+    }
+  }
+
+  expect (site.worst(probe => probe is :touch(_, 0)) / searched).is_near(1.0, 0.03)
+}
+
+test "every step is one stride long" {
+  for probe in sampled(each(Layout.all).conductors(), square(0, 6)).probes {
+    if probe is :step(from, to) { expect (to - from).length().is_near(1.0, 1e-9) }
+  }
+}
+
+test "a loose post is touched at its own voltage, and a buried pipe can't be touched" {
+  loose = [rod(20, 0, 0, 1), wire(20, 9, 40, 9)]
+  site = sampled(mesh(6, 2) + loose, square(0, 6))
+  for probe in site.probes {
+    if probe is :touch(feet, group) {
+      expect group == if feet.x > 10.0 { 1 } else { grid }
+    }
+  }
+
+  expect 0.0 < site.worst(probe => probe is :touch(_, 1)) < site.field.grid_voltage() / 100.0
+  expect site.probes.any(probe => probe is :step(from, _) and from.x > 40.0)
+}
+
+test "bonded metal that comes up outside the yard is touched at the grid's voltage" {
+  site = sampled(mesh(6, 2) + [wire(6, 0, 20, 0), rod(20, 0, 0, 1)], square(0, 6))
+  expect site.probes.has(:touch(vec2(21.0, 0.0), grid))
+}
+
+expect sampled(mesh(6, 2), square(0, 9000)) fails TooManySamples {}
