@@ -1,0 +1,54 @@
+// The copper that's added to a design. Whatever proposes it, it only gets in through `add`.
+import ./bonding
+import ./conductor { Conductor }
+import ./design { Design }
+
+// The soil that's left between new copper and unconnected metal, in metres.
+const keep_clear = 0.3
+
+pub type Additions {
+  pub readonly design: Design,
+  pub readonly conductors: List<Conductor>,
+  pub readonly bonded: List<Conductor>,  // as drawn
+  pub readonly loose: List<Conductor>,
+}
+  claim every added in @conductors { @design.property.covers(added.from.point, added.to.point) }
+  claim @conductors.count(added => added.kind == :rod) <= (@design.stock?.rods else 0)
+  claim every added in @conductors {
+    every metal in @loose { added.clearance(metal) >= 0.3 }
+  }
+
+pub fn Additions.new(design: Design) -> Additions {
+  claim identical(result.design, design) and result.conductors.is_empty()
+
+  joined = bonding.joined_to(design.conductors, design.feed)
+  var bonded = List<Conductor>(), loose = List<Conductor>()
+  for index, conductor in design.conductors {
+    if joined.has(index) { bonded.push(conductor) } else { loose.push(conductor) }
+  }
+
+  Additions { design, conductors: [], bonded, loose }
+}
+
+// All the metal of the grid so far.
+pub fn Additions.grid(self) -> List<Conductor> { @bonded + @conductors }
+
+pub fn Additions.rods_used(self) -> Size { @conductors.count(added => added.kind == :rod) }
+
+pub fn Additions.has_room_for(self, conductor: Conductor) -> Bool {
+  @design.property.covers(conductor.from.point, conductor.to.point)
+    and @loose.all(metal => conductor.clearance(metal) >= keep_clear)
+}
+
+// Returns false, and adds nothing, unless the conductor is allowed and is joined to the grid.
+pub fn Additions.add(edit self, conductor: Conductor) -> Bool {
+  claim identical(@design, old @design) and identical(@loose, old @loose)
+  claim identical(@conductors, if result { old @conductors + [conductor] } else { old @conductors })
+
+  if conductor.kind == :rod and @rods_used() >= @design.rods_in_stock() { return false }
+  if not @has_room_for(conductor) { return false }
+  if not @grid().any(metal => metal.touches(conductor)) { return false }
+
+  @conductors.push(conductor)
+  true
+}
