@@ -48,7 +48,7 @@ fn bare_stretches(conductor: Conductor, earlier: [Conductor]) -> List<Line> {
 }
 
 // The fractions of a conductor between which its axis lies along another's, inside its metal.
-fn shared_stretch(conductor: Conductor, other: Conductor) -> (F64, F64)? {
+pub fn shared_stretch(conductor: Conductor, other: Conductor) -> (F64, F64)? {
   axis = conductor.axis()
   a = axis.nearest_fraction(other.from.position())
   b = axis.nearest_fraction(other.to.position())

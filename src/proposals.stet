@@ -1,0 +1,173 @@
+// Suggests copper that might help at a dangerous spot. The planner finds out which really does.
+import vectors { Vec3, vec2 }
+import ./additions { Additions }
+import ./conductor { Conductor, Depth, Diameter, Place }
+import ./line { Position }
+import ./plan { Point, Spot, millimetres }
+import ./safety { Probe }
+import ./segment { shared_stretch }
+
+// Conductors that go in together, in an order in which each joins the grid.
+pub type Proposal = List<Conductor>
+
+// How new wire is laid near a spot.
+data Pattern { heading: Spot, depth: Depth, diameter: Diameter }
+
+const least_depth = 300
+const usual_pattern = Pattern { heading: vec2(1.0, 0.0), depth: 500, diameter: 10.5 }
+
+// A wire that's laid this much deeper, in millimetres, spreads its voltage over more steps.
+const extra_depth = 700
+
+// These are in metres.
+const distances_beyond = [0.0, 2.0, 6.0]
+const shortest_wire = 0.5
+const rod_spacing = 1.0
+const round_position = 0.25
+
+// Every proposal that's returned is one that `additions` accepts.
+pub fn near(probe: Probe, additions: Additions) -> List<Proposal> {
+  spot = match probe {
+    :touch(feet, _) => feet
+    :step(_, to) => to
+  }
+
+  grid = additions.grid()
+  pattern = pattern_near(spot, additions.bonded)
+  foot = nearest_place(Vec3.of(spot, plan.metres(pattern.depth)), grid)
+  away = (spot - foot.point.spot()).normalize() else pattern.heading
+  depths: List<Int> = if probe is :step(_, _) { [0, extra_depth] } else { [0] }
+
+  var found = rod_at(Place { ..foot, depth: max(foot.depth, pattern.depth) }, additions)
+  for beyond in distances_beyond {
+    aim = ((spot + away * beyond) / round_position).map(steps => steps.round()) * round_position
+    for deeper in depths {
+      laid = Pattern { ..pattern, depth: Depth.of(pattern.depth + deeper) else continue }
+      anchor = farthest(foot, aim, laid, additions)
+      spur = tie(anchor, laid, grid)
+      found.push(spur)
+      found.append(rod_at(anchor, additions).map(rod => spur + rod))
+      for heading in [laid.heading, vec2(-laid.heading.y, laid.heading.x)] {
+        found.append(wires_through(anchor, Pattern { ..laid, heading }, additions))
+      }
+    }
+  }
+
+  found.filter(proposal => is_sensible(proposal, additions))
+}
+
+// New wire copies the nearest level wire that the designer drew.
+fn pattern_near(spot: Spot, drawn: [Conductor]) -> Pattern {
+  wires = drawn.filter(each => each.kind == :wire and each.from.depth == each.to.depth)
+  guide = wires.min_by(each => each.axis().distance(Vec3.of(spot, 0.0))) else return usual_pattern
+  Pattern {
+    heading: (guide.to.point.spot() - guide.from.point.spot()) / guide.length(),
+    depth: max(guide.from.depth, least_depth),
+    diameter: guide.diameter,
+  }
+}
+
+fn nearest_place(position: Position, grid: [Conductor]) -> Place {
+  metal = grid.min_by(each => each.axis().distance(position)) else panic("the grid has metal")
+  nearest = metal.axis().nearest(position)
+  Place {
+    point: Point.nearest_to(nearest.xy()) else panic("it's between two points"),
+    depth: Depth(millimetres(nearest.z) else panic("it's between two depths")),
+  }
+}
+
+fn Pattern.wire(self, from: Place, to: Place) -> Conductor {
+  Conductor { kind: :wire, from, to, diameter: @diameter }
+}
+
+// The place nearest to `aim` that a wire from `start` has room to reach.
+fn farthest(start: Place, aim: Spot, pattern: Pattern, additions: Additions) -> Place {
+  origin = start.point.spot()
+  var reached = start, good = 0.0, bad = 1.0, share = 1.0
+  while (bad - good) * (aim - origin).length() > 0.01 {
+    end = Point.nearest_to(origin.mix(aim, share))
+      .map(point => Place { point, depth: pattern.depth })
+    if end is some(place) and additions.has_room_for(pattern.wire(start, place)) {
+      reached = place
+      good = share
+    } else {
+      bad = share
+    }
+
+    share = (good + bad) / 2.0
+  }
+
+  reached
+}
+
+// The shortest wire that joins a place to the grid, if it needs one.
+fn tie(place: Place, pattern: Pattern, grid: [Conductor]) -> Proposal {
+  if grid.any(metal => metal.contains(place)) { return [] }
+  [pattern.wire(nearest_place(place.position(), grid), place)]
+}
+
+fn rod_at(top: Place, additions: Additions) -> List<Proposal> {
+  stock = additions.design.stock else return []
+  bottom = Place { ..top, depth: Depth.of(top.depth + stock.length) else return [] }
+  rod = Conductor { kind: :rod, from: top, to: bottom, diameter: stock.diameter }
+  if additions.grid().any(other => other.kind == :rod and other.clearance(rod) < rod_spacing) {
+    return []
+  }
+
+  [[rod]]
+}
+
+// A short wire that spans one mesh, and a long one that runs across or alongside the whole grid.
+fn wires_through(anchor: Place, pattern: Pattern, additions: Additions) -> List<Proposal> {
+  grid = additions.grid()
+  origin = anchor.point.spot()
+  met = grid.filter_map(metal => crossing(anchor, pattern.heading, metal))
+  behind = met.filter(distance => distance < -shortest_wire)
+  ahead = met.filter(distance => distance > shortest_wire)
+
+  // Running past the ends by as much as it stands off lets four such wires close into a ring.
+  stand_off = (nearest_place(anchor.position(), additions.bonded).point.spot() - origin).length()
+  extent = additions.bonded
+    .flat_map(metal => metal.ends().map(end => end - origin))
+    .map(end => end.dot(pattern.heading))
+    .sorted_by(distance => distance)
+  spans = [
+    (behind.max() else -3.0, ahead.min() else 3.0),
+    (behind.min() else extent[0] - stand_off, ahead.max() else extent[extent.size - 1] + stand_off),
+  ]
+
+  spans.map(((first, last)) => {
+    wire = pattern.wire(
+      farthest(anchor, origin + pattern.heading * min(first, 0.0), pattern, additions),
+      farthest(anchor, origin + pattern.heading * max(last, 0.0), pattern, additions),
+    )
+
+    if grid.any(metal => metal.touches(wire)) {
+      [wire]
+    } else {
+      tie(anchor, pattern, grid) + [wire]
+    }
+  })
+}
+
+// How far along the heading a level wire from the anchor would meet the metal, if it would.
+fn crossing(anchor: Place, heading: Spot, metal: Conductor) -> F64? {
+  if metal.from.depth != anchor.depth or metal.to.depth != anchor.depth { return none }
+
+  [from, to] = metal.ends().map(end => end - anchor.point.spot()) else panic("it has two ends")
+  if heading.cross(from) * heading.cross(to) >= 0.0 { return none }
+  from.cross(to) / heading.cross(to - from)
+}
+
+// Nobody would lay a stub of wire, or lay one wire inside another.
+fn is_sensible(proposal: Proposal, additions: Additions) -> Bool {
+  var trial = copy additions
+  for conductor in proposal {
+    shortest = if conductor.kind == :wire { shortest_wire } else { 0.0 }
+    if conductor.length() < max(shortest, 2.0 * conductor.radius()) { return false }
+    if trial.grid().any(metal => shared_stretch(conductor, metal) is not none) { return false }
+    if not trial.add(conductor) { return false }
+  }
+
+  not proposal.is_empty()
+}

@@ -1,0 +1,50 @@
+import ./design_file
+import ./fixtures { rod, wire }
+
+fn site(property: Str, more: Str = "") -> Additions {
+  Additions.new(design_file.parse("""
+    soil 100
+    fault 200 at 0,0,0.5
+    step-limit 600
+    touch-limit 600
+    property {property}
+    mesh 0,0 20,20 depth 0.5 wires 3 by 3 diameter 10
+    {more}
+    """))
+}
+
+const roomy = "-9,-9 29,-9 29,29 -9,29"
+const stock = "stock 1 rods length 3 diameter 16"
+
+fn for_touch(x: F64, y: F64, additions: Additions) -> List<Proposal> {
+  near(:touch(vec2(x, y), 0), additions)
+}
+
+test "the middle of a mesh gets wires across it, and a rod on a spur" {
+  found = for_touch(5, 4, site(roomy, stock))
+  expect found.has([wire(0, 4, 10, 4)]) and found.has([wire(0, 4, 20, 4)])
+  expect found.has([wire(5, 0, 5, 4), rod(5, 4, 0.5, 3)])
+}
+
+test "a spot outside the grid gets one side of a ring, tied to the grid" {
+  expect for_touch(5, -1, site(roomy)).has([wire(5, 0, 5, -1), wire(-1, -1, 21, -1)])
+}
+
+test "a step also gets deeper wire" {
+  found = near(:step(vec2(5.0, 0.0), vec2(5.0, -1.0)), site(roomy))
+  expect found.any(proposal => proposal.has(wire(-1, -1, 21, -1, depth: 1.2)))
+}
+
+test "a wire is shortened to fit the property" {
+  found = for_touch(5, -1, site("2,-9 12,-9 12,29 2,29")).flat_map(proposal => proposal)
+  expect found.any(each => each.from.depth == each.to.depth and each.length().is_near(10.0, 0.02))
+  expect found.all(each => each.ends().all(end => 2.0 <= end.x <= 12.0))
+}
+
+test "no rod is proposed with none in stock, or beside another" {
+  expect not for_touch(5, 4, site(roomy)).any(found => found.any(each => each.kind == :rod))
+
+  crowded = site(roomy, "{stock}\nrod 5.5,0,0.5 length 3 diameter 16")
+  expect for_touch(5, 4, site(roomy, stock)).has([rod(5, 0, 0.5, 3)])
+  expect not for_touch(5, 4, crowded).has([rod(5, 0, 0.5, 3)])
+}
