@@ -1,20 +1,21 @@
-// earthgrid DESIGN
+// earthgrid DESIGN [OPTIONS]
 //
 // Exits with 0 if the design passes, 1 if it fails, 2 if it can't be read or solved, and 3 if
 // output was lost.
 import cli
 import io
 import system
-import ./assessment { Assessment }
 import ./design { Design }
 import ./design_file { Invalid }
+import ./outcome { Outcome }
 import ./report
 import ./sampling { TooManySamples }
 import ./solver { Crowded }
 
-// Solves a buried grid, and checks the step and touch voltages above it.
+// Solves a buried grid, and adds copper where step or touch voltages are too high.
 data Options {
   design: cli.File,  // the design file
+  check: Bool,       // judge the design as it's drawn, and add nothing
 }
 
 Options is cli.Cli { design as "DESIGN" }
@@ -28,8 +29,8 @@ fn read_design(file: cli.File) -> Design {
   }
 }
 
-fn solve(design: Design) -> Assessment {
-  assessment.assess(design) catch e {
+fn solve(design: Design, may_add: Bool) -> Outcome {
+  outcome.solve(design, may_add) catch e {
     fail Failure.refused(match e {
       Crowded(crowded) =>
         "line {design.lines[crowded.conductor]}: this lies inside other metal, and can't be solved"
@@ -40,9 +41,9 @@ fn solve(design: Design) -> Assessment {
 
 // Returns whether the design passes.
 fn run(options: Options) -> Bool {
-  outcome = solve(read_design(options.design))
-  io.with_stdout(add => add(report.text(outcome))) catch e { fail Failure.output_lost("{e}") }
-  outcome.passes
+  solved = solve(read_design(options.design), not options.check)
+  io.with_stdout(add => add(report.text(solved))) catch e { fail Failure.output_lost("{e}") }
+  solved.finished.passes
 }
 
 fn main() -> u8 {

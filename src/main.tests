@@ -29,12 +29,24 @@ test "a design within its limits passes" with scenarios {
 test "a design fails if either limit is broken" with scenarios {
   kind = each("step", "touch")
   with_design(site.replace("{kind}-limit 600", "{kind}-limit 100"), () => {
-    result = run_command("site")
+    result = run_command("site --check")
     expect result.exit_code == 1
     expect result.stdout.contains("\nFAIL: ") and not result.stdout.contains("PASS")
 
     over = result.stdout.lines().filter(line => line.contains("OVER"))
     expect over.size > 0 and over.all(line => line.starts_with("  {kind} "))
+  })
+}
+
+test "copper is added until the design passes, and can be pasted into it" with scenarios {
+  weak = site.replace("touch-limit 600", "touch-limit 300") + "yard 0,0 10,0 10,10 0,10\n"
+  with_design(weak, () => {
+    result = run_command("site")
+    expect result.exit_code == 0
+
+    added = result.stdout.lines().filter(line => line.starts_with("  wire ") and line.contains(","))
+    write_file("site", weak + added.join("\n"))
+    expect added.size > 0 and run_command("site --check").exit_code == 0
   })
 }
 

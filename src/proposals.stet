@@ -20,7 +20,8 @@ const usual_pattern = Pattern { heading: vec2(1.0, 0.0), depth: 500, diameter: 1
 const extra_depth = 700
 
 // These are in metres.
-const distances_beyond = [0.0, 2.0, 6.0]
+const distances_out = [0.0, 3.0, 7.0]
+const rod_offsets = [-4.5, -1.5, 1.5, 4.5]
 const shortest_wire = 0.5
 const rod_spacing = 1.0
 const round_position = 0.25
@@ -35,19 +36,32 @@ pub fn near(probe: Probe, additions: Additions) -> List<Proposal> {
   grid = additions.grid()
   pattern = pattern_near(spot, additions.bonded)
   foot = nearest_place(Vec3.of(spot, plan.metres(pattern.depth)), grid)
-  away = (spot - foot.point.spot()).normalize() else pattern.heading
+  away = pattern.compass().max_by(way => way.dot(spot - foot.point.spot())) else panic("it has 8")
   depths: List<Int> = if probe is :step(_, _) { [0, extra_depth] } else { [0] }
 
-  var found = rod_at(Place { ..foot, depth: max(foot.depth, pattern.depth) }, additions)
-  for beyond in distances_beyond {
-    aim = ((spot + away * beyond) / round_position).map(steps => steps.round()) * round_position
+  var found = rod_at(foot, pattern, additions)
+  for heading in pattern.headings() {
+    for along in rod_offsets {
+      top = Place {
+        ..foot,
+        point: Point.nearest_to(foot.point.spot() + heading * along) else continue,
+      }
+
+      found.append(rod_at(top, pattern, additions))
+    }
+  }
+
+  // Copper goes under the spot itself, and then farther out from the grid.
+  for out in distances_out {
+    exact = if out == 0.0 { spot } else { foot.point.spot() + away * out }
+    aim = (exact / round_position).map(steps => steps.round()) * round_position
     for deeper in depths {
       laid = Pattern { ..pattern, depth: Depth.of(pattern.depth + deeper) else continue }
       anchor = farthest(foot, aim, laid, additions)
       spur = tie(anchor, laid, grid)
       found.push(spur)
-      found.append(rod_at(anchor, additions).map(rod => spur + rod))
-      for heading in [laid.heading, vec2(-laid.heading.y, laid.heading.x)] {
+      found.append(rod_at(anchor, laid, additions).map(rod => spur + rod))
+      for heading in laid.headings() {
         found.append(wires_through(anchor, Pattern { ..laid, heading }, additions))
       }
     }
@@ -76,25 +90,36 @@ fn nearest_place(position: Position, grid: [Conductor]) -> Place {
   }
 }
 
+fn Pattern.headings(self) -> [Spot; 2] { [@heading, vec2(-@heading.y, @heading.x)] }
+
+// Copper that runs square or diagonal to the grid is easier to lay out.
+fn Pattern.compass(self) -> List<Spot> {
+  [along, across] = @headings()
+  half = [along, across, (along + across) / 2.0.sqrt(), (along - across) / 2.0.sqrt()]
+  half.flat_map(way => [way, -way])
+}
+
 fn Pattern.wire(self, from: Place, to: Place) -> Conductor {
   Conductor { kind: :wire, from, to, diameter: @diameter }
 }
 
-// The place nearest to `aim` that a wire from `start` has room to reach.
+// Returns `aim` if a wire from `start` has room to reach it, and otherwise the last place on the
+// way that it can reach in round steps.
 fn farthest(start: Place, aim: Spot, pattern: Pattern, additions: Additions) -> Place {
-  origin = start.point.spot()
-  var reached = start, good = 0.0, bad = 1.0, share = 1.0
-  while (bad - good) * (aim - origin).length() > 0.01 {
-    end = Point.nearest_to(origin.mix(aim, share))
-      .map(point => Place { point, depth: pattern.depth })
-    if end is some(place) and additions.has_room_for(pattern.wire(start, place)) {
-      reached = place
-      good = share
+  way = aim - start.point.spot()
+  steps = max(way.x.abs(), way.y.abs()) / round_position
+  var reached = start, good = 0.0, bad = steps.ceil() + 1.0, tried = steps.ceil()
+  while bad - good > 1.0 {
+    end = Point.nearest_to(if tried >= steps { aim } else { aim - way * (1.0 - tried / steps) })
+    if end is some(point)
+        and additions.has_room_for(pattern.wire(start, Place { point, depth: pattern.depth })) {
+      reached = Place { point, depth: pattern.depth }
+      good = tried
     } else {
-      bad = share
+      bad = tried
     }
 
-    share = (good + bad) / 2.0
+    tried = ((good + bad) / 2.0).floor()
   }
 
   reached
@@ -106,8 +131,10 @@ fn tie(place: Place, pattern: Pattern, grid: [Conductor]) -> Proposal {
   [pattern.wire(nearest_place(place.position(), grid), place)]
 }
 
-fn rod_at(top: Place, additions: Additions) -> List<Proposal> {
+// A rod that stood proud of the ground would be one more thing to touch.
+fn rod_at(place: Place, pattern: Pattern, additions: Additions) -> List<Proposal> {
   stock = additions.design.stock else return []
+  top = Place { ..place, depth: max(place.depth, pattern.depth) }
   bottom = Place { ..top, depth: Depth.of(top.depth + stock.length) else return [] }
   rod = Conductor { kind: :rod, from: top, to: bottom, diameter: stock.diameter }
   if additions.grid().any(other => other.kind == :rod and other.clearance(rod) < rod_spacing) {
@@ -159,8 +186,8 @@ fn crossing(anchor: Place, heading: Spot, metal: Conductor) -> F64? {
   from.cross(to) / heading.cross(to - from)
 }
 
-// Nobody would lay a stub of wire, or lay one wire inside another.
-fn is_sensible(proposal: Proposal, additions: Additions) -> Bool {
+// Returns whether `additions` accepts all of it, and it has no stub and no wire inside another.
+pub fn is_sensible(proposal: Proposal, additions: Additions) -> Bool {
   var trial = copy additions
   for conductor in proposal {
     shortest = if conductor.kind == :wire { shortest_wire } else { 0.0 }

@@ -47,4 +47,5 @@ test "no rod is proposed with none in stock, or beside another" {
   crowded = site(roomy, "{stock}\nrod 5.5,0,0.5 length 3 diameter 16")
   expect for_touch(5, 4, site(roomy, stock)).has([rod(5, 0, 0.5, 3)])
   expect not for_touch(5, 4, crowded).has([rod(5, 0, 0.5, 3)])
+  expect for_touch(5, 4, crowded).has([rod(3.5, 0, 0.5, 3)])
 }

@@ -1,15 +1,18 @@
 // The text that the command prints.
-import unicode { format_table }
+import unicode { Align, format_table }
 import ./assessment { Assessment }
 import ./notation { conductor_text, point_text }
+import ./outcome { Outcome }
 import ./plan { Spot }
 import ./safety { Probe, Reading, steps, touches, worst_spots }
 import ./sampling
 import ./bonding
 
-pub fn text(outcome: Assessment) -> Text {
-  sections = [figures(outcome), unbonded_metal(outcome), worst(outcome), verdict(outcome)]
-  sections.join("\n")
+pub fn text(outcome: Outcome) -> Text {
+  site = outcome.finished
+  [figures(outcome), unbonded_metal(site), added_copper(outcome), worst(site), verdict(site)].join(
+    "\n"
+  )
 }
 
 fn section(title: Str, body: Str) -> Text {
@@ -25,18 +28,24 @@ fn highest(readings: [Reading]) -> Text {
   volts(readings.map(reading => reading.volts).max() else panic("both kinds are always sampled"))
 }
 
-fn figures(outcome: Assessment) -> Text {
-  design = outcome.design
-  rise = outcome.field.grid_voltage()
-  rows: List<List<Text>> = [
-    ["Resistance", "{(rise / design.fault_current).to_fixed(3)} Ω"],
-    ["Voltage rise", volts(rise)],
-    ["Worst touch", highest(touches(outcome.readings)), "limit {design.limits.touch} V"],
-    ["Worst step", highest(steps(outcome.readings)), "limit {design.limits.step} V"],
-    ["Segments", "{outcome.field.segments.size}"],
+fn figures(outcome: Outcome) -> Text {
+  design = outcome.drawn.design
+  var rows: List<List<Text>> = [
+    [""],
+    ["Resistance"],
+    ["Voltage rise"],
+    ["Worst touch"],
+    ["Worst step"],
+    ["Segments"],
   ]
+  add_column(edit rows, "as drawn", outcome.drawn)
+  if not outcome.added.is_empty() { add_column(edit rows, "with additions", outcome.finished) }
+  rows[3].push("limit {design.limits.touch} V")
+  rows[4].push("limit {design.limits.step} V")
 
-  var body = format_table(rows, [:left, :right])
+  var alignments = List.filled(rows[0].size, Align.right)
+  alignments[0] = :left
+  var body = format_table(rows, alignments)
   for yard in assessment.yards(design) {
     corners = yard.corners.map(corner => point_text(corner)).join(" ")
     body.add("Touch is sampled in and within {sampling.reach} m of the yard {corners}\n")
@@ -45,11 +54,30 @@ fn figures(outcome: Assessment) -> Text {
   section("{design.fault_current} A into soil of {design.resistivity} Ω·m", body)
 }
 
-fn unbonded_metal(outcome: Assessment) -> Text {
-  rows: List<List<Text>> = outcome.unbonded().map(index => [
-    "line {outcome.design.lines[index]}",
-    conductor_text(outcome.model.conductors[index]),
-    "floats at {volts(outcome.field.voltages[outcome.model.groups[index]])}",
+fn add_column(edit rows: [List<Text>], title: Str, site: Assessment) {
+  rise = site.field.grid_voltage()
+  cells: List<Text> = [
+    title,
+    "{(rise / site.design.fault_current).to_fixed(3)} Ω",
+    volts(rise),
+    highest(touches(site.readings)),
+    highest(steps(site.readings)),
+    "{site.field.segments.size}",
+  ]
+
+  for index, cell in cells { rows[index].push(cell) }
+}
+
+fn added_copper(outcome: Outcome) -> Text {
+  lines = outcome.added.map(conductor => conductor_text(conductor))
+  section("Added copper", if lines.is_empty() { "none" } else { lines.join("\n") })
+}
+
+fn unbonded_metal(site: Assessment) -> Text {
+  rows: List<List<Text>> = site.unbonded().map(index => [
+    "line {site.design.lines[index]}",
+    conductor_text(site.model.conductors[index]),
+    "floats at {volts(site.field.voltages[site.model.groups[index]])}",
   ])
 
   section(
@@ -58,37 +86,37 @@ fn unbonded_metal(outcome: Assessment) -> Text {
   )
 }
 
-fn whereabouts(probe: Probe, outcome: Assessment) -> Text {
+fn whereabouts(probe: Probe, site: Assessment) -> Text {
   match probe {
     :step(from, to) => "from {spot_text(from)} to {spot_text(to)}"
     :touch(feet, group) if group == bonding.grid => "at {spot_text(feet)}"
     :touch(feet, group) => {
-      first = outcome.model.groups.find(group) else panic("every group has a conductor")
-      "at {spot_text(feet)}, on the unconnected metal of line {outcome.design.lines[first]}"
+      first = site.model.groups.find(group) else panic("every group has a conductor")
+      "at {spot_text(feet)}, on the unconnected metal of line {site.design.lines[first]}"
     }
   }
 }
 
-fn worst(outcome: Assessment) -> Text {
-  limits = outcome.design.limits
-  readings = worst_spots(touches(outcome.readings), 5, reading => reading.volts)
-    + worst_spots(steps(outcome.readings), 3, reading => reading.volts)
+fn worst(site: Assessment) -> Text {
+  limits = site.design.limits
+  readings = worst_spots(touches(site.readings), 5, reading => reading.volts)
+    + worst_spots(steps(site.readings), 3, reading => reading.volts)
   rows: List<List<Text>> = readings.map(reading => [
     if reading.probe is :step(_, _) { "step" } else { "touch" },
     volts(reading.volts),
     if reading.is_within(limits) { "ok" } else { "OVER" },
-    whereabouts(reading.probe, outcome),
+    whereabouts(reading.probe, site),
   ])
 
   section("Worst remaining spots", format_table(rows, [:left, :right]))
 }
 
-fn verdict(outcome: Assessment) -> Text {
-  total = outcome.readings.size.with_commas()
-  if outcome.passes {
+fn verdict(site: Assessment) -> Text {
+  total = site.readings.size.with_commas()
+  if site.passes {
     return "PASS: all {total} sampled steps and touches are within their limits.\n"
   }
 
-  over = outcome.readings.count(reading => not reading.is_within(outcome.design.limits))
+  over = site.readings.count(reading => not reading.is_within(site.design.limits))
   "FAIL: {over.with_commas()} of {total} sampled steps and touches are over their limits.\n"
 }

@@ -28,9 +28,12 @@ stock 20 rods length 7.5 diameter 16
 mesh 0,0 70,70 depth 0.5 wires 11 by 11 diameter 10
 END
 
-expect_exit 1 "$PROGRAM" site
+expect_exit 1 "$PROGRAM" site --check
 expect_text out 'Resistance  *2\.6'
 expect_text out '^FAIL'
+
+expect_exit 0 "$PROGRAM" site
+expect_text out '^PASS'
 
 expect_exit 2 "$PROGRAM" missing
 expect_text err 'no such file or folder'

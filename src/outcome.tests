@@ -1,0 +1,80 @@
+import ./design_file
+
+fn design(lines: Str) -> Design { design_file.parse("soil 100\nfault 200 at 0,0,0.5\n{lines}") }
+
+const square = "mesh 0,0 8,8 depth 0.5 wires 2 by 2 diameter 10\n"
+const roomy = "property -9,-9 17,-9 17,17 -9,17\n"
+const tight = "property 0,0 8,0 8,8 0,8\n"
+
+test "a design that passes is left alone" {
+  outcome = solve(design(square + roomy + "step-limit 900\ntouch-limit 900"), true)
+  expect outcome.finished.passes and outcome.added.is_empty()
+}
+
+test "wire mends touches, and steps too" {
+  limits = each("step-limit 900\ntouch-limit 250", "step-limit 100\ntouch-limit 900")
+  outcome = solve(design(square + roomy + limits), true)
+  expect not outcome.drawn.passes and outcome.finished.passes
+}
+
+test "the planner doesn't give up a few volts short" {
+  set_time_limit(120s)
+  site = design("""
+    mesh 0,0 30,30 depth 0.5 wires 4 by 4 diameter 10
+    property -10,-10 40,-10 40,40 -10,40
+    step-limit 20
+    touch-limit 80
+    """)
+  expect solve(site, true).finished.passes
+}
+
+test "with no room to spread, a design passes only if there are rods" {
+  lines = square + tight + "step-limit 900\ntouch-limit 250\n"
+  expect not solve(design(lines), true).finished.passes
+  expect solve(design(lines + "stock 12 rods length 6 diameter 16"), true).finished.passes
+}
+
+table Stranger | line: Str {
+  nobody       | ""
+  pipe_beside  | "metal -1,-4,0.5 -1,9,0.5 diameter 100"
+  pipe_beneath | "metal 2,-4,0.7 2,3,0.7 diameter 100"
+  post         | "metal 2,2,0 2,2,1 diameter 50"
+}
+
+// The property is an L around an L of wire, with `room` metres to spare.
+test "whatever the site, the rules hold" {
+  set_time_limit(120s)
+  (room, rods) = each((0, 0), (0, 3), (2, 1))
+  (touch, step) = each((20, 20), (300, 900), (900, 200))
+  stranger = each(Stranger.all)
+  (low, notch, high) = (-room, 3 + room, 6 + room)
+  site = design("""
+    wire 0,0,0.5 6,0,0.5 6,3,0.5 3,3,0.5 3,6,0.5 0,6,0.5 0,0,0.5 diameter 10
+    {stranger.line}
+    property {low},{low} {high},{low} {high},{notch} {notch},{notch} {notch},{high} {low},{high}
+    stock {rods} rods length 3 diameter 16
+    touch-limit {touch}
+    step-limit {step}
+    """)
+  outcome = solve(site, true)
+
+  for added in outcome.added {
+    for k in 0..=100 {
+      at = added.axis().at(F64(k) / 100.0)
+      expect min(at.x, at.y) >= F64(low) - 1e-9 and max(at.x, at.y) <= F64(high) + 1e-9
+      expect min(at.x, at.y) <= F64(notch) + 1e-9
+    }
+
+    // Only a rod from the stock goes deep.
+    if added.kind == :rod {
+      expect added.length().is_near(3.0, 1e-9) and added.diameter == 16.0
+    } else {
+      expect added.kind == :wire and min(added.from.depth, added.to.depth) <= 1200
+    }
+  }
+
+  expect outcome.added.count(added => added.kind == :rod) <= rods
+  expect outcome.finished.unbonded() == if stranger == :nobody { [] } else { [6] }
+  expect outcome.finished.severity() <= outcome.drawn.severity()
+  expect outcome.finished.passes == (outcome.finished.severity() <= 1.0)
+}

@@ -1,0 +1,156 @@
+// Adds copper, in rounds, until a design passes or more stops helping. A round solves the whole
+// site again for each proposal near the worst spots, and keeps those that do most for each metre.
+import parallel
+import ./additions { Additions }
+import ./assessment { Assessment }
+import ./bonding { grid }
+import ./design { Design, Limits }
+import ./proposals { Proposal }
+import ./safety { Reading, measure, steps, touches, worst_spots }
+import ./sampling
+import ./solver { Field, Model }
+
+// A round looks at this many spots of each kind, and keeps at most this many proposals.
+const spots_per_round = 6
+const kept_per_round = 12
+
+// Proposals are compared on about this many of the readings that are over their limits.
+const watched_readings = 300
+
+// Digging in and welding a conductor costs about as much as this many more metres of it.
+const metres_per_joint = 3.0
+
+// How many rounds in a row may fail to help before the planner gives up. Close to the limits,
+// mending one spot often tips another over for a round or two, so it waits longer there.
+fn patience(least_severity: F64) -> Int {
+  if least_severity < 1.1 { 12 } else { 3 }
+}
+
+// A round has helped if it leaves less than this share of the risk.
+const useful_share = 0.98
+
+// Returns the additions that pass, or else those that left the worst reading lowest.
+pub fn plan(drawn: Assessment) -> Additions {
+  claim if succeeds { identical(result.design, drawn.design) }
+  claim if succeeds and drawn.passes { result.conductors.is_empty() }
+
+  design = drawn.design
+  var additions = Additions.new(design), current = copy drawn
+  var best = additions, least_severity = drawn.severity()
+  var least_risk = total_risk(drawn), idle_rounds = 0
+  while not current.passes and idle_rounds < patience(least_severity) {
+    model = add_round(edit additions, current) else break
+    current = assessment.survey(design, model)
+    if current.passes or current.severity() < least_severity {
+      best = additions
+      least_severity = current.severity()
+    }
+
+    left = total_risk(current)
+    idle_rounds = if left < least_risk * useful_share { 0 } else { idle_rounds + 1 }
+    least_risk = min(least_risk, left)
+  }
+
+  best
+}
+
+// Grows with the square of the excess, so that the worst spots come first. It jumps at the limit,
+// so that the last few volts are worth removing.
+fn risk(reading: Reading, limits: Limits) -> F64 {
+  if reading.is_within(limits) { 0.0 } else { (reading.severity(limits) - 0.95).powi(2) }
+}
+
+fn total_risk(current: Assessment) -> F64 {
+  current.readings.sum(reading => risk(reading, current.design.limits))
+}
+
+// A reading that stands for `weight` others.
+data Watched { reading: Reading, weight: F64 }
+
+// Watches the worst spots, and an even share of the other readings that are over their limits.
+fn watch(over: [Reading], spots: [Reading], limits: Limits) -> List<Watched> {
+  ranked = over.sorted_by(reading => -reading.severity(limits))
+  var watched = spots.map(reading => Watched { reading, weight: 1.0 })
+  for group in ranked.chunks(ranked.size.ceil_div(watched_readings)) {
+    watched.push(Watched { reading: group[group.size / 2], weight: F64(group.size) })
+  }
+
+  watched
+}
+
+// A solved site. Its risk is that of the watched readings, plus the harm that this round has done.
+data Trial { model: Model, field: Field, risk: F64, harm: F64 = 0.0 }
+
+// Returns none if the site can't be solved with the proposal in it.
+fn Trial.adding(self, proposal: Proposal, watched: [Watched], design: Design) -> Trial? {
+  var model = @model
+  model.add(proposal, List.filled(proposal.size, grid)) catch _ { return none }
+  field = model.solve(design.resistivity, design.fault_current) catch _ { return none }
+
+  // New copper makes steps of its own. They count against it where they're worse than before.
+  var harm = @harm
+  for conductor in proposal {
+    for probe in sampling.steps_beside(conductor, design.sample_spacing) {
+      after = risk(measure(field, probe), design.limits)
+      if after > 0.0 {
+        harm += max(after - risk(measure(@field, probe), design.limits), 0.0)
+      }
+    }
+  }
+
+  left = watched.sum(each => each.weight * risk(measure(field, each.reading.probe), design.limits))
+  Trial { model, field, risk: left + harm, harm }
+}
+
+// The risk that's removed for each metre of copper.
+fn worth(proposal: Proposal, before: Trial, after: Trial) -> F64 {
+  (before.risk - after.risk) / proposal.sum(conductor => conductor.length() + metres_per_joint)
+}
+
+// Returns the model with this round's copper in it, or none if nothing helps.
+fn add_round(edit additions: Additions, current: Assessment) -> Model? {
+  claim identical(additions.design, old additions.design)
+
+  design = current.design
+  over = current.readings.filter(reading => not reading.is_within(design.limits))
+  spots = worst_spots(touches(over), spots_per_round, reading => reading.volts)
+    + worst_spots(steps(over), spots_per_round, reading => reading.volts)
+  var ideas = List<Proposal>()
+  for spot in spots {
+    for proposal in proposals.near(spot.probe, additions) { ideas.push_unique(proposal) }
+  }
+
+  watched = watch(over, spots, design.limits)
+  start = Trial {
+    model: current.model,
+    field: current.field,
+    risk: watched.sum(each => each.weight * risk(each.reading, design.limits)),
+  }
+
+  ranked = parallel
+    .map(ideas, proposal => {
+      start.adding(proposal, watched, design)
+        .map(after => (worth(proposal, start, after), proposal))
+    })
+    .filter_map(tried => tried)
+    .sorted_by(((value, _)) => -value)
+
+  // Each proposal is tried again on top of those that were kept, which may have done its job.
+  (best_worth, _) = try ranked.first()
+  var trial = copy start, kept = 0
+  for (first_worth, proposal) in ranked {
+    if first_worth <= max(best_worth / 2.0, 0.0) or kept == kept_per_round { break }
+    if not proposals.is_sensible(proposal, additions) { continue }
+    after = trial.adding(proposal, watched, design) else continue
+    if worth(proposal, trial, after) <= best_worth / 2.0 { continue }
+
+    for conductor in proposal {
+      if not additions.add(conductor) { panic("a sensible proposal is accepted") }
+    }
+
+    trial = after
+    kept += 1
+  }
+
+  if kept == 0 { none } else { trial.model }
+}
