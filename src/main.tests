@@ -50,6 +50,22 @@ test "copper is added until the design passes, and can be pasted into it" with s
   })
 }
 
+test "the materials list counts the rods that were taken from stock" with scenarios {
+  cramped = site.replace("-4,-4 14,-4 14,14 -4,14", "0,0 10,0 10,10 0,10")
+  with_design(
+    cramped.replace("touch-limit 600", "touch-limit 50") + "stock 3 rods length 6 diameter 16",
+    () => {
+      result = run_command("site")
+      expect result.exit_code == 1
+
+      lines = result.stdout.lines().map(line => line.words().list().join(" "))
+      expect lines.count(line => line.starts_with("rod ")) == 3
+      expect lines.has("Rod, 16 mm × 6 m 0 3 3") and lines.has("Rods used from stock: 3 of 3")
+      expect lines.any(line => line.starts_with("Wire, 10 mm 40.0 m "))
+    },
+  )
+}
+
 test "a pipe that passes under the grid is listed, until it's bonded" with scenarios {
   with_design(site + pipe, () => {
     expect run_command("site").stdout

@@ -7,12 +7,18 @@ import ./plan { Spot }
 import ./safety { Probe, Reading, steps, touches, worst_spots }
 import ./sampling
 import ./bonding
+import ./materials
 
 pub fn text(outcome: Outcome) -> Text {
   site = outcome.finished
-  [figures(outcome), unbonded_metal(site), added_copper(outcome), worst(site), verdict(site)].join(
-    "\n"
-  )
+  [
+    figures(outcome),
+    unbonded_metal(site),
+    added_copper(outcome),
+    materials_list(outcome),
+    worst(site),
+    verdict(site),
+  ].join("\n")
 }
 
 fn section(title: Str, body: Str) -> Text {
@@ -71,6 +77,25 @@ fn add_column(edit rows: [List<Text>], title: Str, site: Assessment) {
 fn added_copper(outcome: Outcome) -> Text {
   lines = outcome.added.map(conductor => conductor_text(conductor))
   section("Added copper", if lines.is_empty() { "none" } else { lines.join("\n") })
+}
+
+fn materials_list(outcome: Outcome) -> Text {
+  design = outcome.drawn.design
+  var rows: List<List<Text>> = [["", "drawn", "added", "total"]]
+  for entry in materials.list(design.conductors, outcome.added) {
+    amounts = [entry.amount.drawn, entry.amount.added, entry.amount.drawn + entry.amount.added]
+    rows.push(match entry.item {
+      :wire(mm) => ["Wire, {mm} mm"] + amounts.map(metres => "{metres.to_fixed(1)} m")
+      :rod(mm, metres) => ["Rod, {mm} mm × {metres} m"] + amounts.map(count => "{count}")
+    })
+  }
+
+  (drawn, added) = (materials.mass(design.conductors), materials.mass(outcome.added))
+  rows.push(["As solid copper"] + [drawn, added, drawn + added].map(kg => "{kg.to_fixed(0)} kg"))
+
+  used = outcome.added.count(conductor => conductor.kind == :rod)
+  stock = "Rods used from stock: {used} of {design.rods_in_stock()}"
+  section("Materials", format_table(rows, [:left, :right, :right, :right]) + stock)
 }
 
 fn unbonded_metal(site: Assessment) -> Text {
