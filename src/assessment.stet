@@ -3,6 +3,7 @@ import ./bonding { grid }
 import ./conductor { Conductor }
 import ./design { Design }
 import ./plan { Outline, Point }
+import ./raster { Area }
 import ./safety { Reading, all_within }
 import ./sampling
 import ./solver { Field, Model }
@@ -36,6 +37,16 @@ pub fn survey(design: Design, take model: Model) -> Assessment {
   field = model.solve(design.resistivity, design.fault_current)
   readings = sampling.readings(model, field, yards(design), design.sample_spacing)
   Assessment { design, model, field, passes: safety.passes(readings, design.limits), readings }
+}
+
+// The ground that a map shows.
+pub fn Assessment.area(self) -> Area {
+  corners = yards(@design).flat_map(yard => yard.corners.map(corner => corner.spot()))
+  Area.around(corners + @model.conductors.flat_map(conductor => conductor.ends()), sampling.margin)
+}
+
+pub fn Assessment.over_limit(self) -> List<Reading> {
+  @readings.filter(reading => not reading.is_within(@design.limits))
 }
 
 // The worst reading, as a multiple of its limit.

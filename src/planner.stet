@@ -112,7 +112,7 @@ fn add_round(edit additions: Additions, current: Assessment) -> Model? {
   claim identical(additions.design, old additions.design)
 
   design = current.design
-  over = current.readings.filter(reading => not reading.is_within(design.limits))
+  over = current.over_limit()
   spots = worst_spots(touches(over), spots_per_round, reading => reading.volts)
     + worst_spots(steps(over), spots_per_round, reading => reading.volts)
   var ideas = List<Proposal>()

@@ -46,6 +46,12 @@ pub fn Raster.spot(self, column: Int, row: Int) -> Spot {
   @origin + vec2(F64(column), F64(row)) * @spacing
 }
 
+// Returns the column and the row.
+pub fn Raster.nearest_cell(self, spot: Spot) -> (Int, Int) {
+  cells = ((spot - @origin) / @spacing).map(count => count.round())
+  (cells.x.to_int_clamped(0, @columns - 1), cells.y.to_int_clamped(0, @rows - 1))
+}
+
 pub fn Raster.at(self, column: Int, row: Int) -> F64 { @volts[row * @columns + column] }
 
 // The direction in which the voltage falls fastest, or east where it's flat.

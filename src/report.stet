@@ -8,11 +8,13 @@ import ./safety { Probe, Reading, steps, touches, worst_spots }
 import ./sampling
 import ./bonding
 import ./materials
+import ./text_map
 
 pub fn text(outcome: Outcome) -> Text {
   site = outcome.finished
   [
     figures(outcome),
+    section("Surface voltage", text_map.draw(site)),
     unbonded_metal(site),
     added_copper(outcome),
     materials_list(outcome),
@@ -142,6 +144,6 @@ fn verdict(site: Assessment) -> Text {
     return "PASS: all {total} sampled steps and touches are within their limits.\n"
   }
 
-  over = site.readings.count(reading => not reading.is_within(site.design.limits))
+  over = site.over_limit().size
   "FAIL: {over.with_commas()} of {total} sampled steps and touches are over their limits.\n"
 }
