@@ -11,11 +11,13 @@ import ./outcome { Outcome }
 import ./report
 import ./sampling { TooManySamples }
 import ./solver { Crowded }
+import ./picture
 
 // Solves a buried grid, and adds copper where step or touch voltages are too high.
 data Options {
   design: cli.File,  // the design file
   check: Bool,       // judge the design as it's drawn, and add nothing
+  svg: cli.File?,    // save a picture of the surface voltage
 }
 
 Options is cli.Cli { design as "DESIGN" }
@@ -39,9 +41,21 @@ fn solve(design: Design, may_add: Bool) -> Outcome {
   }
 }
 
+fn save(file: cli.File, text: Str) {
+  io.save_or_print(file.path(), add => add(text)) catch e { fail Failure.output_lost("{e}") }
+}
+
+fn refuse_to_overwrite(design: cli.File, output: cli.File?) {
+  file = output else return
+  is_design = io.is_same_file(design.path(), file.path()) catch e { fail Failure.refused("{e}") }
+  if is_design { fail Failure.refused("an output would overwrite the design") }
+}
+
 // Returns whether the design passes.
 fn run(options: Options) -> Bool {
+  refuse_to_overwrite(options.design, options.svg)
   solved = solve(read_design(options.design), not options.check)
+  if options.svg is some(file) { save(file, picture.draw(solved)) }
   io.with_stdout(add => add(report.text(solved))) catch e { fail Failure.output_lost("{e}") }
   solved.finished.passes
 }

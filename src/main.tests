@@ -76,6 +76,28 @@ test "a pipe that passes under the grid is listed, until it's bonded" with scena
   })
 }
 
+test "the picture shows drawn, added and loose metal, each in its colour" with scenarios {
+  with_design(site.replace("touch-limit 600", "touch-limit 400") + pipe, () => {
+    expect run_command("site --svg map.svg").exit_code == 0
+
+    svg = read_file("map.svg") else panic("it wasn't saved")
+    expect svg.starts_with("<svg ") and svg.contains("The design passes.")
+    lines = svg.split('<').filter(tag => tag.starts_with("line "))
+    expect lines.count(tag => tag.contains("#222222")) == 4
+    expect lines.count(tag => tag.contains("#b020d0")) == 1
+    expect lines.any(tag => tag.contains("#e8590c"))
+  })
+}
+
+test "an output can't replace the design, and one that's lost exits with 3" with scenarios {
+  with_design(site, () => {
+    expect run_command("site --svg ./site")
+      == CommandResult { exit_code: 2, stderr: "earthgrid: an output would overwrite the design\n" }
+    expect read_file("site") == site
+    expect run_command("site --svg missing/map.svg").exit_code == 3
+  })
+}
+
 test "what can't be read or solved exits with 2" with scenarios {
   with_design(site + "soil 5", () => {
     expect run_command("site")

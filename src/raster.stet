@@ -19,6 +19,11 @@ pub fn Area.around(spots: [Spot], margin: F64) -> Area {
 
 pub fn Area.extent(self) -> Spot { @high - @low }
 
+pub fn Area.description(self) -> Text {
+  (low, high) = (@low.map(metres => metres.round_to(1)), @high.map(metres => metres.round_to(1)))
+  "x runs from {low.x} to {high.x} m, and y up from {low.y} to {high.y} m."
+}
+
 // `volts` has the southern row first. `origin` is the middle of the south-western cell.
 pub data Raster { origin: Spot, spacing: F64, columns: Size, rows: Size, volts: List<F64> }
 

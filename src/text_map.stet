@@ -25,7 +25,7 @@ pub fn draw(site: Assessment) -> Text {
 
   north_first = lines.reversed().map(line => line.utf8_lossy() + "\n").join("")
   north_first + """
-    x runs from {area.low.x.round_to(1)} to {area.high.x.round_to(1)} m, and y up from {area.low.y.round_to(1)} to {area.high.y.round_to(1)} m.
+    {area.description()}
     A digit is tenths of the voltage rise, and ! marks a reading over its limit.
     """
 }
