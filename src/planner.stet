@@ -4,7 +4,7 @@ import parallel
 import ./additions { Additions }
 import ./assessment { Assessment }
 import ./bonding { grid }
-import ./design { Design, Limits }
+import ./design { Design, Limits, Quantity }
 import ./proposals { Proposal }
 import ./safety { Reading, measure, steps, touches, worst_spots }
 import ./sampling
@@ -17,8 +17,11 @@ const kept_per_round = 12
 // Proposals are compared on about this many of the readings that are over their limits.
 const watched_readings = 300
 
+// Near the end of a wire the peak is well above the sampled steps, so any this severe is followed.
+const worth_climbing = 0.7
+
 // Digging in and welding a conductor costs about as much as this many more metres of it.
-const metres_per_joint = 3.0
+const metres_per_joint = 12.0
 
 // How many rounds in a row may fail to help before the planner gives up. Close to the limits,
 // mending one spot often tips another over for a round or two, so it waits longer there.
@@ -39,8 +42,10 @@ pub fn plan(drawn: Assessment) -> Additions {
   var best = additions, least_severity = drawn.severity()
   var least_risk = total_risk(drawn), idle_rounds = 0
   while not current.passes and idle_rounds < patience(least_severity) {
-    model = add_round(edit additions, current) else break
-    current = assessment.survey(design, model)
+    if add_round(edit additions, current, aim(design.limits, idle_rounds)) is some(model) {
+      current = assessment.survey(design, model)
+    }
+
     if current.passes or current.severity() < least_severity {
       best = additions
       least_severity = current.severity()
@@ -52,6 +57,16 @@ pub fn plan(drawn: Assessment) -> Additions {
   }
 
   best
+}
+
+// When rounds stop helping, aiming below the limits brings in the spots that are nearly over, and
+// favours copper that helps them all.
+fn aim(limits: Limits, idle_rounds: Int) -> Limits {
+  share = 1.0 - 0.02 * F64(idle_rounds)
+  Limits {
+    step: Quantity.of(limits.step * share) else limits.step,
+    touch: Quantity.of(limits.touch * share) else limits.touch,
+  }
 }
 
 // Grows with the square of the excess, so that the worst spots come first. It jumps at the limit,
@@ -82,7 +97,13 @@ fn watch(over: [Reading], spots: [Reading], limits: Limits) -> List<Watched> {
 data Trial { model: Model, field: Field, risk: F64, harm: F64 = 0.0 }
 
 // Returns none if the site can't be solved with the proposal in it.
-fn Trial.adding(self, proposal: Proposal, watched: [Watched], design: Design) -> Trial? {
+fn Trial.adding(
+  self,
+  proposal: Proposal,
+  watched: [Watched],
+  design: Design,
+  limits: Limits,
+) -> Trial? {
   var model = @model
   model.add(proposal, List.filled(proposal.size, grid)) catch _ { return none }
   field = model.solve(design.resistivity, design.fault_current) catch _ { return none }
@@ -90,15 +111,19 @@ fn Trial.adding(self, proposal: Proposal, watched: [Watched], design: Design) ->
   // New copper makes steps of its own. They count against it where they're worse than before.
   var harm = @harm
   for conductor in proposal {
-    for probe in sampling.steps_beside(conductor, design.sample_spacing) {
-      after = risk(measure(field, probe), design.limits)
-      if after > 0.0 {
-        harm += max(after - risk(measure(@field, probe), design.limits), 0.0)
-      }
+    var own =
+      sampling.steps_beside(conductor, design.sample_spacing).map(probe => measure(field, probe))
+    if own.max_by(reading => reading.volts) is some(worst)
+        and worst.severity(limits) > worth_climbing {
+      own.push(sampling.climb(field, worst, []))
+    }
+
+    for reading in own.filter(reading => not reading.is_within(limits)) {
+      harm += max(risk(reading, limits) - risk(measure(@field, reading.probe), limits), 0.0)
     }
   }
 
-  left = watched.sum(each => each.weight * risk(measure(field, each.reading.probe), design.limits))
+  left = watched.sum(each => each.weight * risk(measure(field, each.reading.probe), limits))
   Trial { model, field, risk: left + harm, harm }
 }
 
@@ -108,11 +133,11 @@ fn worth(proposal: Proposal, before: Trial, after: Trial) -> F64 {
 }
 
 // Returns the model with this round's copper in it, or none if nothing helps.
-fn add_round(edit additions: Additions, current: Assessment) -> Model? {
+fn add_round(edit additions: Additions, current: Assessment, limits: Limits) -> Model? {
   claim identical(additions.design, old additions.design)
 
   design = current.design
-  over = current.over_limit()
+  over = current.readings.filter(reading => not reading.is_within(limits))
   spots = worst_spots(touches(over), spots_per_round, reading => reading.volts)
     + worst_spots(steps(over), spots_per_round, reading => reading.volts)
   var ideas = List<Proposal>()
@@ -120,16 +145,16 @@ fn add_round(edit additions: Additions, current: Assessment) -> Model? {
     for proposal in proposals.near(spot.probe, additions) { ideas.push_unique(proposal) }
   }
 
-  watched = watch(over, spots, design.limits)
+  watched = watch(over, spots, limits)
   start = Trial {
     model: current.model,
     field: current.field,
-    risk: watched.sum(each => each.weight * risk(each.reading, design.limits)),
+    risk: watched.sum(each => each.weight * risk(each.reading, limits)),
   }
 
   ranked = parallel
     .map(ideas, proposal => {
-      start.adding(proposal, watched, design)
+      start.adding(proposal, watched, design, limits)
         .map(after => (worth(proposal, start, after), proposal))
     })
     .filter_map(tried => tried)
@@ -141,7 +166,7 @@ fn add_round(edit additions: Additions, current: Assessment) -> Model? {
   for (first_worth, proposal) in ranked {
     if first_worth <= max(best_worth / 2.0, 0.0) or kept == kept_per_round { break }
     if not proposals.is_sensible(proposal, additions) { continue }
-    after = trial.adding(proposal, watched, design) else continue
+    after = trial.adding(proposal, watched, design, limits) else continue
     if worth(proposal, trial, after) <= best_worth / 2.0 { continue }
 
     for conductor in proposal {

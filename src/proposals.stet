@@ -3,7 +3,7 @@ import vectors { Vec3, vec2 }
 import ./additions { Additions }
 import ./conductor { Conductor, Depth, Diameter, Place }
 import ./line { Position }
-import ./plan { Point, Spot, millimetres }
+import ./plan { Outline, Point, Spot, millimetres }
 import ./safety { Probe }
 import ./segment { shared_stretch }
 
@@ -23,6 +23,7 @@ const extra_depth = 700
 const distances_out = [0.0, 3.0, 7.0]
 const rod_offsets = [-4.5, -1.5, 1.5, 4.5]
 const shortest_wire = 0.5
+const wire_spacing = 0.75
 const rod_spacing = 1.0
 const round_position = 0.25
 
@@ -37,7 +38,8 @@ pub fn near(probe: Probe, additions: Additions) -> List<Proposal> {
   pattern = pattern_near(spot, additions.bonded)
   foot = nearest_place(Vec3.of(spot, plan.metres(pattern.depth)), grid)
   away = pattern.compass().max_by(way => way.dot(spot - foot.point.spot())) else panic("it has 8")
-  depths: List<Int> = if probe is :step(_, _) { [0, extra_depth] } else { [0] }
+  deeper = if probe is :step(_, _) { extra_depth } else { 0 }
+  laid = Pattern { ..pattern, depth: Depth.of(pattern.depth + deeper) else return [] }
 
   var found = rod_at(foot, pattern, additions)
   for heading in pattern.headings() {
@@ -55,19 +57,24 @@ pub fn near(probe: Probe, additions: Additions) -> List<Proposal> {
   for out in distances_out {
     exact = if out == 0.0 { spot } else { foot.point.spot() + away * out }
     aim = (exact / round_position).map(steps => steps.round()) * round_position
-    for deeper in depths {
-      laid = Pattern { ..pattern, depth: Depth.of(pattern.depth + deeper) else continue }
-      anchor = farthest(foot, aim, laid, additions)
-      spur = tie(anchor, laid, grid)
-      found.push(spur)
-      found.append(rod_at(anchor, laid, additions).map(rod => spur + rod))
-      for heading in laid.headings() {
-        found.append(wires_through(anchor, Pattern { ..laid, heading }, additions))
-      }
+    anchor = farthest(foot, aim, laid, additions)
+    spur = tie(anchor, laid, grid)
+    if is_outside(anchor, additions.bonded) { found.push(spur) }
+    found.append(rod_at(anchor, laid, additions).map(rod => spur + rod))
+    for heading in laid.headings() {
+      found.append(
+        wires_through(Place { ..anchor, depth: laid.depth }, Pattern { ..laid, heading }, additions)
+      )
     }
   }
 
   found.filter(proposal => is_sensible(proposal, additions))
+}
+
+// Inside the grid, a wire is laid right across a mesh, and isn't left with a loose end.
+fn is_outside(place: Place, drawn: [Conductor]) -> Bool {
+  hull = Outline.around(drawn.flat_map(metal => [metal.from.point, metal.to.point]))
+  not hull.covers(place.point, place.point)
 }
 
 // New wire copies the nearest level wire that the designer drew.
@@ -186,15 +193,25 @@ fn crossing(anchor: Place, heading: Spot, metal: Conductor) -> F64? {
   from.cross(to) / heading.cross(to - from)
 }
 
-// Returns whether `additions` accepts all of it, and it has no stub and no wire inside another.
+// Returns whether `additions` accepts all of it, and it has no stub and no wire that doubles
+// another.
 pub fn is_sensible(proposal: Proposal, additions: Additions) -> Bool {
   var trial = copy additions
   for conductor in proposal {
     shortest = if conductor.kind == :wire { shortest_wire } else { 0.0 }
     if conductor.length() < max(shortest, 2.0 * conductor.radius()) { return false }
-    if trial.grid().any(metal => shared_stretch(conductor, metal) is not none) { return false }
+    if trial.grid().any(metal => doubles(conductor, metal)) { return false }
     if not trial.add(conductor) { return false }
   }
 
   not proposal.is_empty()
+}
+
+// Returns whether a conductor lies inside other metal, or runs close beside it for a long way.
+fn doubles(conductor: Conductor, metal: Conductor) -> Bool {
+  if shared_stretch(conductor, metal) is not none { return true }
+
+  is_close =
+    [0.25, 0.75].all(along => metal.axis().distance(conductor.axis().at(along)) < wire_spacing)
+  is_close and conductor.length() > 4.0 * wire_spacing
 }

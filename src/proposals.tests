@@ -30,7 +30,17 @@ test "a spot outside the grid gets one side of a ring, tied to the grid" {
   expect for_touch(5, -1, site(roomy)).has([wire(5, 0, 5, -1), wire(-1, -1, 21, -1)])
 }
 
-test "a step also gets deeper wire" {
+test "a wire may have a loose end outside the grid, but not inside it" {
+  expect for_touch(5, -1, site(roomy)).has([wire(5, 0, 5, -3)])
+  expect not for_touch(5, 4, site(roomy)).has([wire(5, 0, 5, 4)])
+}
+
+test "no wire is laid close beside another" {
+  expect not for_touch(5, 0.5, site(roomy)).has([wire(0, 0.5, 10, 0.5)])
+  expect for_touch(5, 1, site(roomy)).has([wire(0, 1, 10, 1)])
+}
+
+test "a step gets deeper wire" {
   found = near(:step(vec2(5.0, 0.0), vec2(5.0, -1.0)), site(roomy))
   expect found.any(proposal => proposal.has(wire(-1, -1, 21, -1, depth: 1.2)))
 }

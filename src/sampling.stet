@@ -129,7 +129,7 @@ pub fn steps_beside(conductor: Conductor, spacing: F64) -> List<Probe> {
 }
 
 // Moves a probe for as long as that makes its reading worse, by ever smaller shifts.
-fn climb(field: Field, start: Reading, yards: [Outline]) -> Reading {
+pub fn climb(field: Field, start: Reading, yards: [Outline]) -> Reading {
   var worst = start
   for shift in [0.4, 0.2, 0.1, 0.05, 0.025] {
     for _ in 0..8 {
