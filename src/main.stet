@@ -12,12 +12,14 @@ import ./report
 import ./sampling { TooManySamples }
 import ./solver { Crowded }
 import ./picture
+import ./leakage
 
 // Solves a buried grid, and adds copper where step or touch voltages are too high.
 data Options {
-  design: cli.File,  // the design file
-  check: Bool,       // judge the design as it's drawn, and add nothing
-  svg: cli.File?,    // save a picture of the surface voltage
+  design: cli.File,    // the design file
+  check: Bool,         // judge the design as it's drawn, and add nothing
+  svg: cli.File?,      // save a picture of the surface voltage
+  leakage: cli.File?,  // save each segment's leakage as CSV
 }
 
 Options is cli.Cli { design as "DESIGN" }
@@ -45,17 +47,21 @@ fn save(file: cli.File, text: Str) {
   io.save_or_print(file.path(), add => add(text)) catch e { fail Failure.output_lost("{e}") }
 }
 
-fn refuse_to_overwrite(design: cli.File, output: cli.File?) {
-  file = output else return
-  is_design = io.is_same_file(design.path(), file.path()) catch e { fail Failure.refused("{e}") }
-  if is_design { fail Failure.refused("an output would overwrite the design") }
+fn refuse_if_same(first: cli.File?, second: cli.File?, message: Str) {
+  (some(a), some(b)) = (first, second) else return
+  is_same = io.is_same_file(a.path(), b.path()) catch e { fail Failure.refused("{e}") }
+  if is_same or a.text() == b.text() { fail Failure.refused(message) }
 }
 
 // Returns whether the design passes.
 fn run(options: Options) -> Bool {
-  refuse_to_overwrite(options.design, options.svg)
+  refuse_if_same(options.design, options.svg, "an output would overwrite the design")
+  refuse_if_same(options.design, options.leakage, "an output would overwrite the design")
+  refuse_if_same(options.svg, options.leakage, "both outputs are the same file")
+
   solved = solve(read_design(options.design), not options.check)
   if options.svg is some(file) { save(file, picture.draw(solved)) }
+  if options.leakage is some(file) { save(file, leakage.csv(solved.finished)) }
   io.with_stdout(add => add(report.text(solved))) catch e { fail Failure.output_lost("{e}") }
   solved.finished.passes
 }

@@ -89,10 +89,28 @@ test "the picture shows drawn, added and loose metal, each in its colour" with s
   })
 }
 
+test "the leakages add up to the fault current, and the loose pipe's to nothing" with scenarios {
+  with_design(site.replace("touch-limit 600", "touch-limit 400") + pipe, () => {
+    expect run_command("site --leakage out.csv").exit_code == 0
+
+    csv = read_file("out.csv") else panic("it wasn't saved")
+    var totals = Map<Text, F64>()
+    for row in csv.lines()[1..] {
+      [line, bonded, .., amperes] = row.split(',').list() else panic("a short row")
+      totals.get_or_insert("{line} {bonded}", 0.0) += amperes.to_float() else panic("no number")
+    }
+
+    expect totals.keys() == ["6 true", "7 false", "added true"]
+    expect totals.values()[1].is_near(0.0, 1e-4) and totals.values().sum().is_near(200.0, 1e-3)
+  })
+}
+
 test "an output can't replace the design, and one that's lost exits with 3" with scenarios {
   with_design(site, () => {
     expect run_command("site --svg ./site")
       == CommandResult { exit_code: 2, stderr: "earthgrid: an output would overwrite the design\n" }
+    expect run_command("site --leakage site").exit_code == 2
+    expect run_command("site --leakage out --svg out").exit_code == 2
     expect read_file("site") == site
     expect run_command("site --svg missing/map.svg").exit_code == 3
   })
