@@ -10,21 +10,25 @@ pub type Additions {
   pub readonly design: Design,
   pub readonly conductors: List<Conductor>,
   pub readonly bonded: List<Conductor>,  // as drawn
-  pub readonly loose: List<Conductor>,
+  pub readonly loose: List<Size>,        // indexes into the design's conductors
 }
   claim every added in @conductors { @design.property.covers(added.from.point, added.to.point) }
   claim @conductors.count(added => added.kind == :rod) <= (@design.stock?.rods else 0)
-  claim every added in @conductors {
-    every metal in @loose { added.clearance(metal) >= 0.3 }
+  claim every index in 0..@design.conductors.size {
+    @loose.has(index) or bonding.joined_to(@design.conductors, @design.feed).has(index)
+  }
+  claim every index in @loose {
+    index < @design.conductors.size
+      and every added in @conductors { added.clearance(@design.conductors[index]) >= 0.3 }
   }
 
 pub fn Additions.new(design: Design) -> Additions {
   claim identical(result.design, design) and result.conductors.is_empty()
 
   joined = bonding.joined_to(design.conductors, design.feed)
-  var bonded = List<Conductor>(), loose = List<Conductor>()
+  var bonded = List<Conductor>(), loose = List<Size>()
   for index, conductor in design.conductors {
-    if joined.has(index) { bonded.push(conductor) } else { loose.push(conductor) }
+    if joined.has(index) { bonded.push(conductor) } else { loose.push(index) }
   }
 
   Additions { design, conductors: [], bonded, loose }
@@ -37,7 +41,7 @@ pub fn Additions.rods_used(self) -> Size { @conductors.count(added => added.kind
 
 pub fn Additions.has_room_for(self, conductor: Conductor) -> Bool {
   @design.property.covers(conductor.from.point, conductor.to.point)
-    and @loose.all(metal => conductor.clearance(metal) >= keep_clear)
+    and @loose.all(index => conductor.clearance(@design.conductors[index]) >= keep_clear)
 }
 
 // Returns false, and adds nothing, unless the conductor is allowed and is joined to the grid.

@@ -28,6 +28,15 @@ pub type Assessment {
 // Assesses the design with these conductors added to it. What's bonded is worked out from where the
 // metal is, and not from what anyone meant it to touch.
 pub fn assess(design: Design, added: [Conductor] = []) -> Assessment {
+  claim if succeeds { identical(result.design, design) }
+  claim if succeeds {
+    identical(result.model.conductors, design.conductors + added)
+  }
+
+  claim if succeeds {
+    result.model.groups == bonding.groups(design.conductors + added, design.feed)
+  }
+
   conductors = design.conductors + added
   groups = bonding.groups(conductors, design.feed)
   survey(design, Model.new(conductors, groups, design.segment_length))

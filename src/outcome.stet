@@ -3,11 +3,40 @@ import ./assessment { Assessment, assess }
 import ./conductor { Conductor }
 import ./design { Design }
 import ./planner
+import ./safety
+import ./bonding
 
 pub data Outcome { drawn: Assessment, added: List<Conductor>, finished: Assessment }
 
 // The finished grid is solved afresh, so its verdict relies on nothing that the planner worked out.
 pub fn solve(design: Design, may_add: Bool) -> Outcome {
+  claim if succeeds {
+    result.finished.passes == safety.all_within(result.finished.readings, design.limits)
+  }
+
+  claim if succeeds {
+    every added in result.added { design.property.covers(added.from.point, added.to.point) }
+  }
+
+  claim if succeeds {
+    result.added.count(added => added.kind == :rod) <= (design.stock?.rods else 0)
+  }
+
+  // Nothing that's added comes near metal that the designer left unconnected.
+  claim if succeeds {
+    every index in 0..design.conductors.size {
+      bonding.joined_to(design.conductors, design.feed).has(index)
+        or every added in result.added { added.clearance(design.conductors[index]) >= 0.3 }
+    }
+  }
+
+  // The verdict is about just the metal that's reported.
+  claim if succeeds {
+    identical(result.finished.model.conductors, design.conductors + result.added)
+  }
+
+  claim if succeeds and (result.drawn.passes or not may_add) { result.added.is_empty() }
+
   drawn = assess(design)
   added: List<Conductor> = if may_add { planner.plan(drawn).conductors } else { [] }
   finished = if added.is_empty() { drawn } else { assess(design, added) }

@@ -32,6 +32,8 @@ pub fn Model.new(conductors: [Conductor], groups: [Size], segment_length: F64) -
 // A model whose `add` has failed can't be used again.
 pub fn Model.add(edit self, conductors: [Conductor], groups: [Size]) {
   require conductors.size == groups.size
+  claim if succeeds { identical(@conductors, old @conductors + conductors) }
+  claim if succeeds { @groups == old @groups + groups }
 
   first = @segments.size
   for index, conductor in conductors {
