@@ -130,6 +130,16 @@ test "what can't be read or solved exits with 2" with scenarios {
   })
 }
 
+test "a bundle of wires that lie inside one another is refused, and isn't guessed at"
+    with scenarios {
+  bundle = List.filled_by(41, k => "wire 0,0,0.5 20,{F64(k * 6) / 1000.0},0.5 diameter 10\n")
+  with_design(site + bundle.join(""), () => {
+    result = run_command("site --check")
+    expect result.exit_code == 2 and result.stdout == ""
+    expect result.stderr.ends_with(": this lies inside other metal, and can't be solved\n")
+  })
+}
+
 test "a reader that goes away ends the tool with 141" with scenarios {
   with_design(site, () => {
     process = start_command("site")
