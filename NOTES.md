@@ -26,3 +26,20 @@ SPEC.md is a brief, so these were decided here. The owner may want them otherwis
 5. The voltages are those of the physics: all the fault current leaves through the grid, and
    unconnected metal gives back as much as it picks up.
 6. The added copper never leaves the worst spot worse than the designer had it.
+
+## Other rules
+- A touch is the whole difference between the metal's voltage and the ground's at the feet.
+- Steps are sampled over the grid and the yards, for 5 m around them, and beside all other metal,
+  whether or not that's on the property.
+- The property's boundary counts as inside, and a conductor is judged by its centre line. Drawn
+  metal may lie outside.
+- Positions are rounded to the millimetre. Printed voltages are rounded up.
+- New wire takes the diameter and depth of the nearest level wire that was drawn, and is laid at
+  least 0.3 m deep. With no such wire, it's 10.5 mm at 0.5 m. Wire for a step goes 0.7 m deeper.
+- A new rod stands at least 1 m from any other rod of the grid.
+- If no additions pass, those that left the worst reading lowest are reported, and the design fails.
+- Where a conductor runs inside an earlier one, only the earlier one leaks. Both are in the
+  materials list.
+- A design is refused if it needs over 50,000 segments or 20 million sample points, since either
+  takes about 10 GB. So is a bundle of conductors that lie too much inside one another to solve.
+- An output that names the design file is refused.
