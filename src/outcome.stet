@@ -30,9 +30,13 @@ pub fn solve(design: Design, may_add: Bool) -> Outcome {
     }
   }
 
-  // The verdict is about just the metal that's reported.
+  // The verdict is about just the metal that's reported, bonded only where it's joined.
   claim if succeeds {
     identical(result.finished.model.conductors, design.conductors + result.added)
+  }
+
+  claim if succeeds {
+    result.finished.model.groups == bonding.groups(design.conductors + result.added, design.feed)
   }
 
   claim if succeeds and (result.drawn.passes or not may_add) { result.added.is_empty() }
