@@ -7,12 +7,12 @@ import io
 import system
 import ./design { Design }
 import ./design_file { Invalid }
+import ./leakage
 import ./outcome { Outcome }
+import ./picture
 import ./report
 import ./sampling { TooManySamples }
 import ./solver { Crowded }
-import ./picture
-import ./leakage
 
 // Solves a buried grid, and adds copper where step or touch voltages are too high.
 data Options {

@@ -1,10 +1,10 @@
 // The whole job, from a design to the finished grid.
 import ./assessment { Assessment, assess }
+import ./bonding
 import ./conductor { Conductor }
 import ./design { Design }
 import ./planner
 import ./safety
-import ./bonding
 
 pub data Outcome { drawn: Assessment, added: List<Conductor>, finished: Assessment }
 

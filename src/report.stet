@@ -1,13 +1,13 @@
 // The text that the command prints.
 import unicode { Align, format_table }
 import ./assessment { Assessment }
+import ./bonding
+import ./materials
 import ./notation { conductor_text, point_text }
 import ./outcome { Outcome }
 import ./plan { Spot }
 import ./safety { Probe, Reading, steps, touches, worst_spots }
 import ./sampling
-import ./bonding
-import ./materials
 import ./text_map
 
 pub fn text(outcome: Outcome) -> Text {
