@@ -1,0 +1,136 @@
+// These tests hold the samples against the ground that NOTES.md describes. They say where that is
+// by its coordinates, so that they share no geometry with the code.
+import vectors { vec2 }
+import ./design_file
+import ./plan { Spot }
+import ./fixtures
+
+fn site(lines: Str) -> Assessment {
+  assess(design_file.parse("""
+    soil 100
+    fault 100 at 0,0,0.5
+    step-limit 900
+    touch-limit 900
+    property 0,0 4,0 0,4
+    mesh 0,0 4,4 depth 0.5 wires 2 by 2 diameter 10
+    {lines}
+    """))
+}
+
+fn Assessment.step_spots(self) -> List<Spot> {
+  safety.steps(@readings).map(reading => reading.probe.spot())
+}
+
+fn Assessment.touch_spots(self, group: Size) -> List<Spot> {
+  touches = @readings.filter(reading => reading.probe is :touch(_, metal) and metal == group)
+  touches.map(reading => reading.probe.spot())
+}
+
+// A rectangle of ground, which may be just a line or a point.
+data Patch { west: F64, south: F64, east: F64, north: F64 }
+
+fn patch(west: F64, south: F64, east: F64, north: F64) -> Patch {
+  Patch { west, south, east, north }
+}
+
+fn Patch.yard_line(self) -> Text {
+  "yard {@west},{@south} {@east},{@south} {@east},{@north} {@west},{@north}\n"
+}
+
+fn Patch.distance(self, spot: Spot) -> F64 {
+  (spot.x - spot.x.clamp(@west, @east)).hypot(spot.y - spot.y.clamp(@south, @north))
+}
+
+// Spots all over the patch, and for `margin` metres around it.
+fn Patch.spots(self, margin: F64) -> List<Spot> {
+  low = vec2(@west - margin, @south - margin)
+  extent = vec2(@east + margin, @north + margin) - low
+  List.filled_by(24 * 24, k => low + vec2(extent.x * F64(k % 24), extent.y * F64(k / 24)) / 23.0)
+}
+
+fn Patch.spots_within(self, reach: F64) -> List<Spot> {
+  @spots(reach).filter(spot => @distance(spot) <= reach + 1e-9)
+}
+
+// The farthest that any of the wanted spots is from a sample.
+fn widest_gap(wanted: [Spot], samples: [Spot]) -> F64 {
+  gaps = wanted.map(spot => samples.map(each => (each - spot).length()).min() else F64.infinity())
+  gaps.max() else panic("no spots are wanted")
+}
+
+// A touch is within reach of a yard or of metal, and each spot within reach has one nearby.
+fn expect_touches(samples: [Spot], patches: [Patch], reach: F64, gap: F64) {
+  expect samples.all(spot => patches.any(each => each.distance(spot) <= reach + 0.001))
+  for each in patches { expect widest_gap(each.spots_within(reach), samples) <= gap }
+}
+
+type Offset = Int where -40 <= it <= 40
+type Side = Int where 1 <= it <= 25
+
+// In steps of 30 cm, so that most sides are off the lattice.
+data Plot { x: Offset, y: Offset, width: Side, height: Side }
+type Plots = List<Plot> where 1 <= it.size <= 3
+
+fn Plot.patch(self) -> Patch {
+  patch(F64(@x) * 0.3, F64(@y) * 0.3, F64(@x + @width) * 0.3, F64(@y + @height) * 0.3)
+}
+
+// No point of a square is farther from a corner than 0.71 of its side.
+test "touches cover every yard and its reach, and steps go 5 m beyond" (plots: Plots) {
+  yards = plots.map(plot => plot.patch())
+  found = site(yards.map(yard => yard.yard_line()).join(""))
+  expect_touches(found.touch_spots(grid), yards, 1.0, 1.0)
+  for each in yards + [patch(0, 0, 4, 4)] {
+    expect widest_gap(each.spots(5.0), found.step_spots()) <= 0.71
+  }
+}
+
+test "a yard far from the grid fails the design, wherever it's listed" {
+  (near, far) = ("yard 0,0 4,0 4,4 0,4\n", "yard 30,0 40,0 40,10 30,10\n")
+  expect site(near).passes
+
+  found = site(each(near + far, far + near))
+  expect not found.passes
+  expect_touches(found.touch_spots(grid), [patch(0, 0, 4, 4), patch(30, 0, 40, 10)], 1.0, 0.71)
+}
+
+test "with no yard, touches cover the bonded metal's hull, and added copper doesn't widen it" {
+  drawn = site("metal 9,0,1 9,4,1 diameter 50")
+  found = assess(drawn.design, [fixtures.wire(0, 0, -9, 0)])
+  expect_touches(found.touch_spots(grid), [patch(0, 0, 4, 4)], 1.0, 0.71)
+  expect widest_gap(patch(-9, 0, 4, 4).spots(5.0), found.step_spots()) <= 0.71
+}
+
+test "the samples are as close as `sample` says" {
+  spacing = each(0.25, 0.5, 2.0)
+  found = site("sample {spacing}\nmetal 20,0,1 20,8,1 diameter 50")
+  expect widest_gap(patch(0, 0, 4, 4).spots(5.0), found.step_spots()) <= 0.71 * spacing
+  expect widest_gap(patch(0, 0, 4, 4).spots(0.0), found.touch_spots(grid)) <= 0.71 * spacing
+  expect widest_gap(patch(0, -1, 4, -1).spots(0.0), found.touch_spots(grid)) <= 0.5 * spacing
+
+  // Beside a pipe that's 1 m deep, the worst steps begin about 0.62 m out.
+  for x in [19.38, 20.62] {
+    expect widest_gap(patch(x, 0, x, 8).spots(0.0), found.step_spots()) <= 0.51 * spacing
+  }
+}
+
+// Each is 20 mm thick, and shows above the ground from x = 20 to `east`.
+table Exposed | places: Str           | east: F64 {
+  post        | "20,0,0 20,0,1"       | 20.0
+  rail        | "20,0,0 28,0,0"       | 28.0
+  sunken_rail | "28,0,0.01 20,0,0.01" | 28.0
+  dipping     | "20,0,0 28,0,0.02"    | 24.0
+  rising      | "28,0,0.04 20,0,0"    | 22.0
+}
+
+test "metal can be touched all along the part that shows, at its own voltage" {
+  metal = each(Exposed.all)
+  found = site("metal {metal.places} diameter 20")
+  expect_touches(found.touch_spots(1), [patch(20, 0, metal.east, 0)], 1.0, 0.75)
+}
+
+test "a rail that's bonded is touched at the grid's voltage, and one that's buried can't be" {
+  rail = "yard 0,0 4,0 4,4 0,4\nwire 4,0,0.5 20,0,0.5 20,0,0 28,0,0 diameter 20"
+  expect_touches(site(rail).touch_spots(grid), [patch(0, 0, 4, 4), patch(20, 0, 28, 0)], 1.0, 0.75)
+  expect site("metal 20,0,0.011 28,0,0.011 diameter 20").touch_spots(1).is_empty()
+}
