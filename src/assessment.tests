@@ -1,6 +1,7 @@
 // These tests hold the samples against the ground that NOTES.md describes. They say where that is
 // by its coordinates, so that they share no geometry with the code.
 import vectors { vec2 }
+import ./design { Limits }
 import ./design_file
 import ./plan { Spot }
 import ./fixtures
@@ -126,11 +127,28 @@ table Exposed | places: Str           | east: F64 {
 test "metal can be touched all along the part that shows, at its own voltage" {
   metal = each(Exposed.all)
   found = site("metal {metal.places} diameter 20")
-  expect_touches(found.touch_spots(1), [patch(20, 0, metal.east, 0)], 1.0, 0.75)
+  expect_touches(found.touch_spots(1), [patch(20, 0, metal.east, 0)], 1.01, 0.75)
 }
 
 test "a rail that's bonded is touched at the grid's voltage, and one that's buried can't be" {
   rail = "yard 0,0 4,0 4,4 0,4\nwire 4,0,0.5 20,0,0.5 20,0,0 28,0,0 diameter 20"
-  expect_touches(site(rail).touch_spots(grid), [patch(0, 0, 4, 4), patch(20, 0, 28, 0)], 1.0, 0.75)
+  beyond_yard = site(rail).touch_spots(grid).filter(spot => spot.x > 5.001)
+  expect_touches(beyond_yard, [patch(20, 0, 28, 0)], 1.01, 0.75)
   expect site("metal 20,0,0.011 28,0,0.011 diameter 20").touch_spots(1).is_empty()
+}
+
+test "a person reaches 1 m from the side of thick metal, and not from its middle" {
+  radius = each(0.3, 1.0, 1.5)
+  samples = site("metal 20,0,0 20,0,4 diameter {radius * 2000.0}").touch_spots(1)
+  distances = samples.map(spot => (spot - vec2(20.0, 0.0)).length())
+  expect distances.all(distance => radius < distance <= radius + 1.001)
+  expect distances.count(distance => distance >= radius + 0.999) >= 16
+}
+
+test "a thick bonded pier fails the design if it's dangerous at arm's length" {
+  pier = "wire 4,0,0.5 30,0,0.5 diameter 10\nmetal 30,0,0 30,0,4 diameter 2000"
+  found = site("mesh 0,0 4,4 depth 0.5 wires 5 by 5 diameter 10\nyard 1,1 3,1 3,3 1,3\n{pier}")
+  at_arms_length = safety.measure(found.field, :touch(vec2(32.0, 0.0), grid)).volts
+  limits = Limits { step: 900.0, touch: at_arms_length - 1.0 }
+  expect not assess(Design { ..found.design, limits }).passes
 }

@@ -50,14 +50,15 @@ fn probes(model: Model, field: Field, yards: [Outline], spacing: F64) -> List<Pr
   for yard in yards {
     for index, corner in yard.corners {
       next = yard.corners[(index + 1) % yard.corners.size]
-      found.append(touches_beside(corner.spot(), next.spot(), grid, spacing))
+      found.append(touches_beside(corner.spot(), next.spot(), 0.0, grid, spacing))
     }
   }
 
   for index, conductor in model.conductors {
     found.append(steps_beside(conductor, spacing))
     if exposed_part(conductor) is some(part) {
-      found.append(touches_beside(part.from.xy(), part.to.xy(), model.groups[index], spacing))
+      (from, to) = (part.from.xy(), part.to.xy())
+      found.append(touches_beside(from, to, conductor.radius(), model.groups[index], spacing))
     }
   }
 
@@ -106,10 +107,11 @@ fn stances(from: Spot, to: Spot, spacing: F64) -> List<Stance> {
   found
 }
 
-fn touches_beside(from: Spot, to: Spot, group: Size, spacing: F64) -> List<Probe> {
+// A person reaches from the side of the metal, which is `radius` from the line.
+fn touches_beside(from: Spot, to: Spot, radius: F64, group: Size, spacing: F64) -> List<Probe> {
   var found = List<Probe>()
   for stance in stances(from, to, spacing) {
-    for distance in [reach / 2.0, reach] {
+    for distance in [radius + reach / 2.0, radius + reach] {
       found.push(:touch(from.mix(to, stance.fraction) + stance.facing * distance, group))
     }
   }
@@ -121,8 +123,9 @@ pub fn steps_beside(conductor: Conductor, spacing: F64) -> List<Probe> {
   downward = conductor.axis().downward()
   stances(downward.from.xy(), downward.to.xy(), spacing).map(stance => {
     // Beside a long wire at this depth, the worst step begins this far from right above it.
+    // Thickness spreads the voltage just as depth does.
     below = downward.at(stance.fraction)
-    lead = below.z.hypot(stride / 2.0) - stride / 2.0
+    lead = below.z.hypot(conductor.radius()).hypot(stride / 2.0) - stride / 2.0
     from = below.xy() + stance.facing * lead
     Probe.step(from, from + stance.facing * stride)
   })

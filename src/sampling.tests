@@ -83,7 +83,18 @@ test "a loose post is touched at its own voltage, and a buried pipe can't be tou
 
 test "bonded metal that comes up outside the yard is touched at the grid's voltage" {
   site = sampled(mesh(6, 2) + [wire(6, 0, 20, 0), rod(20, 0, 0, 1)], square(0, 6))
-  expect site.probes.has(:touch(vec2(21.0, 0.0), grid))
+  expect site.probes.has(:touch(vec2(21.008, 0.0), grid))
 }
 
 expect sampled(mesh(6, 2), square(0, 9000)) fails TooManySamples {}
+
+test "the steps beside a thick pipe are within 3% of the worst across it" {
+  (depth, diameter) = each((0.0, 3000.0), (1.0, 1500.0), (0.5, 10.0))
+  pipe = Conductor { ..wire(0, 0, 60, 0, depth), diameter }
+  field = Model.new([pipe], [grid], 2.0).solve(100.0, 100.0)
+  across = List.filled_by(100, k => vec2(30.0, F64(k) / 20.0))
+  searched = across.map(from => Probe.step(from, from + vec2(0.0, 1.0)))
+  beside = steps_beside(pipe, 1.0).filter(probe => probe.spot().x.is_near(30.0, 0.01))
+  found = Sampled { field, probes: beside }.worst(_ => true)
+  expect (found / Sampled { field, probes: searched }.worst(_ => true)).is_near(1.0, 0.03)
+}
