@@ -39,8 +39,8 @@ SPEC.md is a brief, so these were decided here. The owner may want them otherwis
   least 0.3 m deep. With no such wire, it's 10.5 mm at 0.5 m. Wire for a step goes 0.7 m deeper.
 - A new rod stands at least 1 m from any other rod of the grid.
 - If no additions pass, those that left the worst reading lowest are reported, and the design fails.
-- Where a conductor runs inside an earlier one, only the earlier one leaks. Both are in the
-  materials list.
+- Where a conductor runs inside another, only the thicker one leaks, or the earlier if they're
+  equally thick. Both are in the materials list.
 - A design is refused if it needs over 50,000 segments or 20 million sample points, since either
   takes about 10 GB. So is a bundle of conductors that lie too much inside one another to solve.
 - An output that names the design file is refused.

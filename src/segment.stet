@@ -10,27 +10,33 @@ import ./plan { Spot }
 // `conductor` is the index of the conductor that it was cut from.
 pub data Segment { conductor: Size, axis: Line, length: F64, radius: F64 }
 
-// Cuts a conductor into segments of at most `longest` metres. Any stretch that runs inside an
-// earlier conductor is left out, as where two meshes share a side, since it adds no surface.
-pub fn cut(conductor: Conductor, earlier: [Conductor], longest: F64) -> List<Segment> {
+// Cuts the conductor at `index` into segments of at most `longest` metres. Any stretch that runs
+// inside another is left out, as where two meshes share a side, since it adds no surface.
+pub fn cut(conductors: [Conductor], index: Size, longest: F64) -> List<Segment> {
+  conductor = conductors[index]
   radius = conductor.radius()
+
+  // Where two lie along each other, the thicker one leaks, or else the earlier.
+  outer = conductors[..index].filter(other => other.diameter >= conductor.diameter)
+    + conductors[index + 1..].filter(other => other.diameter > conductor.diameter)
+
   var segments = List<Segment>()
-  for stretch in bare_stretches(conductor, earlier) {
+  for stretch in bare_stretches(conductor, outer) {
     // The current is taken to be on the axis, which fails for a segment that's short and fat.
     pieces = stretch.length() / max(longest, 8.0 * radius)
     count = (pieces * (1.0 - 1e-6)).ceil().to_int() else panic("a length is finite")
     for k in 0..count {
       axis = stretch.part(F64(k) / F64(count), F64(k + 1) / F64(count))
-      segments.push(Segment { conductor: earlier.size, axis, length: axis.length(), radius })
+      segments.push(Segment { conductor: index, axis, length: axis.length(), radius })
     }
   }
 
   segments
 }
 
-fn bare_stretches(conductor: Conductor, earlier: [Conductor]) -> List<Line> {
+fn bare_stretches(conductor: Conductor, outer: [Conductor]) -> List<Line> {
   axis = conductor.axis()
-  var covered = earlier.filter_map(other => shared_stretch(conductor, other))
+  var covered = outer.filter_map(other => shared_stretch(conductor, other))
   if covered.is_empty() { return [axis] }
 
   covered.sort_by(((start, _)) => start)
@@ -45,6 +51,11 @@ fn bare_stretches(conductor: Conductor, earlier: [Conductor]) -> List<Line> {
   }
 
   stretches
+}
+
+// Returns whether a conductor takes over some of the leakage of one that was drawn before it.
+pub fn hides(later: Conductor, earlier: Conductor) -> Bool {
+  later.diameter > earlier.diameter and shared_stretch(earlier, later) is not none
 }
 
 // The fractions of a conductor between which its axis lies along another's, inside its metal.

@@ -1,10 +1,10 @@
 import vectors { vec2 }
 import ./fixtures { rod, wire }
 
-fn whole(conductor: Conductor) -> Segment { cut(conductor, [], 1000.0)[0] }
+fn whole(conductor: Conductor) -> Segment { cut([conductor], 0, 1000.0)[0] }
 
 fn lengths(conductor: Conductor, earlier: [Conductor]) -> List<F64> {
-  cut(conductor, earlier, 2.0).map(segment => segment.length.round_to(3))
+  cut(earlier + [conductor], earlier.size, 2.0).map(segment => segment.length.round_to(3))
 }
 
 test "a conductor is cut into equal segments, whatever crosses or meets it" {
@@ -17,6 +17,12 @@ test "a stretch inside an earlier conductor is left out" {
   expect lengths(wire(0, 0, 6, 0), [wire(9, 0, -1, 0)]) == []
   expect lengths(wire(0, 0, 6, 0), [wire(5, 0, 8, 0), wire(1, 0, 4.5, 0)]) == [1.0, 0.5]
   expect lengths(wire(0, 0, 4, 0), [wire(0, 0.02, 4, 0.02)]) == [2.0, 2.0]
+}
+
+test "where a thin conductor runs inside a thick one, only the thick one leaks" {
+  (thin, thick) = (wire(0, 0, 6, 0), Conductor { ..wire(4, 0, 8, 0), diameter: 50.0 })
+  expect lengths(thick, [thin]) == [2.0, 2.0] and lengths(thin, [thick]) == [2.0, 2.0]
+  expect cut([thin, thick], 0, 2.0).size == 2
 }
 
 test "a rod's own resistance is Dwight's" {

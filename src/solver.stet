@@ -8,7 +8,7 @@ import ./bonding { grid }
 import ./cholesky { Factor, subtract_scaled }
 import ./conductor { Conductor }
 import ./plan { Spot }
-import ./segment { Segment, cut }
+import ./segment { Segment, cut, hides }
 
 // Conductors lie so much inside one another that their currents can't be told apart.
 pub data Crowded { conductor: Size }
@@ -35,12 +35,19 @@ pub fn Model.add(edit self, conductors: [Conductor], groups: [Size]) {
   claim if succeeds { identical(@conductors, old @conductors + conductors) }
   claim if succeeds { @groups == old @groups + groups }
 
+  var solved = @conductors.size
+  if conductors.any(later => @conductors.any(earlier => hides(later, earlier))) {
+    // Some of the old segments no longer leak, so the work on them can't be kept.
+    self = Model { segment_length: @segment_length, conductors: @conductors, groups: @groups }
+    solved = 0
+  }
+
+  @conductors.extend(conductors)
+  @groups.extend(groups)
   first = @segments.size
-  for index, conductor in conductors {
-    @segments.append(cut(conductor, @conductors, @segment_length))
-    @conductors.push(conductor)
-    @groups.push(groups[index])
-    @reduced.grow_to(groups[index] + 1, List.filled(first, 0.0))
+  for index in solved..@conductors.size {
+    @segments.append(cut(@conductors, index, @segment_length))
+    @reduced.grow_to(@groups[index] + 1, List.filled(first, 0.0))
   }
 
   segments = @segments

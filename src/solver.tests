@@ -93,3 +93,21 @@ test "adding to a model gives what solving it afresh does" (pieces: List<Piece>,
     expect amperes.is_near(afresh.leakage[i], 1e-6)
   }
 }
+
+test "a pile leaks as much whether it's drawn before or after the rod inside it" {
+  pile = Conductor { ..rod(10, 10, 0.5, 7.5), kind: :metal, diameter: 1000.0 }
+  inside = rod(each(10.0, 10.2), 10, 0.5, 7.5)
+  alone = model_of(mesh(10, 3) + [pile]).solve(100.0, 50.0)
+  both = model_of(mesh(10, 3) + each([pile, inside], [inside, pile])).solve(100.0, 50.0)
+  expect is_within(both.grid_voltage(), alone.grid_voltage(), 1e-9)
+}
+
+test "in any tangle, the order of drawing hardly changes the grid's voltage" (pieces: List<Piece>) {
+  conductors = tangle(pieces)
+  backward = conductors.reversed()
+  model = Model.new(backward, bonding.groups(backward, backward.size - 1), 2.0)
+  forward = model_of(conductors).solve(100.0, 50.0)
+
+  // Overlapping wires are cut in other places.
+  expect is_within(model.solve(100.0, 50.0).grid_voltage(), forward.grid_voltage(), 0.01)
+}
