@@ -27,8 +27,16 @@ fn section(title: Str, body: Str) -> Text {
   "{title}\n" + body.lines().map(line => "  {line}\n").join("")
 }
 
-// Rounds up, so that a voltage that's over its limit never looks within it.
-fn volts(value: F64) -> Text { "{((value * 10.0).ceil() / 10.0).to_fixed(1)} V" }
+// Rounds up to a tenth, so that a voltage that's over its limit never looks within it.
+fn rounded_up(value: F64) -> F64 {
+  claim if 0.0 <= value <= 1e9 { value <= result <= value + 0.1001 }
+
+  // The product is rounded too, so `ceil` could come out a tenth too low.
+  tenths = (value * 10.0).round()
+  if tenths / 10.0 >= value { tenths / 10.0 } else { (tenths + 1.0) / 10.0 }
+}
+
+fn volts(value: F64) -> Text { "{rounded_up(value).to_fixed(1)} V" }
 
 fn spot_text(spot: Spot) -> Text { "{spot.x.round_to(2) + 0.0},{spot.y.round_to(2) + 0.0}" }
 
