@@ -4,7 +4,7 @@ import ./conductor { Conductor }
 import ./design { Design }
 import ./plan { Outline, Point }
 import ./raster { Area }
-import ./safety { Reading, all_within }
+import ./safety { Reading, all_within, is_measured_in }
 import ./sampling
 import ./solver { Field, Model }
 
@@ -24,6 +24,9 @@ pub type Assessment {
   pub readonly passes: Bool,
 }
   claim @passes == all_within(@readings, @design.limits)
+  claim @model.solve(@design.resistivity, @design.fault_current) returns solved
+    and identical(@field, solved)
+  claim every reading in @readings { is_measured_in(@field, reading) }
 
 // Assesses the design with these conductors added to it. What's bonded is worked out from where the
 // metal is, and not from what anyone meant it to touch.
@@ -31,6 +34,11 @@ pub fn assess(design: Design, added: [Conductor] = []) -> Assessment {
   claim if succeeds { identical(result.design, design) }
   claim if succeeds {
     identical(result.model.conductors, design.conductors + added)
+  }
+
+  claim if succeeds {
+    Model.new(result.model.conductors, result.model.groups, design.segment_length) returns afresh
+      and identical(result.model, afresh)
   }
 
   claim if succeeds {

@@ -31,6 +31,8 @@ pub fn solve(design: Design, may_add: Bool) -> Outcome {
   }
 
   // The verdict is about just the metal that's reported, bonded only where it's joined.
+  claim if succeeds { identical(result.drawn, assess(design)) }
+  claim if succeeds { identical(result.finished, assess(design, result.added)) }
   claim if succeeds {
     identical(result.finished.model.conductors, design.conductors + result.added)
   }

@@ -15,8 +15,18 @@ pub fn Probe.spot(self) -> Spot {
   }
 }
 
+// A reading is the whole difference in the field's voltage from hand to feet, or from foot to foot.
+pub spec fn is_measured_in(field: Field, reading: Reading) -> Bool {
+  match reading.probe {
+    :touch(feet, group) => group < field.voltages.size
+      and identical(reading.volts, (field.voltages[group] - field.surface_voltage(feet)).abs())
+    :step(from, to) =>
+      identical(reading.volts, (field.surface_voltage(from) - field.surface_voltage(to)).abs())
+  }
+}
+
 pub fn measure(field: Field, probe: Probe) -> Reading {
-  claim identical(result.probe, probe)
+  claim identical(result.probe, probe) and is_measured_in(field, result)
 
   difference = match probe {
     :touch(feet, group) => field.voltages[group] - field.surface_voltage(feet)
@@ -71,6 +81,10 @@ const spot_size = 3.0
 
 // Returns up to `count` readings from different spots, worst first.
 pub fn worst_spots(readings: [Reading], count: Size, badness: fn(Reading) -> F64) -> List<Reading> {
+  claim every reading in result {
+    any taken in readings { identical(reading, taken) }
+  }
+
   var worst = List<Reading>()
   for reading in readings.sorted_by(reading => -badness(reading)) {
     if worst.size == count { break }

@@ -9,7 +9,7 @@ import ./conductor { Conductor }
 import ./line { Line }
 import ./plan { Outline, Point, Spot }
 import ./raster { Area, Raster }
-import ./safety { Probe, Reading, measure, steps, touches, worst_spots }
+import ./safety { Probe, Reading, is_measured_in, measure, steps, touches, worst_spots }
 import ./solver { Field, Model }
 
 // These are in metres. The stride and the reach are those of IEEE Std 80.
@@ -29,6 +29,10 @@ pub data TooManySamples {}
 const climbs = 16
 
 pub fn readings(model: Model, field: Field, yards: [Outline], spacing: F64) -> List<Reading> {
+  claim if succeeds {
+    every reading in result { is_measured_in(field, reading) }
+  }
+
   sampled = parallel.map(probes(model, field, yards, spacing), probe => measure(field, probe))
   starts = worst_spots(steps(sampled), climbs, reading => reading.volts)
     + worst_spots(touches(sampled), climbs, reading => reading.volts)
@@ -133,6 +137,8 @@ pub fn steps_beside(conductor: Conductor, spacing: F64) -> List<Probe> {
 
 // Moves a probe for as long as that makes its reading worse, by ever smaller shifts.
 pub fn climb(field: Field, start: Reading, yards: [Outline]) -> Reading {
+  claim if is_measured_in(field, start) { is_measured_in(field, result) }
+
   var worst = start
   for shift in [0.4, 0.2, 0.1, 0.05, 0.025] {
     for _ in 0..8 {
