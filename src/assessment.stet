@@ -10,6 +10,9 @@ import ./solver { Field, Model }
 
 // Where bonded equipment stands. Added copper is buried, so it never widens this.
 pub fn yards(design: Design) -> List<Outline> {
+  claim design.yards.is_empty() or result == design.yards
+  claim result.size > 0 and every yard in result { yard.corners.size > 0 }
+
   if not design.yards.is_empty() { return design.yards }
 
   bonded = bonding.joined_to(design.conductors, design.feed).map(index => design.conductors[index])
@@ -27,6 +30,12 @@ pub type Assessment {
   claim @model.solve(@design.resistivity, @design.fault_current) returns solved
     and identical(@field, solved)
   claim every reading in @readings { is_measured_in(@field, reading) }
+  claim sampling.probes(@model, @field, yards(@design), @design.sample_spacing) returns wanted
+    and sampling.measures_all(@readings, wanted)
+
+  // No design passes for want of readings.
+  claim any reading in @readings { reading.probe is :step(_, _) }
+  claim any reading in @readings { reading.probe is :touch(_, 0) }
 
 // Assesses the design with these conductors added to it. What's bonded is worked out from where the
 // metal is, and not from what anyone meant it to touch.
@@ -51,6 +60,8 @@ pub fn assess(design: Design, added: [Conductor] = []) -> Assessment {
 }
 
 pub fn survey(design: Design, take model: Model) -> Assessment {
+  require model.conductors.size > 0
+
   field = model.solve(design.resistivity, design.fault_current)
   readings = sampling.readings(model, field, yards(design), design.sample_spacing)
   Assessment { design, model, field, passes: safety.passes(readings, design.limits), readings }

@@ -27,6 +27,9 @@ pub data Design {
   feed: Size,        // the conductor where the fault current enters
   segment_length: Resolution,
   sample_spacing: Resolution,
-} where feed < conductors.size and lines.size == conductors.size
+}
+  where feed < conductors.size
+    and lines.size == conductors.size
+    and yards.all(yard => yard.corners.size >= 3)
 
 pub fn Design.rods_in_stock(self) -> Size { @stock?.rods else 0 }

@@ -99,6 +99,8 @@ pub fn Outline.covers(self, from: Point, to: Point) -> Bool {
 
 // The convex hull. It has only two corners if the points are in a line, and one if they coincide.
 pub fn Outline.around(points: [Point]) -> Outline {
+  claim points.is_empty() or result.corners.size > 0
+
   var sorted = points.sorted_by(point => (point.x, point.y))
   sorted.dedup()
   if sorted.size <= 2 { return Outline { corners: sorted } }
@@ -107,6 +109,8 @@ pub fn Outline.around(points: [Point]) -> Outline {
 
 // Leaves out the last point, which begins the other half.
 fn half_hull(sorted: [Point]) -> List<Point> {
+  claim sorted.size < 2 or result.size > 0
+
   var hull = List<Point>()
   for point in sorted {
     while hull.size >= 2 and side(hull[hull.size - 2], hull[hull.size - 1], point) <= 0 {

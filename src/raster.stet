@@ -6,10 +6,30 @@ import ./solver { Field }
 
 pub data Area { low: Spot, high: Spot }
 
+pub spec fn Area.surrounds(self, spot: Spot, margin: F64) -> Bool {
+  @low.x <= spot.x - margin
+    and spot.x + margin <= @high.x
+    and @low.y <= spot.y - margin
+    and spot.y + margin <= @high.y
+}
+
 // The smallest area that has `margin` metres to spare around each spot.
 pub fn Area.around(spots: [Spot], margin: F64) -> Area {
+  claim if margin.is_finite()
+      and every spot in spots { spot.x.is_finite() and spot.y.is_finite() } {
+    every spot in spots { result.surrounds(spot, margin) }
+  }
+
   var low = spots[0], high = spots[0]
-  for spot in spots {
+  for at, spot in spots {
+    invariant if every each in spots { each.x.is_finite() and each.y.is_finite() } {
+      low.x.is_finite()
+        and low.y.is_finite()
+        and high.x.is_finite()
+        and high.y.is_finite()
+        and every each in spots[..at] { low.x <= each.x <= high.x and low.y <= each.y <= high.y }
+    }
+
     low = vec2(min(low.x, spot.x), min(low.y, spot.y))
     high = vec2(max(high.x, spot.x), max(high.y, spot.y))
   }
@@ -30,6 +50,8 @@ pub data Raster { origin: Spot, spacing: F64, columns: Size, rows: Size, volts: 
 // The cells cover the area. Their edges are at multiples of the spacing, so a larger area keeps the
 // points of a smaller one, and wires at round positions run between the points.
 pub fn Raster.new(field: Field, area: Area, spacing: F64) -> Raster {
+  claim identical(result.spacing, spacing)
+
   first = (area.low / spacing).map(cells => cells.floor())
   counts = (area.high / spacing).map(cells => cells.ceil()) - first
   blank = Raster {

@@ -7,7 +7,7 @@ import vectors { vec2 }
 import ./bonding { grid }
 import ./conductor { Conductor }
 import ./line { Line }
-import ./plan { Outline, Point, Spot }
+import ./plan { Outline, Point, Spot, metres }
 import ./raster { Area, Raster }
 import ./safety { Probe, Reading, is_measured_in, measure, steps, touches, worst_spots }
 import ./solver { Field, Model }
@@ -28,10 +28,32 @@ pub data TooManySamples {}
 // How many of the worst steps, and of the worst touches, are followed to their peaks.
 const climbs = 16
 
+pub spec fn measures_all(taken: [Reading], wanted: [Probe]) -> Bool {
+  wanted.size <= taken.size
+    and every index, probe in wanted { identical(taken[index].probe, probe) }
+}
+
+spec fn includes(found: [Probe], wanted: [Probe]) -> Bool {
+  every probe in wanted {
+    any each in found { identical(each, probe) }
+  }
+}
+
+// There's a step from the spot, and a touch on the grid from there if it's in any yard.
+spec fn samples_spot(found: [Probe], spot: Spot, yards: [Outline]) -> Bool {
+  (any probe in found { probe is :step(from, _) and identical(from, spot) })
+    and if Point.nearest_to(spot) is some(point)
+        and any yard in yards { yard.covers(point, point) } {
+          any probe in found { identical(probe, Probe.touch(spot, grid)) }
+        }
+}
+
 pub fn readings(model: Model, field: Field, yards: [Outline], spacing: F64) -> List<Reading> {
   claim if succeeds {
     every reading in result { is_measured_in(field, reading) }
   }
+
+  claim if succeeds { measures_all(result, probes(model, field, yards, spacing)) }
 
   sampled = parallel.map(probes(model, field, yards, spacing), probe => measure(field, probe))
   starts = worst_spots(steps(sampled), climbs, reading => reading.volts)
@@ -39,31 +61,67 @@ pub fn readings(model: Model, field: Field, yards: [Outline], spacing: F64) -> L
   sampled + parallel.map(starts, start => climb(field, start, yards))
 }
 
-fn probes(model: Model, field: Field, yards: [Outline], spacing: F64) -> List<Probe> {
-  var extremes = yards.flat_map(yard => yard.corners.map(corner => corner.spot()))
-  for index, conductor in model.conductors {
-    if model.groups[index] == grid { extremes.extend(conductor.ends()) }
+pub fn probes(model: Model, field: Field, yards: [Outline], spacing: F64) -> List<Probe> {
+  claim if succeeds {
+    ground = Area.around(extremes(model, yards), 5.0)
+    includes(result, on_lattice(Raster.new(field, ground, spacing), yards))
   }
 
-  area = Area.around(extremes, margin)
+  claim if succeeds {
+    every yard in yards { includes(result, around_yard(yard, spacing)) }
+  }
+
+  claim if succeeds {
+    every index, conductor in model.conductors {
+      includes(result, around_metal(conductor, model.groups[index], spacing))
+    }
+  }
+
+  claim if succeeds and model.conductors.size > 0 {
+    any probe in result { probe is :step(_, _) }
+  }
+
+  claim if succeeds and any yard in yards { yard.corners.size > 0 } {
+    any probe in result { probe is :touch(_, 0) }
+  }
+
+  area = Area.around(extremes(model, yards), margin)
   points_along_metal = model.conductors.sum(conductor => conductor.length()) / spacing
   points_on_lattice = area.extent().x * area.extent().y / (spacing * spacing)
   if points_along_metal + points_on_lattice > max_points { fail TooManySamples {} }
 
   var found = on_lattice(Raster.new(field, area, spacing), yards)
-  for yard in yards {
-    for index, corner in yard.corners {
-      next = yard.corners[(index + 1) % yard.corners.size]
-      found.append(touches_beside(corner.spot(), next.spot(), 0.0, grid, spacing))
+  for yard in yards { found.append(around_yard(yard, spacing)) }
+  for index, conductor in model.conductors {
+    found.append(around_metal(conductor, model.groups[index], spacing))
+  }
+
+  found
+}
+
+// The corners of the yards, and the ends of the bonded metal.
+fn extremes(model: Model, yards: [Outline]) -> List<Spot> {
+  claim every spot in result { spot.x.is_finite() and spot.y.is_finite() }
+  claim every yard in yards {
+    every corner in yard.corners {
+      any spot in result { identical(spot, corner.spot()) }
     }
   }
 
-  for index, conductor in model.conductors {
-    found.append(steps_beside(conductor, spacing))
-    if exposed_part(conductor) is some(part) {
-      (from, to) = (part.from.xy(), part.to.xy())
-      found.append(touches_beside(from, to, conductor.radius(), model.groups[index], spacing))
+  claim every index, conductor in model.conductors {
+    if model.groups[index] == grid {
+      (any spot in result { identical(spot, conductor.from.point.spot()) })
+        and any spot in result { identical(spot, conductor.to.point.spot()) }
     }
+  }
+
+  var found = List<Spot>()
+  for yard in yards {
+    for corner in yard.corners { found.push(corner.spot()) }
+  }
+
+  for index, conductor in model.conductors {
+    if model.groups[index] == grid { found.extend(conductor.ends()) }
   }
 
   found
@@ -71,6 +129,10 @@ fn probes(model: Model, field: Field, yards: [Outline], spacing: F64) -> List<Pr
 
 // A step downhill from every point, and a touch at each that's in a yard.
 fn on_lattice(raster: Raster, yards: [Outline]) -> List<Probe> {
+  claim every row in 0..raster.rows {
+    every column in 0..raster.columns { samples_spot(result, raster.spot(column, row), yards) }
+  }
+
   var found = List<Probe>()
   for row in 0..raster.rows {
     for column in 0..raster.columns {
@@ -83,8 +145,49 @@ fn on_lattice(raster: Raster, yards: [Outline]) -> List<Probe> {
   found
 }
 
+// Touches on the grid from both sides of each of the yard's edges.
+fn around_yard(yard: Outline, spacing: F64) -> List<Probe> {
+  claim yard.corners.is_empty() or any probe in result { probe is :touch(_, 0) }
+  claim every index, corner in yard.corners {
+    next = yard.corners[(index + 1) % yard.corners.size]
+    includes(result, touches_beside(corner.spot(), next.spot(), 0.0, grid, spacing))
+  }
+
+  var found = List<Probe>()
+  for index, corner in yard.corners {
+    next = yard.corners[(index + 1) % yard.corners.size]
+    found.append(touches_beside(corner.spot(), next.spot(), 0.0, grid, spacing))
+  }
+
+  found
+}
+
+fn around_metal(conductor: Conductor, group: Size, spacing: F64) -> List<Probe> {
+  claim any probe in result { probe is :step(_, _) }
+  claim includes(result, steps_beside(conductor, spacing))
+
+  // Metal that comes up to the surface is touched, at its own voltage.
+  claim if metres(min(conductor.from.depth, conductor.to.depth)) <= conductor.radius() {
+    exposed_part(conductor) is some(part)
+      and includes(
+        result,
+        touches_beside(part.from.xy(), part.to.xy(), conductor.radius(), group, spacing),
+      )
+  }
+
+  beside = steps_beside(conductor, spacing)
+  part = exposed_part(conductor) else return beside
+  beside + touches_beside(part.from.xy(), part.to.xy(), conductor.radius(), group, spacing)
+}
+
 // The part of a conductor that shows above the ground.
 fn exposed_part(conductor: Conductor) -> Line? {
+  // All of a rail that lies along the surface shows.
+  claim if metres(conductor.from.depth) <= conductor.radius()
+      and metres(conductor.to.depth) <= conductor.radius() {
+    identical(result, conductor.axis().downward())
+  }
+
   downward = conductor.axis().downward()
   if downward.from.z > conductor.radius() { return none }
   if downward.to.z <= conductor.radius() { return downward }
@@ -96,6 +199,8 @@ data Stance { fraction: F64, facing: Spot }
 
 // Faces every way from each end of a line, and to both sides along it.
 fn stances(from: Spot, to: Spot, spacing: F64) -> List<Stance> {
+  claim result.size >= 16
+
   compass = List.filled_by(headings, k => toward(tau * F64(k) / headings))
   var found = compass.map(facing => Stance { fraction: 0.0, facing })
   along = (to - from).normalize() else return found
@@ -113,6 +218,8 @@ fn stances(from: Spot, to: Spot, spacing: F64) -> List<Stance> {
 
 // A person reaches from the side of the metal, which is `radius` from the line.
 fn touches_beside(from: Spot, to: Spot, radius: F64, group: Size, spacing: F64) -> List<Probe> {
+  claim result.size > 0 and every probe in result { probe is :touch(_, metal) and metal == group }
+
   var found = List<Probe>()
   for stance in stances(from, to, spacing) {
     for distance in [radius + reach / 2.0, radius + reach] {
@@ -124,6 +231,8 @@ fn touches_beside(from: Spot, to: Spot, radius: F64, group: Size, spacing: F64) 
 }
 
 pub fn steps_beside(conductor: Conductor, spacing: F64) -> List<Probe> {
+  claim result.size > 0 and every probe in result { probe is :step(_, _) }
+
   downward = conductor.axis().downward()
   stances(downward.from.xy(), downward.to.xy(), spacing).map(stance => {
     // Beside a long wire at this depth, the worst step begins this far from right above it.
