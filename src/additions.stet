@@ -21,6 +21,16 @@ pub type Additions {
     index < @design.conductors.size
       and every added in @conductors { added.clearance(@design.conductors[index]) >= 0.3 }
   }
+  claim every metal in @bonded {
+    any index in bonding.joined_to(@design.conductors, @design.feed) {
+      index < @design.conductors.size and identical(metal, @design.conductors[index])
+    }
+  }
+  claim bonding.are_attached(
+    @design.conductors,
+    bonding.joined_to(@design.conductors, @design.feed),
+    @conductors,
+  )
 
 pub fn Additions.new(design: Design) -> Additions {
   claim identical(result.design, design) and result.conductors.is_empty()

@@ -85,6 +85,7 @@ pub fn Assessment.severity(self) -> F64 {
 // The indexes of the conductors that aren't connected to the grid.
 pub fn Assessment.unbonded(self) -> List<Size> {
   claim every index in 0..@model.groups.size { result.has(index) == (@model.groups[index] != grid) }
+  claim every index in result { index < @model.groups.size }
 
   var found = List<Size>()
   for index, group in @model.groups {

@@ -1,9 +1,13 @@
 // Finds which conductors are joined to which.
 import ./conductor { Conductor }
 
+part proofs/bonding
+
 // Returns the indexes of the conductors that are joined to the one at `start`, beginning with it.
 pub fn joined_to(conductors: [Conductor], start: Size) -> List<Size> {
   require start < conductors.size
+  claim never panics
+  claim terminates
   claim result.size > 0 and result[0] == start
   claim every index in result { index < conductors.size }
 
@@ -21,9 +25,24 @@ pub fn joined_to(conductors: [Conductor], start: Size) -> List<Size> {
 
   var joined: List<Size> = [start], done = 0
   while done < joined.size {
+    invariant done <= joined.size and every index in joined { index < conductors.size }
+    invariant every i in 0..joined.size {
+      every j in 0..i { joined[i] != joined[j] }
+    }
+
+    decreases conductors.size - done
+
+    proof pigeonhole_in_range(joined, index => index, 0, conductors.size)
     current = joined[done]
     for other, conductor in conductors {
-      if conductors[current].touches(conductor) and not joined.has(other) { joined.push(other) }
+      invariant every index in joined { index < conductors.size }
+      invariant joined.all_distinct(index => index)
+
+      proof pigeonhole_in_range(joined, index => index, 0, conductors.size)
+      if conductors[current].touches(conductor) and not joined.has(other) {
+        prove joined.size < conductors.size
+        joined.push(other)
+      }
     }
 
     done += 1
@@ -32,8 +51,23 @@ pub fn joined_to(conductors: [Conductor], start: Size) -> List<Size> {
   joined
 }
 
+// Each added conductor touches drawn metal that's in `bonded`, or one that was added before it.
+pub spec fn are_attached(drawn: [Conductor], bonded: [Size], added: [Conductor]) -> Bool {
+  every k in 0..added.size {
+    (any index in bonded { index < drawn.size and drawn[index].touches(added[k]) })
+      or any j in 0..k { added[j].touches(added[k]) }
+  }
+}
+
 // The group of the metal that carries the fault current.
 pub const grid = 0
+
+// The drawn metal is bonded just where it was before, and all that was added after it is bonded.
+pub spec fn keeps_bonds(drawn: [Conductor], feed: Size, found: [Size]) -> Bool {
+  feed < drawn.size <= 1 << 48 and every index, group in found {
+    (group == grid) == (index >= drawn.size or joined_to(drawn, feed).has(index))
+  }
+}
 
 // Returns the group of each conductor. The one at `feed` and all that's joined to it are the grid.
 // Each other piece of joined metal has a number of its own, from 1.

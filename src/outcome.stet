@@ -1,4 +1,5 @@
 // The whole job, from a design to the finished grid.
+import ./additions { Additions }
 import ./assessment { Assessment, assess }
 import ./bonding
 import ./conductor { Conductor }
@@ -41,10 +42,30 @@ pub fn solve(design: Design, may_add: Bool) -> Outcome {
     result.finished.model.groups == bonding.groups(design.conductors + result.added, design.feed)
   }
 
+  // So all that's listed as unconnected has a line in the design file.
+  claim if succeeds {
+    bonding.keeps_bonds(design.conductors, design.feed, result.finished.model.groups)
+  }
+
   claim if succeeds and (result.drawn.passes or not may_add) { result.added.is_empty() }
 
   drawn = assess(design)
-  added: List<Conductor> = if may_add { planner.plan(drawn).conductors } else { [] }
-  finished = if added.is_empty() { drawn } else { assess(design, added) }
-  Outcome { drawn, added, finished }
+  additions = if may_add { planner.plan(drawn) } else { Additions.new(design) }
+  if additions.conductors.is_empty() { return Outcome { drawn, added: [], finished: drawn } }
+  Outcome { drawn, added: additions.conductors, finished: assess_with(additions) }
+}
+
+fn assess_with(additions: Additions) -> Assessment {
+  claim if succeeds {
+    identical(result, assess(additions.design, additions.conductors))
+  }
+
+  claim if succeeds {
+    bonding.keeps_bonds(additions.design.conductors, additions.design.feed, result.model.groups)
+  }
+
+  (design, added) = (additions.design, additions.conductors)
+  site = assess(design, added)
+  proof bonding.adding_keeps_bonds(design.conductors, added, design.feed, site.model.groups)
+  site
 }
