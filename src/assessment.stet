@@ -4,7 +4,7 @@ import ./conductor { Conductor }
 import ./design { Design }
 import ./plan { Outline, Point }
 import ./raster { Area }
-import ./safety { Reading, all_within, is_measured_in }
+import ./safety { Reading, all_within, is_measured_in, share_of_limit }
 import ./sampling
 import ./solver { Field, Model }
 
@@ -79,6 +79,10 @@ pub fn Assessment.over_limit(self) -> List<Reading> {
 
 // The worst reading, as a multiple of its limit.
 pub fn Assessment.severity(self) -> F64 {
+  claim any worst in @readings { identical(result, share_of_limit(worst, @design.limits)) }
+  claim result.is_nan()
+    or every reading in @readings { share_of_limit(reading, @design.limits) <= result }
+
   @readings.map(reading => reading.severity(@design.limits)).max() else panic("there are readings")
 }
 

@@ -5,7 +5,7 @@ import ./bonding
 import ./conductor { Conductor }
 import ./design { Design }
 import ./planner
-import ./safety
+import ./safety { share_of_limit }
 
 pub data Outcome { drawn: Assessment, added: List<Conductor>, finished: Assessment }
 
@@ -47,12 +47,30 @@ pub fn solve(design: Design, may_add: Bool) -> Outcome {
     bonding.keeps_bonds(design.conductors, design.feed, result.finished.model.groups)
   }
 
+  // No spot is left worse than the worst that the designer had.
+  claim if succeeds and not result.added.is_empty() {
+    any worst in result.drawn.readings {
+      every reading in result.finished.readings {
+        share_of_limit(reading, design.limits) <= share_of_limit(worst, design.limits)
+      }
+    }
+  }
+
   claim if succeeds and (result.drawn.passes or not may_add) { result.added.is_empty() }
 
   drawn = assess(design)
   additions = if may_add { planner.plan(drawn) } else { Additions.new(design) }
-  if additions.conductors.is_empty() { return Outcome { drawn, added: [], finished: drawn } }
-  Outcome { drawn, added: additions.conductors, finished: assess_with(additions) }
+  finished = assess_if_no_worse(drawn, additions)
+    else return Outcome { drawn, added: [], finished: drawn }
+
+  Outcome { drawn, added: additions.conductors, finished }
+}
+
+// Returns none if nothing was added, or if it leaves the worst spot worse than it was drawn.
+fn assess_if_no_worse(drawn: Assessment, additions: Additions) -> Assessment? {
+  if additions.conductors.is_empty() { return none }
+  finished = assess_with(additions)
+  if finished.severity() <= drawn.severity() { finished } else { none }
 }
 
 fn assess_with(additions: Additions) -> Assessment {

@@ -1,4 +1,5 @@
 import ./design_file
+import ./fixtures { place, wire }
 
 fn design(lines: Str) -> Design { design_file.parse("soil 100\nfault 200 at 0,0,0.5\n{lines}") }
 
@@ -32,6 +33,18 @@ test "with no room to spread, a design passes only if there are rods" {
   lines = square + tight + "step-limit 900\ntouch-limit 250\n"
   expect not solve(design(lines), true).finished.passes
   expect solve(design(lines + "stock 12 rods length 6 diameter 16"), true).finished.passes
+}
+
+test "copper that makes the worst spot worse is left out, whatever planned it" {
+  site = design(square + roomy + "step-limit 100\ntouch-limit 9000")
+  var helpful = Additions.new(site), harmful = Additions.new(site)
+  expect helpful.add(wire(4, 0, 4, 8))
+  expect assess_if_no_worse(assess(site), helpful) is not none
+
+  // The steps beside a wire that comes up to the surface are far steeper.
+  expect harmful.add(Conductor { ..wire(0, 0, -9, -9), to: place(-9, -9, 0) })
+  expect assess(site, harmful.conductors).severity() > assess(site).severity()
+  expect assess_if_no_worse(assess(site), harmful) is none
 }
 
 table Stranger | line: Str {

@@ -57,6 +57,11 @@ pub spec fn all_within(readings: [Reading], limits: Limits) -> Bool {
   }
 }
 
+// What "worse" means for readings whose limits differ. It shares no helper with the code either.
+pub spec fn share_of_limit(reading: Reading, limits: Limits) -> F64 {
+  reading.volts / if reading.probe is :step(_, _) { limits.step } else { limits.touch }
+}
+
 pub fn passes(readings: [Reading], limits: Limits) -> Bool {
   claim result == all_within(readings, limits)
 
