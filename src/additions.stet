@@ -6,6 +6,17 @@ import ./design { Design }
 // The soil that's left between new copper and unconnected metal, in metres.
 const keep_clear = 0.3
 
+// A rod is printed as its top and its length, so one that slanted wouldn't be the one that's
+// judged.
+pub spec fn is_wire_or_stock_rod(added: Conductor, design: Design) -> Bool {
+  added.kind == :wire
+    or (added.kind == :rod
+      and design.stock is some(stock)
+      and added.to.point == added.from.point
+      and added.to.depth == added.from.depth + stock.length
+      and added.diameter == stock.diameter)
+}
+
 pub type Additions {
   pub readonly design: Design,
   pub readonly conductors: List<Conductor>,
@@ -14,6 +25,7 @@ pub type Additions {
 }
   claim every added in @conductors { @design.property.covers(added.from.point, added.to.point) }
   claim @conductors.count(added => added.kind == :rod) <= (@design.stock?.rods else 0)
+  claim every added in @conductors { is_wire_or_stock_rod(added, @design) }
   claim every index in 0..@design.conductors.size {
     @loose.has(index) or bonding.joined_to(@design.conductors, @design.feed).has(index)
   }
@@ -49,6 +61,18 @@ pub fn Additions.grid(self) -> List<Conductor> { @bonded + @conductors }
 
 pub fn Additions.rods_used(self) -> Size { @conductors.count(added => added.kind == :rod) }
 
+fn Additions.can_supply(self, conductor: Conductor) -> Bool {
+  match conductor.kind {
+    :wire => true
+    :metal => false
+    :rod => @design.stock is some(stock)
+      and @rods_used() < stock.rods
+      and conductor.from.point == conductor.to.point
+      and conductor.to.depth - conductor.from.depth == stock.length
+      and conductor.diameter == stock.diameter
+  }
+}
+
 pub fn Additions.has_room_for(self, conductor: Conductor) -> Bool {
   @design.property.covers(conductor.from.point, conductor.to.point)
     and @loose.all(index => conductor.clearance(@design.conductors[index]) >= keep_clear)
@@ -59,7 +83,7 @@ pub fn Additions.add(edit self, conductor: Conductor) -> Bool {
   claim identical(@design, old @design) and identical(@loose, old @loose)
   claim identical(@conductors, if result { old @conductors + [conductor] } else { old @conductors })
 
-  if conductor.kind == :rod and @rods_used() >= @design.rods_in_stock() { return false }
+  if not @can_supply(conductor) { return false }
   if not @has_room_for(conductor) { return false }
   if not @grid().any(metal => metal.touches(conductor)) { return false }
 

@@ -1,5 +1,5 @@
 import ./design_file
-import ./fixtures { rod, wire }
+import ./fixtures { place, rod, wire }
 
 // An L, without the quarter where x and y are both above 10.
 fn site() -> Additions {
@@ -29,6 +29,14 @@ test "every rod in stock can be used, and then only wire" {
   expect additions.add(rod(1, 0, 0.5, 3)) and additions.add(rod(5, 0, 0.5, 3))
   expect not additions.add(rod(9, 0, 0.5, 3))
   expect additions.add(wire(9, 0, 9, 5))
+}
+
+test "only wire and the stock's own rods can be added" {
+  var additions = site()
+  expect not additions.add(rod(1, 0, 0.5, each(2.999, 3.001)))
+  expect not additions.add(Conductor { ..rod(1, 0, 0.5, 3), diameter: 19.0 })
+  expect not additions.add(Conductor { ..rod(1, 0, 0.5, 3), to: place(2, 0, 3.5) })
+  expect not additions.add(Conductor { ..rod(1, 0, 0.5, 3), kind: :metal })
 }
 
 test "new copper has to join the grid, and keep clear of loose metal" {

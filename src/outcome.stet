@@ -1,5 +1,5 @@
 // The whole job, from a design to the finished grid.
-import ./additions { Additions }
+import ./additions { Additions, is_wire_or_stock_rod }
 import ./assessment { Assessment, assess }
 import ./bonding
 import ./conductor { Conductor }
@@ -21,6 +21,10 @@ pub fn solve(design: Design, may_add: Bool) -> Outcome {
 
   claim if succeeds {
     result.added.count(added => added.kind == :rod) <= (design.stock?.rods else 0)
+  }
+
+  claim if succeeds {
+    every added in result.added { is_wire_or_stock_rod(added, design) }
   }
 
   // Nothing that's added comes near metal that the designer left unconnected.
