@@ -2,6 +2,7 @@
 import ./bonding
 import ./conductor { Conductor }
 import ./design { Design }
+import ./plan { encloses_line }
 
 // The soil that's left between new copper and unconnected metal, in metres.
 const keep_clear = 0.3
@@ -24,6 +25,9 @@ pub type Additions {
   pub readonly loose: List<Size>,        // indexes into the design's conductors
 }
   claim every added in @conductors { @design.property.covers(added.from.point, added.to.point) }
+  claim every added in @conductors {
+    encloses_line(@design.property.corners, added.from.point, added.to.point)
+  }
   claim @conductors.count(added => added.kind == :rod) <= (@design.stock?.rods else 0)
   claim every added in @conductors { is_wire_or_stock_rod(added, @design) }
   claim every index in 0..@design.conductors.size {

@@ -4,6 +4,7 @@ import ./assessment { Assessment, assess }
 import ./bonding
 import ./conductor { Conductor }
 import ./design { Design }
+import ./plan { encloses_line }
 import ./planner
 import ./safety { share_of_limit }
 
@@ -17,6 +18,13 @@ pub fn solve(design: Design, may_add: Bool) -> Outcome {
 
   claim if succeeds {
     every added in result.added { design.property.covers(added.from.point, added.to.point) }
+  }
+
+  // The same rule, without trusting `covers`. It's about every point along each addition.
+  claim if succeeds {
+    every added in result.added {
+      encloses_line(design.property.corners, added.from.point, added.to.point)
+    }
   }
 
   claim if succeeds {

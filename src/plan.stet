@@ -2,6 +2,8 @@
 // decided exactly, with no rounding.
 import vectors { Vec2, vec2 }
 
+part proofs/plan
+
 // 10,000 km either way has room for any surveyor's coordinates.
 pub type Mm = Int where -10_000_000_000 <= it <= 10_000_000_000
 
@@ -21,18 +23,75 @@ pub fn Point.nearest_to(spot: Spot) -> Point? {
   Point { x: try millimetres(spot.x), y: try millimetres(spot.y) }
 }
 
+// The point at x / scale and y / scale, which may be anywhere between the millimetres.
+pub spec data ExactPoint { x: Int, y: Int, scale: Int }
+
+// How far east or north of the point a corner is, times the scale.
+spec fn east_of(point: ExactPoint, corner: Point) -> Int { corner.x * point.scale - point.x }
+spec fn north_of(point: ExactPoint, corner: Point) -> Int { corner.y * point.scale - point.y }
+
+// Positive if the point is to the left of the line from a to b, and 0 if it's in line with them.
+spec fn turn(a: Point, b: Point, point: ExactPoint) -> Int {
+  (b.y - a.y) * east_of(point, a) - (b.x - a.x) * north_of(point, a)
+}
+
+spec fn on_one_side(a: Int, b: Int) -> Bool { (a > 0 and b > 0) or (a < 0 and b < 0) }
+
+pub spec fn lies_between(a: Point, b: Point, point: ExactPoint) -> Bool {
+  point.scale > 0
+    and turn(a, b, point) == 0
+    and not on_one_side(east_of(point, a), east_of(point, b))
+    and not on_one_side(north_of(point, a), north_of(point, b))
+}
+
+// Whether a ray to the east from the point meets the edge. An edge's northern end doesn't count.
+spec fn ray_meets(a: Point, b: Point, point: ExactPoint) -> Bool {
+  (north_of(point, a) <= 0 < north_of(point, b) and turn(a, b, point) > 0)
+    or (north_of(point, b) <= 0 < north_of(point, a) and turn(a, b, point) < 0)
+}
+
+// Whether that ray meets an odd number of the first `count` edges.
+spec fn ray_meets_odd(corners: [Point], count: Int, point: ExactPoint) -> Bool {
+  if count <= 0 or count > corners.size { return false }
+  ray_meets_odd(corners, count - 1, point)
+    != ray_meets(corners[count - 1], corners[count % corners.size], point)
+}
+
+// What "inside" means. The point is on the boundary, or a ray from it crosses that an odd number of
+// times. This shares no helper with the code.
+pub spec fn encloses(corners: [Point], point: ExactPoint) -> Bool {
+  ray_meets_odd(corners, corners.size, point) or any i in 0..corners.size {
+    lies_between(corners[i], corners[(i + 1) % corners.size], point)
+  }
+}
+
+pub spec fn encloses_line(corners: [Point], from: Point, to: Point) -> Bool {
+  opaque
+  every point: ExactPoint {
+    if lies_between(from, to, point) { encloses(corners, point) }
+  }
+}
+
 // Returns 1 if the point halfway between p and q is to the left of the line from a to b, -1 if
 // it's to the right, and 0 if it's on the line.
 fn side_of_midpoint(a: Point, b: Point, p: Point, q: Point) -> Int {
+  claim result == sign_of(turn(a, b, midpoint(p, q)))
+
   area = i128(b.x - a.x) * (p.y + q.y - 2 * a.y) - i128(b.y - a.y) * (p.x + q.x - 2 * a.x)
   if area > 0 { 1 } else if area < 0 { -1 } else { 0 }
 }
 
-fn side(a: Point, b: Point, p: Point) -> Int { side_of_midpoint(a, b, p, p) }
+fn side(a: Point, b: Point, p: Point) -> Int {
+  claim result == sign_of(corner_turn(a, b, p))
+
+  side_of_midpoint(a, b, p, p)
+}
 
 data Edge { from: Point, to: Point }
 
 fn Edge.has_midpoint(self, p: Point, q: Point) -> Bool {
+  claim result == lies_between(@from, @to, midpoint(p, q))
+
   side_of_midpoint(@from, @to, p, q) == 0
     and 2 * min(@from.x, @to.x) <= p.x + q.x <= 2 * max(@from.x, @to.x)
     and 2 * min(@from.y, @to.y) <= p.y + q.y <= 2 * max(@from.y, @to.y)
@@ -42,6 +101,8 @@ fn Edge.has(self, p: Point) -> Bool { @has_midpoint(p, p) }
 
 // Edges that only touch don't cross.
 fn Edge.crosses(self, other: Edge) -> Bool {
+  claim result == cut_across(@from, @to, other.from, other.to)
+
   side(@from, @to, other.from) * side(@from, @to, other.to) < 0
     and side(other.from, other.to, @from) * side(other.from, other.to, @to) < 0
 }
@@ -69,8 +130,15 @@ pub fn Outline.is_simple(self) -> Bool {
 
 // Counts the edges that a ray to the east meets.
 fn Outline.covers_midpoint(self, p: Point, q: Point) -> Bool {
+  claim result == encloses(@corners, midpoint(p, q))
+
   var is_inside = false
   for i in 0..@corners.size {
+    invariant is_inside == ray_meets_odd(@corners, i, midpoint(p, q))
+    invariant every j in 0..i {
+      not lies_between(@corners[j], @corners[(j + 1) % @corners.size], midpoint(p, q))
+    }
+
     edge = @edge(i)
     if edge.has_midpoint(p, q) { return true }
 
@@ -85,6 +153,8 @@ fn Outline.covers_midpoint(self, p: Point, q: Point) -> Bool {
 
 // Returns whether all of the straight line between two points is inside.
 pub fn Outline.covers(self, from: Point, to: Point) -> Bool {
+  claim if result { encloses_line(@corners, from, to) }
+
   line = Edge { from, to }
   for i in 0..@corners.size {
     if line.crosses(@edge(i)) { return false }
@@ -94,7 +164,16 @@ pub fn Outline.covers(self, from: Point, to: Point) -> Bool {
   // or all outside, so its midpoint decides.
   var stops = @corners.filter(corner => line.has(corner))
   stops.extend([from, to])
-  stops.all(p => stops.all(q => @covers_midpoint(p, q)))
+  if not stops.all(p => stops.all(q => @covers_midpoint(p, q))) { return false }
+
+  prove passes_at_stops(@corners, from, to, stops)
+  prove every point: ExactPoint {
+    if lies_between(from, to, point) { encloses(@corners, point) }
+  } by {
+    whole_wire(@corners, from, to, stops, point)
+  }
+
+  true
 }
 
 // The convex hull. It has only two corners if the points are in a line, and one if they coincide.
