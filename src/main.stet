@@ -55,6 +55,14 @@ fn refuse_if_same(first: cli.File?, second: cli.File?, message: Str) {
 
 // Returns whether the design passes.
 fn run(options: Options) -> Bool {
+  claim if succeeds {
+    any outcome.solve(design, may_add) returned solved {
+      result == solved.finished.passes
+        and may_add != options.check
+        and any read_design(_) returned parsed { identical(parsed, design) }
+    }
+  }
+
   refuse_if_same(options.design, options.svg, "an output would overwrite the design")
   refuse_if_same(options.design, options.leakage, "an output would overwrite the design")
   refuse_if_same(options.svg, options.leakage, "both outputs are the same file")
@@ -67,6 +75,9 @@ fn run(options: Options) -> Bool {
 }
 
 fn main() -> u8 {
+  // Without a run, 0 is for `--help`.
+  claim if run called { (result == 0) == run returned true }
+
   options = cli.read<Options>("earthgrid") catch e { return cli.report(e) }
   passes = run(options) catch failure {
     return match failure {

@@ -147,6 +147,8 @@ fn worst(site: Assessment) -> Text {
 }
 
 fn verdict(site: Assessment) -> Text {
+  claim result.starts_with(if site.passes { "PASS" } else { "FAIL" })
+
   total = site.readings.size.with_commas()
   if site.passes {
     return "PASS: all {total} sampled steps and touches are within their limits.\n"
