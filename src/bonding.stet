@@ -25,24 +25,13 @@ pub fn joined_to(conductors: [Conductor], start: Size) -> List<Size> {
 
   var joined: List<Size> = [start], done = 0
   while done < joined.size {
-    invariant done <= joined.size and every index in joined { index < conductors.size }
-    invariant every i in 0..joined.size {
-      every j in 0..i { joined[i] != joined[j] }
-    }
-
     decreases conductors.size - done
 
     proof pigeonhole_in_range(joined, index => index, 0, conductors.size)
     current = joined[done]
     for other, conductor in conductors {
-      invariant every index in joined { index < conductors.size }
-      invariant joined.all_distinct(index => index)
-
       proof pigeonhole_in_range(joined, index => index, 0, conductors.size)
-      if conductors[current].touches(conductor) and not joined.has(other) {
-        prove joined.size < conductors.size
-        joined.push(other)
-      }
+      if conductors[current].touches(conductor) and not joined.has(other) { joined.push(other) }
     }
 
     done += 1

@@ -135,9 +135,6 @@ fn Outline.covers_midpoint(self, p: Point, q: Point) -> Bool {
   var is_inside = false
   for i in 0..@corners.size {
     invariant is_inside == ray_meets_odd(@corners, i, midpoint(p, q))
-    invariant every j in 0..i {
-      not lies_between(@corners[j], @corners[(j + 1) % @corners.size], midpoint(p, q))
-    }
 
     edge = @edge(i)
     if edge.has_midpoint(p, q) { return true }

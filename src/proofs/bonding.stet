@@ -72,20 +72,13 @@ proof fn added_is_bonded(
     added_is_bonded(drawn, added, feed, before, after, count - 1)
     all = drawn + added
     newest = drawn.size + count - 1
-    prove identical(all[newest], added[count - 1])
-    prove every index in before {
-      if index < drawn.size and drawn[index].touches(added[count - 1]) { after.has(newest) }
-    } by {
-      prove after.has(index) and identical(all[index], drawn[index])
-    }
 
+    // The newest touches bonded metal that was drawn, or else an earlier addition.
     prove every j in 0..count - 1 {
       if added[j].touches(added[count - 1]) { after.has(newest) }
     } by {
       prove after.has(drawn.size + j) and identical(all[drawn.size + j], added[j])
     }
-
-    prove after.has(newest)
   }
 }
 

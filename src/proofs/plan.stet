@@ -39,91 +39,55 @@ proof fn take_signs(a: Int, b: Int, c: Int, d: Int, e: Int, f: Int) {
 }
 
 // The turn from an edge to a point on the wire, in terms of where the edge's ends are.
-proof fn turn_by_edge_ends(from: Point, to: Point, a: Point, b: Point, point: ExactPoint) {
-  require turn(from, to, point) == 0
+proof fn turn_by_edge_ends(from: Point, to: Point, a: Point, b: Point, p: ExactPoint) {
+  require turn(from, to, p) == 0
 
-  claim signs_fit(
-    to.x - from.x,
-    turn(a, b, point),
-    corner_turn(from, to, b),
-    east_of(point, a),
-    corner_turn(from, to, a),
-    east_of(point, b),
-  )
-  claim signs_fit(
-    to.y - from.y,
-    turn(a, b, point),
-    corner_turn(from, to, b),
-    north_of(point, a),
-    corner_turn(from, to, a),
-    north_of(point, b),
-  )
+  spec at_a = corner_turn(from, to, a)
+  spec at_b = corner_turn(from, to, b)
 
-  (at_a, at_b) = (corner_turn(from, to, a), corner_turn(from, to, b))
-  take_signs(to.x - from.x, turn(a, b, point), at_b, east_of(point, a), at_a, east_of(point, b))
-  take_signs(to.y - from.y, turn(a, b, point), at_b, north_of(point, a), at_a, north_of(point, b))
+  claim signs_fit(to.x - from.x, turn(a, b, p), at_b, east_of(p, a), at_a, east_of(p, b))
+  claim signs_fit(to.y - from.y, turn(a, b, p), at_b, north_of(p, a), at_a, north_of(p, b))
+
+  take_signs(to.x - from.x, turn(a, b, p), at_b, east_of(p, a), at_a, east_of(p, b))
+  take_signs(to.y - from.y, turn(a, b, p), at_b, north_of(p, a), at_a, north_of(p, b))
 }
 
 // The same turn, in terms of where the wire's ends are.
-proof fn turn_by_wire_ends(from: Point, to: Point, a: Point, b: Point, point: ExactPoint) {
-  require turn(from, to, point) == 0
+proof fn turn_by_wire_ends(from: Point, to: Point, a: Point, b: Point, p: ExactPoint) {
+  require turn(from, to, p) == 0
 
-  claim signs_fit(
-    to.x - from.x,
-    turn(a, b, point),
-    corner_turn(a, b, from),
-    east_of(point, to),
-    corner_turn(a, b, to),
-    east_of(point, from),
-  )
-  claim signs_fit(
-    to.y - from.y,
-    turn(a, b, point),
-    corner_turn(a, b, from),
-    north_of(point, to),
-    corner_turn(a, b, to),
-    north_of(point, from),
-  )
+  spec at_from = corner_turn(a, b, from)
+  spec at_to = corner_turn(a, b, to)
 
-  (at_from, at_to) = (corner_turn(a, b, from), corner_turn(a, b, to))
-  take_signs(
-    to.x - from.x,
-    turn(a, b, point),
-    at_from,
-    east_of(point, to),
-    at_to,
-    east_of(point, from),
-  )
-  take_signs(
-    to.y - from.y,
-    turn(a, b, point),
-    at_from,
-    north_of(point, to),
-    at_to,
-    north_of(point, from),
-  )
+  claim signs_fit(to.x - from.x, turn(a, b, p), at_from, east_of(p, to), at_to, east_of(p, from))
+  claim signs_fit(to.y - from.y, turn(a, b, p), at_from, north_of(p, to), at_to, north_of(p, from))
+
+  take_signs(to.x - from.x, turn(a, b, p), at_from, east_of(p, to), at_to, east_of(p, from))
+  take_signs(to.y - from.y, turn(a, b, p), at_from, north_of(p, to), at_to, north_of(p, from))
 }
 
 // Which side of the wire a corner is on, as seen from a point on the wire.
-proof fn side_from_point(from: Point, to: Point, corner: Point, point: ExactPoint) {
-  require turn(from, to, point) == 0
+proof fn side_from_point(from: Point, to: Point, corner: Point, p: ExactPoint) {
+  require turn(from, to, p) == 0
+
+  spec leftward = corner_turn(from, to, corner)
 
   claim signs_fit(
-    point.scale,
-    corner_turn(from, to, corner),
+    p.scale,
+    leftward,
     to.x - from.x,
-    north_of(point, corner),
+    north_of(p, corner),
     to.y - from.y,
-    east_of(point, corner),
+    east_of(p, corner),
   )
 
   take_signs(
-    point.scale,
-    corner_turn(from, to, corner),
+    p.scale,
+    leftward,
     to.x - from.x,
-    north_of(point, corner),
+    north_of(p, corner),
     to.y - from.y,
-    east_of(point, corner),
+    east_of(p, corner),
   )
 }
 
@@ -178,6 +142,7 @@ proof fn one_edge(from: Point, to: Point, a: Point, b: Point, p: ExactPoint, q: 
   } else if not on_one_side(corner_turn(from, to, a), corner_turn(from, to, b)) {
     prove sign_of(turn(a, b, p)) == sign_of(turn(a, b, q))
   } else {
+    // The whole edge is to one side of the wire.
     prove not lies_between(a, b, p) and not lies_between(a, b, q)
   }
 }
@@ -258,9 +223,6 @@ proof fn stop_or_beyond(from: Point, to: Point, corner: Point) {
       station(from, to, to) - station(from, to, corner),
     )
 
-  prove turn(from, to, midpoint(corner, corner)) == 0
-
-  side_from_point(from, to, from, midpoint(corner, corner))
   side_from_point(from, to, to, midpoint(corner, corner))
 }
 
@@ -315,14 +277,13 @@ proof fn whole_wire(corners: [Point], from: Point, to: Point, stops: [Point], po
   prove (behind.has(from) and ahead.has(to)) or (behind.has(to) and ahead.has(from))
   low = behind.max_by(stop => station(from, to, stop)) else return
   high = ahead.min_by(stop => station(from, to, stop)) else return
-  prove stops.has(low) and stops.has(high)
-  prove ahead_of(from, to, point, low) <= 0 <= ahead_of(from, to, point, high)
   prove every stop in stops {
     (ahead_of(from, to, point, stop) > 0 or station(from, to, stop) <= station(from, to, low))
       and (ahead_of(from, to, point, stop) < 0
         or station(from, to, stop) >= station(from, to, high))
   }
 
+  // If the point is a stop itself, it's the nearest on both sides.
   prove (ahead_of(from, to, point, low) == 0) == (ahead_of(from, to, point, high) == 0)
   prove is_stop(from, to, low) and is_stop(from, to, high)
   prove lies_between(from, to, midpoint(low, high))
