@@ -1,3 +1,6 @@
+import vectors { vec2 }
+import ./design_file
+
 test volts {
   0.0       => "0.0 V"
   650.0     => "650.0 V"
@@ -13,4 +16,106 @@ test "the least voltage that's over a limit looks over it, and one at the limit 
     over = limit.nextafter(F64.infinity())
     expect volts(over) == "{(tenths + 1) / 10}.{(tenths + 1) % 10} V"
   }
+}
+
+// It fails as it's drawn, and added copper mends it.
+fn solved(may_add: Bool) -> Outcome {
+  outcome.solve(
+    design_file.parse("""
+      soil 100
+      fault 200 at 0,0,0.5
+      step-limit 280
+      touch-limit 190
+      property -9,-9 17,-9 17,12 -9,12
+      yard 0,0 3,0 3,4 0,4
+      yard 5,0 8,0 8,4 5,4
+      stock 2 rods length 3 diameter 16
+      mesh 0,0 8,4 depth 0.5 wires 2 by 2 diameter 10
+      metal 4,-9,3 4,30,3 diameter 100
+      metal 30,2,0 30,2,1 diameter 50
+      """),
+    may_add,
+  )
+}
+
+// The lines under a title, with single spaces between their words.
+fn lines_under(title: Str, report: Str) -> List<Text> {
+  found = report.split_text("\n\n").first_where(each => each.starts_with(title))
+    else panic("no such title")
+  found.lines()[1..].map(line => line.words().list().join(" "))
+}
+
+fn most_volts(site: Assessment, is_step: Bool) -> Text {
+  var most = 0.0
+  for reading in site.readings {
+    if (reading.probe is :step(_, _)) == is_step { most = max(most, reading.volts) }
+  }
+
+  volts(most)
+}
+
+test "the figures are the drawn grid's, and then the finished grid's" {
+  both = solved(true)
+  (drawn, finished) = (both.drawn, both.finished)
+  (before, after) = (drawn.field.voltages[0], finished.field.voltages[0])
+  expect lines_under("200 A into soil of 100 Ω·m", text(both)) == [
+    "as drawn with additions",
+    "Resistance {(before / 200.0).to_fixed(3)} Ω {(after / 200.0).to_fixed(3)} Ω",
+    "Voltage rise {volts(before)} {volts(after)}",
+    "Worst touch {most_volts(drawn, false)} {most_volts(finished, false)} limit 190 V",
+    "Worst step {most_volts(drawn, true)} {most_volts(finished, true)} limit 280 V",
+    "Segments {drawn.field.segments.size} {finished.field.segments.size}",
+    "Touch is sampled in and within 1 m of the yard 0,0 3,0 3,4 0,4",
+    "Touch is sampled in and within 1 m of the yard 5,0 8,0 8,4 5,4",
+  ]
+}
+
+test "each piece of unconnected metal is listed, with its line and its own voltage" {
+  both = solved(each(false, true))
+  floating = both.finished.field.voltages
+  expect lines_under("Metal that isn't connected", text(both)) == [
+    "line 10 metal 4,-9,3 4,30,3 diameter 100 floats at {volts(floating[1])}",
+    "line 11 metal 30,2,0 30,2,1 diameter 50 floats at {volts(floating[2])}",
+  ]
+}
+
+test "all the added copper is printed just as it was judged, and is weighed" {
+  both = solved(true)
+  printed = lines_under("Added copper", text(both)).join("\n")
+  settings = "soil 1\nstep-limit 1\ntouch-limit 1\nproperty 0,0 1,0 0,1\nfault 1 at 0,0,0"
+  read_back = design_file.parse("{settings}\nrod 0,0,0 length 1 diameter 9\n{printed}")
+  expect both.added.size > 6 and read_back.conductors[1..] == both.added
+
+  // 24 m of 10 mm copper is 16.9 kg.
+  kg = materials.mass(both.added)
+  expect lines_under("Materials", text(both))
+    .has("As solid copper 17 kg {kg.to_fixed(0)} kg {(kg + 16.889).to_fixed(0)} kg")
+}
+
+test "the worst spots begin with the finished grid's worst, and say where it is" {
+  both = solved(each(false, true))
+  site = both.finished
+  rows = lines_under("Worst remaining spots", text(both))
+  mark = if site.passes { "ok" } else { "OVER" }
+  worst_touch = touches(site.readings).max_by(reading => reading.volts) else panic("no touches")
+  feet = worst_touch.probe.spot().map(metres => metres.round_to(2) + 0.0)
+  expect rows.size == 8
+  expect rows[0] == "touch {most_volts(site, false)} {mark} at {feet.x},{feet.y}"
+  expect rows[5].starts_with("step {most_volts(site, true)} ")
+}
+
+test "a touch on unconnected metal names that metal's line" {
+  expect whereabouts(:touch(vec2(31.0, 2.0), 2), solved(false).finished)
+    == "at 31,2, on the unconnected metal of line 11"
+}
+
+test "the verdict is the finished grid's, and counts the readings that are over" {
+  (mended, unmended) = (solved(true), solved(false))
+  total = mended.finished.readings.size.with_commas()
+  expect text(mended)
+    .ends_with("\nPASS: all {total} sampled steps and touches are within their limits.\n")
+
+  readings = unmended.finished.readings
+  over = readings.count(each => each.volts > if each.probe is :step(_, _) { 280.0 } else { 190.0 })
+  expect text(unmended).contains("\nFAIL: {over.with_commas()} of {readings.size.with_commas()} ")
 }
