@@ -69,6 +69,18 @@ test "a mistake is named, with its line" {
     == "0: 500000 segments won't fit in memory; set a longer `segment`"
 }
 
+test "none of the five required lines has a default" {
+  word = each("soil", "fault", "step-limit", "touch-limit", "property")
+  without = everything.lines().filter(line => not line.starts_with(word)).join("\n")
+  expect mistake_in(without).starts_with("0: this line is missing: {word} ")
+}
+
+test "the fault has to enter inside the metal, and not just near it" {
+  expect mistake_in(settings + "wire 0,0.004,0.5 9,0.004,0.5 diameter 10") == "none"
+  expect mistake_in(settings + "wire 0,0.006,0.5 9,0.006,0.5 diameter 10")
+    == "2: the fault enters at 5,0,0.5, but no conductor is there"
+}
+
 test "a damaged file is read or refused, and never crashes" (position: u16, byte: u8?) {
   var text = copy everything.bytes
   index = Int(position) % text.size

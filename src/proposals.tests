@@ -59,3 +59,41 @@ test "no rod is proposed with none in stock, or beside another" {
   expect not for_touch(5, 4, crowded).has([rod(5, 0, 0.5, 3)])
   expect for_touch(5, 4, crowded).has([rod(3.5, 0, 0.5, 3)])
 }
+
+fn drawing(conductors: Str) -> Additions {
+  Additions.new(design_file.parse("""
+    soil 100
+    fault 200 at 0,0,0.5
+    step-limit 600
+    touch-limit 600
+    property {roomy}
+    {stock}
+    {conductors}
+    """))
+}
+
+// The level wires that are proposed for a touch, as their depths and diameters.
+fn wire_sizes(x: F64, y: F64, additions: Additions) -> List<(Int, F64)> {
+  var sizes = List<(Int, F64)>()
+  for each in for_touch(x, y, additions).flat_map(proposal => proposal) {
+    if each.from.depth == each.to.depth { sizes.push_unique((each.from.depth, each.diameter)) }
+  }
+
+  sizes
+}
+
+test "new wire copies the nearest level wire, but is at least 0.3 m deep" {
+  additions = drawing("""
+    wire 0,0,0.5 0,0,0.8 20,0,0.8 20,20,0.1 diameter 12
+    wire 20,20,0.1 0,20,0.1 diameter 8
+    """)
+  expect wire_sizes(5, -2, additions) == [(800, 12.0)]
+  expect wire_sizes(5, 22, additions) == [(300, 8.0)]
+  expect wire_sizes(2, 0, drawing("rod 0,0,0.5 length 3 diameter 16")) == [(500, 10.5)]
+}
+
+test "a new rod never stands at the surface, even beside wire that does" {
+  found = for_touch(5, 1, drawing("wire 0,0,0.5 0,0,0 20,0,0 diameter 10"))
+  rods = found.flat_map(proposal => proposal).filter(each => each.kind == :rod)
+  expect rods.size > 0 and rods.all(each => each.from.depth >= 300)
+}
