@@ -9,7 +9,8 @@ SPEC.md is a brief, so these were decided here. The owner may want them otherwis
   surface can be touched too, bonded or not, at its own voltage.
 - **Which metal is "the grid"?** The conductor where the fault current enters, and all that is
   joined to it. Conductors are joined where their metal meets, so wires that cross at one depth
-  count as welded.
+  count as welded. Where two surfaces only just graze, rounding decides, and the report lists
+  whatever it left unconnected.
 - **Does unconnected metal fail a design?** Not by itself. It's listed, it bends the field, and the
   steps and touches around it count like any others. Voltage that it carries beyond its drawn ends
   isn't judged.
@@ -25,7 +26,8 @@ SPEC.md is a brief, so these were decided here. The owner may want them otherwis
    added touches it.
 5. The voltages are those of the physics: all the fault current leaves through the grid, and
    unconnected metal gives back as much as it picks up.
-6. The added copper never leaves the worst spot worse than the designer had it.
+6. The added copper never leaves the worst spot worse than the designer had it. A step and a touch
+   are compared as shares of their own limits.
 
 ## Other rules
 - A touch is the whole difference between the metal's voltage and the ground's at the feet.
@@ -34,7 +36,7 @@ SPEC.md is a brief, so these were decided here. The owner may want them otherwis
   whether or not that's on the property.
 - The property's boundary counts as inside, and a conductor is judged by its centre line. Drawn
   metal may lie outside.
-- Positions are rounded to the millimetre. Printed voltages are rounded up.
+- Positions are rounded to the millimetre. The report's voltages are rounded up, to a tenth.
 - New wire takes the diameter and depth of the nearest level wire that was drawn, and is laid at
   least 0.3 m deep. With no such wire, it's 10.5 mm at 0.5 m. Wire for a step goes 0.7 m deeper.
 - A new rod stands at least 1 m from any other rod of the grid.

@@ -46,20 +46,51 @@ On four cores, a 70 m grid takes about 3 seconds, and one of 200 m by 150 m take
 a minute. Checking 12,000 segments takes about 70 seconds. Time grows with the cube of the segments.
 
 ## What's proved
-- A design passes exactly when every reading that was taken is within its limit, and a reading that
-  isn't a number never passes. The design that's judged has just the drawn and the added metal.
-- No more rods are added than are in stock.
-- Every addition passes the test for being inside the property, and is at least 0.3 m from all
-  unconnected metal. The geometry behind those two tests is only tested.
+These hold for every run that gets as far as a verdict. That a run gets there is only tested.
+
+**The verdict**
+- A design passes exactly when every reading is within its limit, and a reading that isn't a number
+  never passes. There's always at least one step and one touch.
+- Every reading is measured in the field that's solved afresh for just the drawn and the added
+  metal. That the solver gets that field right is only tested.
+- There's a step from every point of a lattice whose spacing is `sample`, and a touch at each point
+  that's found to be in any yard. The lattice is laid over an area that reaches 5 m past the yards
+  and the bonded metal. Every side of every yard gets touches, every conductor gets steps, and metal
+  that comes up to the surface gets touches at its own voltage. Just where all those points fall is
+  only tested, and so is the default yard's shape.
+- Once a design is judged, the exit code is 0 only if the finished grid passes, and the verdict's
+  line begins with PASS or FAIL to match. That the report is given the right figures is only tested.
+- The report's rounding never lowers a voltage of up to 1e9 V.
+
+**The added copper**
+- Every point of every addition's centre line is inside the property or on its boundary, whatever
+  its shape. That copper which does fit is accepted is only tested.
+- Each addition is a wire, or an upright rod of the stock's length and diameter, and no more rods
+  are added than are in stock.
+- Every addition is bonded, and is at least 0.3 m from all unconnected metal.
+- Nothing is added to a design that already passes, or with `--check`.
+
+**Unconnected metal**
 - The metal that's handed to the solver as bonded is just what a chain of touching metal joins to
-  the conductor where the fault enters. All other metal is in the list that the report prints from.
-  Whether two conductors touch is only tested.
-- Nothing is added to a design that already passes.
+  the conductor where the fault enters. All other metal is in the list that the report prints from,
+  and adding copper never changes that list.
+- These proofs, and the 0.3 m above, take the distance between two conductors as given. Working it
+  out is only tested.
+
+## What's checked on every run
+Added copper never leaves the worst reading worse, as a share of its limit, than the worst that was
+drawn. The two are compared once the grid is finished, and copper that does harm is dropped. It's
+proved that no run skips this. That the search itself does no harm is only tested.
 
 ## What's only tested
-- The voltages: against Dwight's rod, Sunde's wire, the 70 m example of IEEE Std 80, sums over point
-  sources, and conservation of current in generated tangles of metal.
-- The sampling: on the test layouts, the worst step and touch are within 3% of a fine search's.
-  Ground between the samples isn't checked.
-- That additions are bonded, are the size of the stock's rods, and never worsen the worst spot.
-- Reading the file, the report, the maps, the materials list and the exit codes.
+- The voltages: against Dwight's rod, Sunde's wire, the 70 m example of IEEE Std 80 and sums over
+  point sources. In generated tangles of metal, current is conserved and the order of the lines
+  hardly matters.
+- Where the samples fall: on generated yards, and on posts, rails and piers, they cover the ground
+  that NOTES.md describes. On the test layouts, the worst step and touch are within 3% of a fine
+  search's. Ground between the samples isn't checked.
+- Which outlines are accepted, and that no wire inside one is refused: against a second method, on
+  generated outlines that slant and have notches.
+- That the search finds copper that passes, and the depth, size and spacing that it chooses.
+- Reading the file, the report's figures, the maps, the CSV, the materials list, and which code a
+  failure exits with.
