@@ -60,7 +60,8 @@ These hold for every run that gets as far as a verdict. That a run gets there is
   only tested, and so is the default yard's shape.
 - Once a design is judged, the exit code is 0 only if the finished grid passes, and the verdict's
   line begins with PASS or FAIL to match. That the report is given the right figures is only tested.
-- The report's rounding never lowers a voltage of up to 1e9 V.
+- Rounding to a tenth for the report never lowers a voltage of up to 1e9 V. Writing out its digits
+  is only tested.
 
 **The added copper**
 - Every point of every addition's centre line is inside the property or on its boundary, whatever
