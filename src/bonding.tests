@@ -15,6 +15,11 @@ test "metal is joined as soon as its surfaces meet" {
   expect groups([wire(0, 0, 10, 0), wire(5, -5, 5, 5, depth: 0.509)], 0) == [0, 0]
 }
 
+test "a wire that rests on another is joined to it, at any depth" {
+  (upper, lower) = each((0.4, 0.41), (0.5, 0.51))
+  expect groups([wire(0, 0, 10, 0, upper), wire(5, -5, 5, 5, lower)], 0) == [0, 0]
+}
+
 type Post = Int where 0 <= it <= 9
 
 test "stretches along a line share a group just when none between them is missing" (
