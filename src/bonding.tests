@@ -1,3 +1,4 @@
+import ./conductor { Conductor, Diameter }
 import ./fixtures { rod, wire }
 
 test "wires are joined where they cross, meet or are met by a rod" {
@@ -18,6 +19,33 @@ test "metal is joined as soon as its surfaces meet" {
 test "a wire that rests on another is joined to it, at any depth" {
   (upper, lower) = each((0.4, 0.41), (0.5, 0.51))
   expect groups([wire(0, 0, 10, 0, upper), wire(5, -5, 5, 5, lower)], 0) == [0, 0]
+}
+
+// In millimetres.
+type Survey = Int where -9_000_000_000 <= it <= 9_000_000_000
+type Cover = Int where 0 <= it <= 5000
+type Radius = Int where 1 <= it <= 500
+
+test "anywhere on a survey, surfaces that graze are joined, and a millimetre of soil parts them" (
+  x: Survey,
+  y: Survey,
+  cover: Cover,
+  radii: (Radius, Radius),
+) {
+  (east, north, depth) = (F64(x) / 1000.0, F64(y) / 1000.0, F64(cover) / 1000.0)
+  soil = each(0, 1)
+  apart = F64(radii.0 + radii.1 + soil) / 1000.0
+  first = wire(east, north, east + 10.0, north, depth)
+  second = each(
+    wire(east + 3.0, north - 5.0, east + 7.0, north + 5.0, depth + apart),
+    wire(east + 3.0, north + apart, east + 17.0, north + apart, depth),
+  )
+
+  pair = [
+    Conductor { ..first, diameter: Diameter(F64(2 * radii.0)) },
+    Conductor { ..second, diameter: Diameter(F64(2 * radii.1)) },
+  ]
+  expect groups(pair, 0) == [0, soil]
 }
 
 type Post = Int where 0 <= it <= 9
