@@ -9,8 +9,7 @@ SPEC.md is a brief, so these were decided here. The owner may want them otherwis
   surface can be touched too, bonded or not, at its own voltage.
 - **Which metal is "the grid"?** The conductor where the fault current enters, and all that is
   joined to it. Conductors are joined where their metal meets, so wires that cross at one depth
-  count as welded. Where two surfaces only just graze, rounding decides, and the report lists
-  whatever it left unconnected.
+  count as welded, and so does one that only rests on another.
 - **Does unconnected metal fail a design?** Not by itself. It's listed, it bends the field, and the
   steps and touches around it count like any others. Voltage that it carries beyond its drawn ends
   isn't judged.

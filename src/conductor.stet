@@ -8,6 +8,10 @@ pub type Depth = Mm where it >= 0
 // In millimetres. Positions are rounded to 1 mm, so thinner metal could miss its joints.
 pub type Diameter = F64 where 1.0 <= it <= 10_000.0
 
+// Surfaces that are this close, in metres, meet. It's far below the millimetre that positions are
+// given in, and far above what floats lose in a surveyor's coordinates.
+const graze = 1e-6
+
 pub data Place { point: Point, depth: Depth }
 
 // Wires and rods are the designer's copper. `metal` is anything else, such as a pipe or a post.
@@ -32,8 +36,8 @@ pub fn Conductor.clearance(self, other: Conductor) -> F64 {
   @axis().gap(other.axis()) - @radius() - other.radius()
 }
 
-pub fn Conductor.touches(self, other: Conductor) -> Bool { @clearance(other) <= 0.0 }
+pub fn Conductor.touches(self, other: Conductor) -> Bool { @clearance(other) <= graze }
 
 pub fn Conductor.contains(self, place: Place) -> Bool {
-  @axis().distance(place.position()) <= @radius()
+  @axis().distance(place.position()) <= @radius() + graze
 }
