@@ -76,6 +76,22 @@ test "a pipe that passes under the grid is listed, until it's bonded" with scena
   })
 }
 
+table Short    | lines: Str {
+  pile_beneath | "metal 0,0,0.9 0,0,20 diameter 1000"
+  pipe_beside  | "metal 10.25,5,0.5 80,5,0.5 diameter 600"
+  broken_pipe  | "metal 20.5,5,0.5 90,5,0.5 diameter 600\nmetal 10,5,0.5 20,5,0.5 diameter 600"
+}
+
+// Each would pass if its first line were bonded.
+test "thick metal that ends short of the grid is listed, and doesn't make it pass" with scenarios {
+  weak = site.replace("touch-limit 600", "touch-limit 300")
+  with_design("{each(Short.all).lines}\n{weak}yard 0,0 10,0 10,10 0,10", () => {
+    result = run_command("site --check")
+    expect result.stdout.contains("Metal that isn't connected to the grid\n  line 1  metal ")
+    expect result.exit_code == 1
+  })
+}
+
 test "the picture shows drawn, added and loose metal, each in its colour" with scenarios {
   with_design(site.replace("touch-limit 600", "touch-limit 400") + pipe, () => {
     expect run_command("site --svg map.svg").exit_code == 0
