@@ -21,6 +21,13 @@ test "a wire that rests on another is joined to it, at any depth" {
   expect groups([wire(0, 0, 10, 0, upper), wire(5, -5, 5, 5, lower)], 0) == [0, 0]
 }
 
+test "a pipe that rests on top of a pile is joined to it, and one that clears it isn't" {
+  (top, group) = each((0.8, 0), (0.801, 1))
+  pipe = Conductor { ..wire(-5, 0.2, 5, 0.2), diameter: 600.0 }
+  pile = Conductor { ..rod(0, 0, top, 9), diameter: 1000.0 }
+  expect groups(each([pipe, pile], [pile, pipe]), 0) == [0, group]
+}
+
 // In millimetres.
 type Survey = Int where -9_000_000_000 <= it <= 9_000_000_000
 type Cover = Int where 0 <= it <= 5000

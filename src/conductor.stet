@@ -1,5 +1,6 @@
 // A straight piece of buried metal.
 import vectors { Vec3 }
+import ./cylinder { Cylinder, graze }
 import ./line { Line, Position }
 import ./plan { Mm, Point, Spot, metres }
 
@@ -7,10 +8,6 @@ pub type Depth = Mm where it >= 0
 
 // In millimetres. Positions are rounded to 1 mm, so thinner metal could miss its joints.
 pub type Diameter = F64 where 1.0 <= it <= 10_000.0
-
-// Surfaces that are this close, in metres, meet. It's far below the millimetre that positions are
-// given in, and far above what floats lose in a surveyor's coordinates.
-const graze = 1e-6
 
 pub data Place { point: Point, depth: Depth }
 
@@ -31,13 +28,16 @@ pub fn Conductor.length(self) -> F64 { @axis().length() }
 // In metres.
 pub fn Conductor.radius(self) -> F64 { @diameter / 2000.0 }
 
-// The thickness of the soil between two conductors, which is negative if they overlap.
+fn Conductor.shape(self) -> Cylinder { Cylinder { axis: @axis(), radius: @radius() } }
+
+// There's at least this much soil between two conductors. Past an end there may be more, since this
+// takes the ends to be rounded.
 pub fn Conductor.clearance(self, other: Conductor) -> F64 {
   @axis().gap(other.axis()) - @radius() - other.radius()
 }
 
-pub fn Conductor.touches(self, other: Conductor) -> Bool { @clearance(other) <= graze }
-
-pub fn Conductor.contains(self, place: Place) -> Bool {
-  @axis().distance(place.position()) <= @radius() + graze
+pub fn Conductor.touches(self, other: Conductor) -> Bool {
+  @clearance(other) <= graze and @shape().meets(other.shape())
 }
+
+pub fn Conductor.contains(self, place: Place) -> Bool { @shape().contains(place.position()) }

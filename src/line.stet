@@ -33,15 +33,19 @@ pub fn Line.nearest(self, position: Position) -> Position { @at(@nearest_fractio
 
 pub fn Line.distance(self, position: Position) -> F64 { (position - @nearest(position)).length() }
 
-// The shortest distance between two lines. It's at an end of one, or else where they pass.
-pub fn Line.gap(self, other: Line) -> F64 {
-  at_ends = min(
-    min(@distance(other.from), @distance(other.to)),
-    min(other.distance(@from), other.distance(@to)),
-  )
-
+// The position on this line that's nearest to another. That's at an end of one of them, or else
+// where they pass.
+pub fn Line.nearest_to_line(self, other: Line) -> Position {
   normal = (@to - @from).cross(other.to - other.from)
-  if normal.length_squared() == 0.0 { return at_ends }
-  passing = (other.from - @from).cross(other.to - other.from).dot(normal) / normal.length_squared()
-  min(at_ends, other.distance(@at(passing.clamp(0.0, 1.0))))
+  passing = if normal.length_squared() == 0.0 {
+    0.0
+  } else {
+    (other.from - @from).cross(other.to - other.from).dot(normal) / normal.length_squared()
+  }
+
+  tried = [@from, @to, @nearest(other.from), @nearest(other.to), @at(passing.clamp(0.0, 1.0))]
+  tried.min_by(position => other.distance(position)) else panic("it has 5")
 }
+
+// The shortest distance between two lines.
+pub fn Line.gap(self, other: Line) -> F64 { other.distance(@nearest_to_line(other)) }
