@@ -137,6 +137,10 @@ test "a rail that's bonded is touched at the grid's voltage, and one that's buri
   expect site("metal 20,0,0.011 28,0,0.011 diameter 20").touch_spots(1).is_empty()
 }
 
+test "a thick pile that's cut off below the ground can't be touched" {
+  expect site("metal 20,0,0.4 20,0,9 diameter 1000").touch_spots(1).is_empty()
+}
+
 test "a person reaches 1 m from the side of thick metal, and not from its middle" {
   radius = each(0.3, 1.0, 1.5)
   samples = site("metal 20,0,0 20,0,4 diameter {radius * 2000.0}").touch_spots(1)
