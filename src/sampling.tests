@@ -1,4 +1,4 @@
-import ./fixtures { mesh, point, rod, wire }
+import ./fixtures { mesh, place, point, rod, wire }
 
 data Sampled { field: Field, probes: List<Probe> }
 
@@ -79,6 +79,26 @@ test "a loose post is touched at its own voltage, and a buried pipe can't be tou
 
   expect 0.0 < site.worst(probe => probe is :touch(_, 1)) < site.field.grid_voltage() / 100.0
   expect site.probes.any(probe => probe is :step(from, _) and from.x > 40.0)
+}
+
+type Tenths = Int where 0 <= it <= 20
+
+test "metal of any slope and thickness is touched just when its rim breaks the surface" (
+  run: Tenths,
+  depths: (Tenths, Tenths),
+) {
+  if run == 0 and depths.0 == depths.1 { return }
+  metal = Conductor {
+    kind: :metal,
+    from: place(0, 0, F64(depths.0) / 10.0),
+    to: place(F64(run) / 10.0, 0, F64(depths.1) / 10.0),
+    diameter: each(10.0, 300.0, 1000.0, 3000.0),
+  }
+
+  slope = F64(depths.1 - depths.0).atan2(F64(run))
+  cover = F64(min(depths.0, depths.1)) / 10.0 - metal.radius() * slope.cos()
+  is_touched = around_metal(metal, 1, 1.0).any(probe => probe is :touch(_, 1))
+  if cover.abs() > 1e-9 or min(depths.0, depths.1) == 0 { expect is_touched == (cover <= 0.0) }
 }
 
 test "bonded metal that comes up outside the yard is touched at the grid's voltage" {
