@@ -31,7 +31,8 @@ SPEC.md is a brief, so these were decided here. The owner may want them otherwis
 ## Other rules
 - A conductor is a cylinder with flat ends, and stops at the places that are drawn.
 - A touch is the whole difference between the metal's voltage and the ground's at the feet.
-- A person's 1 m of reach is from the side of metal that shows, however thick it is.
+- Metal under any depth of soil can't be touched. A person's 1 m of reach is from the side of metal
+  that shows, however thick it is.
 - Steps are sampled over the grid and the yards, for 5 m around them, and beside all other metal,
   whether or not that's on the property.
 - The property's boundary counts as inside, and a conductor is judged by its centre line. Drawn

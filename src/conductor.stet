@@ -28,6 +28,12 @@ pub fn Conductor.length(self) -> F64 { @axis().length() }
 // In metres.
 pub fn Conductor.radius(self) -> F64 { @diameter / 2000.0 }
 
+// How far the metal stands above its centre line: its radius if it's level, and 0 if it's upright.
+pub fn Conductor.crown(self) -> F64 {
+  if @from.depth == @to.depth { return @radius() }
+  @radius() * (@to.point.spot() - @from.point.spot()).length() / @length()
+}
+
 fn Conductor.shape(self) -> Cylinder { Cylinder { axis: @axis(), radius: @radius() } }
 
 // There's at least this much soil between two conductors. Past an end there may be more, since this

@@ -167,7 +167,9 @@ fn around_metal(conductor: Conductor, group: Size, spacing: F64) -> List<Probe> 
   claim includes(result, steps_beside(conductor, spacing))
 
   // Metal that comes up to the surface is touched, at its own voltage.
-  claim if metres(min(conductor.from.depth, conductor.to.depth)) <= conductor.radius() {
+  claim if conductor.from.depth == 0
+      or conductor.to.depth == 0
+      or metres(min(conductor.from.depth, conductor.to.depth)) <= conductor.crown() {
     exposed_part(conductor) is some(part)
       and includes(
         result,
@@ -183,15 +185,16 @@ fn around_metal(conductor: Conductor, group: Size, spacing: F64) -> List<Probe> 
 // The part of a conductor that shows above the ground.
 fn exposed_part(conductor: Conductor) -> Line? {
   // All of a rail that lies along the surface shows.
-  claim if metres(conductor.from.depth) <= conductor.radius()
-      and metres(conductor.to.depth) <= conductor.radius() {
+  claim if conductor.from.depth == conductor.to.depth
+      and metres(conductor.from.depth) <= conductor.radius() {
     identical(result, conductor.axis().downward())
   }
 
   downward = conductor.axis().downward()
-  if downward.from.z > conductor.radius() { return none }
-  if downward.to.z <= conductor.radius() { return downward }
-  downward.part(0.0, (conductor.radius() - downward.from.z) / (downward.to.z - downward.from.z))
+  crown = conductor.crown()
+  if downward.from.z > crown { return none }
+  if downward.to.z <= crown { return downward }
+  downward.part(0.0, (crown - downward.from.z) / (downward.to.z - downward.from.z))
 }
 
 // A place on a line, as a fraction of its length, and a way to face from there.
