@@ -156,3 +156,16 @@ test "a thick bonded pier fails the design if it's dangerous at arm's length" {
   limits = Limits { step: 900.0, touch: at_arms_length - 1.0 }
   expect not assess(Design { ..found.design, limits }).passes
 }
+
+// Rings of current over the whole of the pile's skin give a step of 765 V from its side.
+test "a thick pile fails the design if a step from its side is dangerous" {
+  design = design_file.parse("""
+    soil 100
+    fault 1000 at 0,0,0
+    step-limit 700
+    touch-limit 900
+    property 0,0 4,0 0,4
+    metal 0,0,0 0,0,20 diameter 1000
+    """)
+  expect not assess(design).passes
+}
