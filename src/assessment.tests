@@ -157,15 +157,35 @@ test "a thick bonded pier fails the design if it's dangerous at arm's length" {
   expect not assess(Design { ..found.design, limits }).passes
 }
 
-// Rings of current over the whole of the pile's skin give a step of 765 V from its side.
-test "a thick pile fails the design if a step from its side is dangerous" {
-  design = design_file.parse("""
+fn lone_pile(diameter: Int, length: Int) -> Assessment {
+  assess(design_file.parse("""
     soil 100
     fault 1000 at 0,0,0
     step-limit 700
     touch-limit 900
     property 0,0 4,0 0,4
-    metal 0,0,0 0,0,20 diameter 1000
-    """)
-  expect not assess(design).passes
+    metal 0,0,0 0,0,{length} diameter {diameter}
+    """))
+}
+
+// Rings of current over the whole of the pile's skin give a step of 765 V from its side.
+test "a thick pile fails the design if a step from its side is dangerous" {
+  expect not lone_pile(1000, 20).passes
+}
+
+fn most_volts(readings: [Reading]) -> F64 {
+  readings.map(reading => reading.volts).max() else panic("no readings")
+}
+
+type PileDiameter = Int where 16 <= it <= 2000
+type PileLength = Int where 5 <= it <= 30
+
+// A foot at the metal's side is at the metal's voltage, just as a hand on it is.
+test "around a lone pile, the worst step is as bad as the worst touch" (
+  diameter: PileDiameter,
+  length: PileLength,
+) {
+  readings = lone_pile(diameter, length).readings
+  (step, touch) = (most_volts(safety.steps(readings)), most_volts(safety.touches(readings)))
+  expect (step / touch).is_near(1.0, 0.1)
 }

@@ -1,3 +1,5 @@
+import math { pi }
+import ./conductor { Diameter }
 import ./fixtures { mesh, place, point, rod, wire }
 
 data Sampled { field: Field, probes: List<Probe> }
@@ -117,4 +119,25 @@ test "the steps beside a thick pipe are within 3% of the worst across it" {
   beside = steps_beside(pipe, 1.0).filter(probe => probe.spot().x.is_near(30.0, 0.01))
   found = Sampled { field, probes: beside }.worst(_ => true)
   expect (found / Sampled { field, probes: searched }.worst(_ => true)).is_near(1.0, 0.03)
+}
+
+// The worst step across an endless pipe, in units of ρ / π times its leakage per metre. These come
+// from solving for the current in 120 strips around its skin. At a depth of 0, it's ln(1 + 1 / r).
+table Pipe   | depth: F64 | diameter: Diameter | step: F64 {
+  half_out   | 0.0        | 300.0              | 2.037
+  thick_half | 0.0        | 2000.0             | 0.693
+  mostly_in  | 0.25       | 1000.0             | 0.836
+  just_in    | 0.55       | 1000.0             | 0.617
+  thick_in   | 1.0        | 1500.0             | 0.383
+  well_in    | 1.0        | 600.0              | 0.462
+}
+
+test "the worst step across a pipe is at most 2% under the true one, and 10% over" {
+  pipe = each(Pipe.all)
+  metal = Conductor { ..wire(0, 0, 200, 0, pipe.depth), diameter: pipe.diameter }
+  field = Model.new([metal], [grid], 2.0).solve(pi, 100.0)
+  middle = field.segments.size / 2
+  per_metre = field.leakage[middle] / field.segments[middle].length
+  beside = steps_beside(metal, 1.0).filter(probe => probe.spot().x.is_near(100.0, 0.01))
+  expect 0.98 <= Sampled { field, probes: beside }.worst(_ => true) / per_metre / pipe.step <= 1.1
 }
