@@ -26,18 +26,15 @@ test "where no copper passes, the planner's own choice is no worse than the draw
   expect not planned.passes and planned.severity() <= drawn.severity()
 }
 
-// Here the last rounds lower the total risk, but raise the worst touch again from 126.5 to 131.2 V.
+// Here the last rounds lower the total risk, but raise the worst step again from 231.5 to 237.4 V.
 test "a failing plan is the round that left the worst reading lowest, and not the last" {
   design = design_file.parse("""
     soil 100
-    fault 100 at 6,0,1.2
-    step-limit 900
-    touch-limit 50
-    property 12.854,6.122 -3.380,15.495 0.660,3.629 7.716,-7.313
-    rod 6,0,1.2 length 3 diameter 16
-    metal 3.909,3,0.51 2.328,4,4 diameter 50
-    metal 5.148,1.408,0.51 1,0,0.5 diameter 1500
-    sample 100
+    fault 200 at 0,0,0.5
+    step-limit 100
+    touch-limit 150
+    property -1,-1 4,-1 4,4 -1,4
+    mesh 0,0 3,3 depth 0.5 wires 4 by 2 diameter 30
     """)
-  expect assess(design, plan(assess(design)).conductors).severity() <= 127.0 / 50.0
+  expect assess(design, plan(assess(design)).conductors).severity() <= 232.0 / 100.0
 }

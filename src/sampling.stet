@@ -239,10 +239,10 @@ pub fn steps_beside(conductor: Conductor, spacing: F64) -> List<Probe> {
   downward = conductor.axis().downward()
   stances(downward.from.xy(), downward.to.xy(), spacing).map(stance => {
     // Beside a long wire at this depth, the worst step begins this far from right above it.
-    // Thickness spreads the voltage just as depth does.
+    // Thickness spreads the voltage as depth does, but it only falls steeply past the metal's side.
     below = downward.at(stance.fraction)
     lead = below.z.hypot(conductor.radius()).hypot(stride / 2.0) - stride / 2.0
-    from = below.xy() + stance.facing * lead
+    from = below.xy() + stance.facing * max(lead, conductor.radius())
     Probe.step(from, from + stance.facing * stride)
   })
 }

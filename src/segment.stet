@@ -7,8 +7,13 @@ import ./conductor { Conductor }
 import ./line { Line, Position }
 import ./plan { Spot }
 
-// `conductor` is the index of the conductor that it was cut from.
-pub data Segment { conductor: Size, axis: Line, length: F64, radius: F64 }
+pub data Segment {
+  conductor: Size,  // the index of the conductor that it was cut from
+  axis: Line,
+  length: F64,
+  radius: F64,
+  sag: F64,  // the least blur that it's seen with from the surface, in metres
+}
 
 // Cuts the conductor at `index` into segments of at most `longest` metres. Any stretch that runs
 // inside another is left out, as where two meshes share a side, since it adds no surface.
@@ -22,12 +27,17 @@ pub fn cut(conductors: [Conductor], index: Size, longest: F64) -> List<Segment> 
 
   var segments = List<Segment>()
   for stretch in bare_stretches(conductor, outer) {
-    // The current is taken to be on the axis, which fails for a segment that's short and fat.
-    pieces = stretch.length() / max(longest, 8.0 * radius)
+    // The current is taken to be on the axis, which fails for a segment far shorter than it's
+    // thick.
+    pieces = stretch.length() / max(longest, 2.0 * radius)
     count = (pieces * (1.0 - 1e-6)).ceil().to_int() else panic("a length is finite")
     for k in 0..count {
       axis = stretch.part(F64(k) / F64(count), F64(k + 1) / F64(count))
-      segments.push(Segment { conductor: index, axis, length: axis.length(), radius })
+
+      // The surface turns a buried pipe's current to its underside, so it acts as a deeper line
+      // would. That fades as the pipe comes up, and is gone when half of it is out.
+      sag = min(conductor.crown(), 1.5 * axis.at(0.5).z)
+      segments.push(Segment { conductor: index, axis, length: axis.length(), radius, sag })
     }
   }
 
@@ -84,7 +94,13 @@ inline fn mean_inverse_distance(line: Line, length: F64, position: Position, blu
 
 // On the surface, the reflection adds as much as the segment does.
 pub inline fn Segment.surface_voltage(self, spot: Spot) -> F64 {
-  mean_inverse_distance(@axis, @length, Vec3.of(spot, 0.0), @radius * @radius) * (0.5 / pi)
+  position = Vec3.of(spot, 0.0)
+  swept = (position - @axis.from).cross(@axis.to - @axis.from)
+  off_axis_squared = swept.length_squared() / (@length * @length)
+
+  // Outside its skin, round metal acts as its axis does. No spot is nearer to the axis than that.
+  blur = max(@radius * @radius - off_axis_squared, @sag * @sag)
+  mean_inverse_distance(@axis, @length, position, blur) * (0.5 / pi)
 }
 
 // The mean voltage that either segment raises along the other.
