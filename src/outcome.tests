@@ -35,6 +35,22 @@ test "with no room to spread, a design passes only if there are rods" {
   expect solve(design(lines + "stock 12 rods length 6 diameter 16"), true).finished.passes
 }
 
+test "rods that are added in one round stand a metre apart" {
+  site = design("""
+    mesh 0,0 8,4 depth 0.5 wires 2 by 2 diameter 10
+    property 0,0 8,0 8,4 0,4
+    stock 12 rods length 2.4 diameter 16
+    step-limit 900
+    touch-limit 300
+    """)
+  rods = solve(site, true).added.filter(added => added.kind == :rod)
+  tops = rods.map(rod => rod.from.point.spot())
+  expect tops.size > 1
+  for index, top in tops {
+    expect tops[..index].all(other => (other - top).length() >= 1.0)
+  }
+}
+
 test "copper that makes the worst spot worse is left out, whatever planned it" {
   site = design(square + roomy + "step-limit 100\ntouch-limit 9000")
   var helpful = Additions.new(site), harmful = Additions.new(site)
