@@ -18,6 +18,16 @@ pub spec fn is_wire_or_stock_rod(added: Conductor, design: Design) -> Bool {
       and added.diameter == stock.diameter)
 }
 
+// Each added rod has a metre of soil between it and every rod that was drawn or added before it.
+pub spec fn rods_stand_apart(drawn: [Conductor], added: [Conductor]) -> Bool {
+  every k, rod in added {
+    if rod.kind == :rod {
+      (every other in drawn { other.kind != :rod or other.clearance(rod) >= 1.0 })
+        and every j in 0..k { added[j].kind != :rod or added[j].clearance(rod) >= 1.0 }
+    }
+  }
+}
+
 pub type Additions {
   pub readonly design: Design,
   pub readonly conductors: List<Conductor>,
@@ -30,6 +40,7 @@ pub type Additions {
   }
   claim @conductors.count(added => added.kind == :rod) <= (@design.stock?.rods else 0)
   claim every added in @conductors { is_wire_or_stock_rod(added, @design) }
+  claim rods_stand_apart(@design.conductors, @conductors)
   claim every index in 0..@design.conductors.size {
     @loose.has(index) or bonding.joined_to(@design.conductors, @design.feed).has(index)
   }

@@ -1,5 +1,5 @@
 // The whole job, from a design to the finished grid.
-import ./additions { Additions, is_wire_or_stock_rod }
+import ./additions { Additions, is_wire_or_stock_rod, rods_stand_apart }
 import ./assessment { Assessment, assess }
 import ./bonding
 import ./conductor { Conductor }
@@ -34,6 +34,8 @@ pub fn solve(design: Design, may_add: Bool) -> Outcome {
   claim if succeeds {
     every added in result.added { is_wire_or_stock_rod(added, design) }
   }
+
+  claim if succeeds { rods_stand_apart(design.conductors, result.added) }
 
   // Nothing that's added comes near metal that the designer left unconnected.
   claim if succeeds {
