@@ -40,7 +40,7 @@ SPEC.md is a brief, so these were decided here. The owner may want them otherwis
 - Positions are rounded to the millimetre. The report's voltages are rounded up, to a tenth.
 - New wire takes the diameter and depth of the nearest level wire that was drawn, and is laid at
   least 0.3 m deep. With no such wire, it's 10.5 mm at 0.5 m. Wire for a step goes 0.7 m deeper.
-- A new rod stands at least 1 m from any other rod of the grid.
+- A new rod stands at least 1 m from any other rod.
 - If no additions pass, those that left the worst reading lowest are reported, and the design fails.
 - Where a conductor runs inside another, only the thicker one leaks, or the earlier if they're
   equally thick. Both are in the materials list.

@@ -7,6 +7,9 @@ import ./plan { encloses_line }
 // The soil that's left between new copper and unconnected metal, in metres.
 const keep_clear = 0.3
 
+// The soil that's left between rods, in metres, since close ones shield each other.
+const rod_spacing = 1.0
+
 // A rod is printed as its top and its length, so one that slanted wouldn't be the one that's
 // judged.
 pub spec fn is_wire_or_stock_rod(added: Conductor, design: Design) -> Bool {
@@ -93,6 +96,10 @@ pub fn Additions.has_room_for(self, conductor: Conductor) -> Bool {
     and @loose.all(index => conductor.clearance(@design.conductors[index]) >= keep_clear)
 }
 
+fn crowds(conductor: Conductor, other: Conductor) -> Bool {
+  conductor.kind == :rod and other.kind == :rod and not (other.clearance(conductor) >= rod_spacing)
+}
+
 // Returns false, and adds nothing, unless the conductor is allowed and is joined to the grid.
 pub fn Additions.add(edit self, conductor: Conductor) -> Bool {
   claim identical(@design, old @design) and identical(@loose, old @loose)
@@ -100,6 +107,7 @@ pub fn Additions.add(edit self, conductor: Conductor) -> Bool {
 
   if not @can_supply(conductor) { return false }
   if not @has_room_for(conductor) { return false }
+  if (@design.conductors + @conductors).any(other => crowds(conductor, other)) { return false }
   if not @grid().any(metal => metal.touches(conductor)) { return false }
 
   @conductors.push(conductor)

@@ -31,6 +31,12 @@ test "every rod in stock can be used, and then only wire" {
   expect additions.add(wire(9, 0, 9, 5))
 }
 
+test "a rod is refused within a metre of another, and only then" {
+  var additions = site()
+  expect additions.add(rod(1, 0, 0.5, 3))
+  expect not additions.add(rod(2, 0, 0.5, 3)) and additions.add(rod(2.02, 0, 0.5, 3))
+}
+
 test "only wire and the stock's own rods can be added" {
   var additions = site()
   expect not additions.add(rod(1, 0, 0.5, each(2.999, 3.001)))

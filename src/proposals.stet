@@ -24,7 +24,6 @@ const distances_out = [0.0, 3.0, 7.0]
 const rod_offsets = [-4.5, -1.5, 1.5, 4.5]
 const shortest_wire = 0.5
 const wire_spacing = 0.75
-const rod_spacing = 1.0
 const round_position = 0.25
 
 // Every proposal that's returned is one that `additions` accepts.
@@ -143,12 +142,7 @@ fn rod_at(place: Place, pattern: Pattern, additions: Additions) -> List<Proposal
   stock = additions.design.stock else return []
   top = Place { ..place, depth: max(place.depth, pattern.depth) }
   bottom = Place { ..top, depth: Depth.of(top.depth + stock.length) else return [] }
-  rod = Conductor { kind: :rod, from: top, to: bottom, diameter: stock.diameter }
-  if additions.grid().any(other => other.kind == :rod and other.clearance(rod) < rod_spacing) {
-    return []
-  }
-
-  [[rod]]
+  [[Conductor { kind: :rod, from: top, to: bottom, diameter: stock.diameter }]]
 }
 
 // A short wire that spans one mesh, and a long one that runs across or alongside the whole grid.
