@@ -132,6 +132,14 @@ test "an output can't replace the design, and one that's lost exits with 3" with
   })
 }
 
+test "two outputs can't be one new file, however it's spelled" with scenarios {
+  with_design(site, () => {
+    expect run_command("site --svg out --leakage ./out")
+      == CommandResult { exit_code: 2, stderr: "earthgrid: both outputs are the same file\n" }
+    expect read_file("out") is none
+  })
+}
+
 test "what can't be read or solved exits with 2" with scenarios {
   with_design(site + "soil 5", () => {
     expect run_command("site")

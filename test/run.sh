@@ -40,3 +40,9 @@ expect_text err 'no such file or folder'
 
 expect_exit 0 "$PROGRAM" --help
 expect_text out usage
+
+# Neither output exists yet, but both names lead to one file.
+mkdir maps
+ln -s maps linked
+expect_exit 2 "$PROGRAM" site --check --svg maps/both --leakage "$PWD/linked/both"
+expect_text err 'both outputs are the same file'
