@@ -46,4 +46,5 @@ SPEC.md is a brief, so these were decided here. The owner may want them otherwis
   equally thick. Both are in the materials list.
 - A design is refused if it needs over 50,000 segments or 20 million sample points, since either
   takes about 10 GB. So is a bundle of conductors that lie too much inside one another to solve.
-- An output that names the design file is refused.
+- An output that names the design file is refused, and so are two outputs that are one file. If that
+  file is new, the picture may be saved before the run is refused.

@@ -69,6 +69,9 @@ fn run(options: Options) -> Bool {
 
   solved = solve(read_design(options.design), not options.check)
   if options.svg is some(file) { save(file, picture.draw(solved)) }
+
+  // Two names for a new file can only be seen to be one once it exists.
+  refuse_if_same(options.svg, options.leakage, "both outputs are the same file")
   if options.leakage is some(file) { save(file, leakage.csv(solved.finished)) }
   io.with_stdout(add => add(report.text(solved))) catch e { fail Failure.output_lost("{e}") }
   solved.finished.passes

@@ -136,7 +136,7 @@ test "two outputs can't be one new file, however it's spelled" with scenarios {
   with_design(site, () => {
     expect run_command("site --svg out --leakage ./out")
       == CommandResult { exit_code: 2, stderr: "earthgrid: both outputs are the same file\n" }
-    expect read_file("out") is none
+    expect read_file("out") is some(saved) and saved.starts_with("<svg ")
   })
 }
 

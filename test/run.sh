@@ -46,3 +46,6 @@ mkdir maps
 ln -s maps linked
 expect_exit 2 "$PROGRAM" site --check --svg maps/both --leakage "$PWD/linked/both"
 expect_text err 'both outputs are the same file'
+ln -s later link
+expect_exit 2 "$PROGRAM" site --check --svg later --leakage link
+expect_text later '^<svg '
