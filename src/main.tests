@@ -50,6 +50,26 @@ test "copper is added until the design passes, and can be pasted into it" with s
   })
 }
 
+test "the yard that's named for a lone rod can be pasted in with the added copper" with scenarios {
+  lone = site.replace(
+    "mesh 0,0 10,10 depth 0.5 wires 2 by 2 diameter 10",
+    "rod 0,0,0.5 length 3 diameter 16",
+  )
+  with_design(lone, () => {
+    result = run_command("site")
+    expect result.exit_code == 0
+
+    lines = result.stdout.lines()
+    yards = lines
+      .filter_map(line => line.cut_text(" of the ").1)
+      .filter(rest => rest.starts_with("yard "))
+    added = lines.filter(line => line.starts_with("  wire ") and line.contains(","))
+    write_file("site", lone + (yards + added).join("\n"))
+    checked = run_command("site --check")
+    expect checked.stderr == "" and checked.stdout.lines().last() == lines.last()
+  })
+}
+
 test "the materials list counts the rods that were taken from stock" with scenarios {
   cramped = site.replace("-4,-4 14,-4 14,14 -4,14", "0,0 10,0 10,10 0,10")
   with_design(
