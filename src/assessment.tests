@@ -3,6 +3,7 @@
 import vectors { vec2 }
 import ./design { Limits }
 import ./design_file
+import ./notation
 import ./plan { Spot }
 import ./fixtures
 
@@ -100,6 +101,27 @@ test "with no yard, touches cover the bonded metal's hull, and added copper does
   found = assess(drawn.design, [fixtures.wire(0, 0, -9, 0)])
   expect_touches(found.touch_spots(grid), [patch(0, 0, 4, 4)], 1.0, 0.71)
   expect widest_gap(patch(-9, 0, 4, 4).spots(5.0), found.step_spots()) <= 0.71
+}
+
+type Station = Int where -2 <= it <= 2
+
+test "the default yard reads back as it's written, and holds all the bonded metal" (
+  tips: List<(Station, Station)>,
+) {
+  spokes = tips.map(((x, y)) => "wire 0,0,0.5 {x},{y},1 diameter 10").join("\n")
+  design = design_file.parse("""
+    soil 100
+    fault 100 at 0,0,0.5
+    step-limit 900
+    touch-limit 900
+    property 0,0 4,0 0,4
+    rod 0,0,0.5 length 3 diameter 16
+    {spokes}
+    """)
+  [yard] = yards(design) else panic("there's one default yard")
+  written = yard.corners.map(corner => notation.point_text(corner)).join(" ")
+  expect notation.outline(written.words().list()) == yard
+  expect design.conductors.all(metal => yard.covers(metal.from.point, metal.to.point))
 }
 
 test "the samples are as close as `sample` says" {
