@@ -5,8 +5,9 @@ SPEC.md is a brief, so these were decided here. The owner may want them otherwis
 
 - **Where can a person touch something live?** The spec doesn't say. Bonded equipment may stand
   anywhere in the `yard`, and a person can reach it from 1 m away. With no `yard` line, the yard is
-  the convex hull of the bonded conductors that the designer drew. Metal that comes up to the
-  surface can be touched too, bonded or not, at its own voltage.
+  the convex hull of the bonded conductors that the designer drew, made a millimetre wide if that's
+  a point or a line. Metal that comes up to the surface can be touched too, bonded or not, at its
+  own voltage.
 - **Which metal is "the grid"?** The conductor where the fault current enters, and all that is
   joined to it. Conductors are joined where their metal meets, so wires that cross at one depth
   count as welded, and so does one that only rests on another.

@@ -16,7 +16,19 @@ pub fn yards(design: Design) -> List<Outline> {
   if not design.yards.is_empty() { return design.yards }
 
   bonded = bonding.joined_to(design.conductors, design.feed).map(index => design.conductors[index])
-  [Outline.around(bonded.map(each => each.from.point) + bonded.map(each => each.to.point))]
+  ends = bonded.map(each => each.from.point) + bonded.map(each => each.to.point)
+  hull = Outline.around(ends)
+
+  // A design file only takes a yard that has an area, so a point or a line gets a millimetre's.
+  [if hull.corners.size >= 3 { hull } else { Outline.around(ends + beside(ends[0])) }]
+}
+
+// The points a millimetre away along x and along y, on the side that's sure to be in range.
+fn beside(point: Point) -> List<Point> {
+  [
+    Point { ..point, x: if point.x > 0 { point.x - 1 } else { point.x + 1 } },
+    Point { ..point, y: if point.y > 0 { point.y - 1 } else { point.y + 1 } },
+  ]
 }
 
 pub type Assessment {
