@@ -10,10 +10,19 @@ SPEC.md is a brief, so these were decided here. The owner may want them otherwis
   own voltage.
 - **Which metal is "the grid"?** The conductor where the fault current enters, and all that is
   joined to it. Conductors are joined where their metal meets, so wires that cross at one depth
-  count as welded, and so does one that only rests on another.
+  count as welded, and so does one that only rests on another. That goes for `metal` too: a water
+  main that a wire happens to graze carries fault current, and a pass may rest on it with no word in
+  the report. The other way would be to bond `metal` only where the designer says so.
+- **Should a pass leave a margin?** It leaves none, and the search stops just under the limits. One
+  design that passed was 1% over with `sample 0.1`. A step above the top of a buried rod is 7% low
+  at the default `segment`, and above a 600 mm pile it's 15% low. The other way would be a margin,
+  or a last check that's finer and slower.
 - **Does unconnected metal fail a design?** Not by itself. It's listed, it bends the field, and the
   steps and touches around it count like any others. Voltage that it carries beyond its drawn ends
-  isn't judged.
+  isn't judged, so the example passes with its water main at 2,828 V. The other way would be to fail
+  a design whose unconnected metal floats above the touch limit.
+- **What should the maps show?** All the metal that's drawn. Beside 4 km of pipeline, a 70 m grid is
+  a few characters wide. The other way would be to show just the grid and its yards.
 - **Is the soil layered?** No. The spec gives one resistivity. Any allowance for crushed rock or
   for the fault's duration belongs in the limits that the designer enters.
 - **Is wire limited too?** No. The spec gives a stock only for rods.
@@ -41,6 +50,7 @@ SPEC.md is a brief, so these were decided here. The owner may want them otherwis
 - Positions are rounded to the millimetre. The report's voltages are rounded up, to a tenth.
 - New wire takes the diameter and depth of the nearest level wire that was drawn, and is laid at
   least 0.3 m deep. With no such wire, it's 10.5 mm at 0.5 m. Wire for a step goes 0.7 m deeper.
+  A wire that ties on to shallower metal slopes up to meet it, even to the surface.
 - A new rod stands at least 1 m from any other rod.
 - If no additions pass, those that left the worst reading lowest are reported, and the design fails.
 - Where a conductor runs inside another, only the thicker one leaks, or the earlier if they're

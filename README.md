@@ -42,6 +42,9 @@ The soil is uniform, the metal is bare, and joined metal is all at one voltage. 
 floats. The search for copper is greedy, so it may not find the cheapest design, and a failure
 doesn't show that none would pass.
 
+A pass leaves no margin. Above the end of a buried rod or pile, the default `segment` can put a step
+15% low, so check a design that's near its limits again with `segment 0.5` and a closer `sample`.
+
 On four cores, a 70 m grid takes about 3 seconds, and one of 200 m by 150 m takes from 10 seconds to
 a minute. Checking 12,000 segments takes about 70 seconds. Time grows with the cube of the segments.
 
@@ -57,7 +60,8 @@ These hold for every run that gets as far as a verdict. That a run gets there is
   that's found to be in any yard. The lattice is laid over an area that reaches 5 m past the yards
   and the bonded metal. Every side of every yard gets touches, every conductor gets steps, and metal
   that comes up to the surface gets touches at its own voltage. Just where all those points fall is
-  only tested, and so is the default yard's shape.
+  only tested. So is the default yard's shape, and whether the rim of a sloping pipe shows when its
+  centre line is buried.
 - Once a design is judged, the exit code is 0 only if the finished grid passes, and the verdict's
   line begins with PASS or FAIL to match. That the report is given the right figures is only tested.
 - Rounding to a tenth for the report never lowers a voltage of up to 1e9 V. Writing out its digits
@@ -67,7 +71,7 @@ These hold for every run that gets as far as a verdict. That a run gets there is
 - Every point of every addition's centre line is inside the property or on its boundary, whatever
   its shape. That copper which does fit is accepted is only tested.
 - Each addition is a wire, or an upright rod of the stock's length and diameter, and no more rods
-  are added than are in stock.
+  are added than are in stock. Each new rod is at least 1 m from every other rod.
 - Every addition is bonded, and is at least 0.3 m from all unconnected metal.
 - Nothing is added to a design that already passes, or with `--check`.
 
@@ -75,8 +79,8 @@ These hold for every run that gets as far as a verdict. That a run gets there is
 - The metal that's handed to the solver as bonded is just what a chain of touching metal joins to
   the conductor where the fault enters. All other metal is in the list that the report prints from,
   and adding copper never changes that list.
-- These proofs, and the 0.3 m above, take the distance between two conductors as given. Working it
-  out is only tested.
+- Which conductors touch, how far apart they are and which one the fault enters are only tested.
+  These proofs, and the distances above, take them as given.
 
 ## What's checked on every run
 Added copper never leaves the worst reading worse, as a share of its limit, than the worst that was
@@ -85,8 +89,9 @@ proved that no run skips this. That the search itself does no harm is only teste
 
 ## What's only tested
 - The voltages: against Dwight's rod, Sunde's wire, the 70 m example of IEEE Std 80 and sums over
-  point sources. In generated tangles of metal, current is conserved and the order of the lines
-  hardly matters.
+  point sources, and beside thick piles and pipes against separate solutions over their skins. In
+  generated tangles of metal, current is conserved and the order of the lines hardly matters.
+- Which metal is joined: against the shape of the metal, for generated pipes and piles of any slope.
 - Where the samples fall: on generated yards, and on posts, rails and piers, they cover the ground
   that NOTES.md describes. On the test layouts, the worst step and touch are within 3% of a fine
   search's. Ground between the samples isn't checked.
