@@ -25,11 +25,23 @@ pub fn joined_to(conductors: [Conductor], start: Size) -> List<Size> {
 
   var joined: List<Size> = [start], done = 0
   while done < joined.size {
+    invariant is_chain(conductors, joined)
+    invariant every k in 0..done {
+      has_neighbours(conductors, joined, joined[k], conductors.size)
+    }
+
     decreases conductors.size - done
 
     proof pigeonhole_in_range(joined, index => index, 0, conductors.size)
     current = joined[done]
     for other, conductor in conductors {
+      invariant is_chain(conductors, joined)
+      invariant every k in 0..done {
+        has_neighbours(conductors, joined, joined[k], conductors.size)
+      }
+
+      invariant joined[done] == current and has_neighbours(conductors, joined, current, other)
+
       proof pigeonhole_in_range(joined, index => index, 0, conductors.size)
       if conductors[current].touches(conductor) and not joined.has(other) { joined.push(other) }
     }

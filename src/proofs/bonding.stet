@@ -1,5 +1,19 @@
 part of bonding
 
+// Each one that's joined touches an earlier one.
+spec fn is_chain(conductors: [Conductor], joined: [Size]) -> Bool {
+  every k in 1..joined.size {
+    any j in 0..k { conductors[joined[j]].touches(conductors[joined[k]]) }
+  }
+}
+
+// Of the first `count` conductors, all that touch the one at `index` are joined.
+spec fn has_neighbours(conductors: [Conductor], joined: [Size], index: Size, count: Size) -> Bool {
+  every other in 0..count {
+    if conductors[index].touches(conductors[other]) { joined.has(other) }
+  }
+}
+
 // What `joined_to` claims of its result.
 spec fn is_joined_set(conductors: [Conductor], start: Size, joined: [Size]) -> Bool {
   conductors.size <= 1 << 48
