@@ -23,6 +23,7 @@ pub fn joined_to(conductors: [Conductor], start: Size) -> List<Size> {
     }
   }
 
+  // Both loops keep the list a chain, and the first `done` of it have all their neighbours in it.
   var joined: List<Size> = [start], done = 0
   while done < joined.size {
     invariant is_chain(conductors, joined)
