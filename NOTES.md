@@ -1,31 +1,7 @@
 # Notes
 
 ## Open questions about the spec
-SPEC.md is a brief, so these were decided here. The owner may want them otherwise.
-
-- **Where can a person touch something live?** The spec doesn't say. Bonded equipment may stand
-  anywhere in the `yard`, and a person can reach it from 1 m away. With no `yard` line, the yard is
-  the convex hull of the bonded conductors that the designer drew, made a millimetre wide if that's
-  a point or a line. Metal that comes up to the surface can be touched too, bonded or not, at its
-  own voltage.
-- **Which metal is "the grid"?** The conductor where the fault current enters, and all that is
-  joined to it. Conductors are joined where their metal meets, so wires that cross at one depth
-  count as welded, and so does one that only rests on another. That goes for `metal` too: a water
-  main that a wire happens to graze carries fault current, and a pass may rest on it with no word in
-  the report. The other way would be to bond `metal` only where the designer says so.
-- **Should a pass leave a margin?** It leaves none, and the search stops just under the limits. One
-  design that passed was 1% over with `sample 0.1`. A step above the top of a buried rod is 7% low
-  at the default `segment`, and above a 600 mm pile it's 15% low. The other way would be a margin,
-  or a last check that's finer and slower.
-- **Does unconnected metal fail a design?** Not by itself. It's listed, it bends the field, and the
-  steps and touches around it count like any others. Voltage that it carries beyond its drawn ends
-  isn't judged, so the example passes with its water main at 2,828 V. The other way would be to fail
-  a design whose unconnected metal floats above the touch limit.
-- **What should the maps show?** All the metal that's drawn. Beside 4 km of pipeline, a 70 m grid is
-  a few characters wide. The other way would be to show just the grid and its yards.
-- **Is the soil layered?** No. The spec gives one resistivity. Any allowance for crushed rock or
-  for the fault's duration belongs in the limits that the designer enters.
-- **Is wire limited too?** No. The spec gives a stock only for rods.
+None.
 
 ## Rules that must always hold
 1. A design passes only when every sampled step and touch is within its limit.
@@ -37,8 +13,26 @@ SPEC.md is a brief, so these were decided here. The owner may want them otherwis
    unconnected metal gives back as much as it picks up.
 6. The added copper never leaves the worst spot worse than the designer had it. A step and a touch
    are compared as shares of their own limits.
+7. Every piece of `metal` is in exactly one of the report's two lists, as unconnected or as bonded.
 
 ## Other rules
+- Bonded equipment may stand anywhere in the `yard`, and a person can reach it from 1 m away. With
+  no `yard` line, the yard is the convex hull of the bonded conductors that the designer drew, made
+  a millimetre wide if that's a point or a line. Metal that comes up to the surface can be touched
+  too, bonded or not, at its own voltage.
+- The grid is the conductor where the fault current enters, and all that is joined to it. Conductors
+  are joined where their metal meets, so wires that cross at one depth count as welded, and so does
+  one that only rests on another. That goes for `metal` too.
+- Each bonded straight piece of `metal` is listed after the unconnected metal, in the file's order,
+  with its current into the soil to the nearest tenth of an ampere.
+- Unconnected metal doesn't fail a design by itself. It bends the field, and the steps and touches
+  around it count like any others. Its row says so if it floats above the touch limit.
+- Both maps reach 5 m past the yards and all the metal, but stop 20 m past the rectangle that holds
+  the yards and the bonded wires and rods, added ones included. Nothing beyond a map is drawn or
+  marked on it. A reading there still counts, and may be listed as a worst spot.
+- The soil has one resistivity. Any allowance for crushed rock, for the fault's duration or for a
+  margin belongs in the limits that the designer enters.
+- There's no limit on how much wire is added.
 - A conductor is a cylinder with flat ends, and stops at the places that are drawn.
 - A touch is the whole difference between the metal's voltage and the ground's at the feet.
 - Metal under any depth of soil can't be touched. A person's 1 m of reach is from the side of metal
