@@ -2,7 +2,8 @@
 
 Solves how fault current leaves a substation's buried grid, maps the ground's voltage, and adds rods
 and wires where a step or a touch would be over its limit. It prints the map, any metal that isn't
-connected, the added copper, a materials list, the worst remaining spots and a verdict.
+connected, any other metal that's bonded and the current that it carries, the added copper, a
+materials list, the worst remaining spots and a verdict.
 
     stet build -o tmp/earthgrid
     tmp/earthgrid examples/substation.grid

@@ -110,3 +110,25 @@ pub fn Assessment.unbonded(self) -> List<Size> {
 
   found
 }
+
+// The indexes of the pieces of `metal` that are connected to the grid, in the order they're drawn.
+pub fn Assessment.bonded_metal(self) -> List<Size> {
+  require @model.groups.size == @model.conductors.size
+  claim every index in result {
+    index < @model.groups.size and @model.conductors[index].kind == :metal
+  }
+
+  claim every k in 1..result.size { result[k - 1] < result[k] }
+
+  // Each piece is in just one of the two lists.
+  claim every index, conductor in @model.conductors {
+    if conductor.kind == :metal { result.has(index) != @unbonded().has(index) }
+  }
+
+  var found = List<Size>()
+  for index, conductor in @model.conductors {
+    if conductor.kind == :metal and @model.groups[index] == grid { found.push(index) }
+  }
+
+  found
+}

@@ -96,6 +96,37 @@ test "a pipe that passes under the grid is listed, until it's bonded" with scena
   })
 }
 
+const crossed_yard = """
+  soil 100
+  fault 1000 at 0,0,0.5
+  step-limit 700
+  touch-limit 500
+  property -3,-3 23,-3 23,23 -3,23
+  yard 0,0 20,0 20,20 0,20
+  mesh 0,0 20,20 depth 0.5 wires 3 by 3 diameter 10
+
+  """
+
+// The first number that follows the words.
+fn number_after(words: Str, report: Str) -> F64 {
+  rest = report.cut_text(words).1 else panic("the words aren't there")
+  rest.words().first()?.to_float() else panic("no number follows them")
+}
+
+test "a pass that rests on a pipe which grazes the grid says so" with scenarios {
+  with_design(crossed_yard + "metal 5,-100,0.58 5,120,0.58 diameter 150", () => {
+    result = run_command("site --check")
+    lists = """
+      Metal that isn't connected to the grid
+        none
+
+      Other metal that's bonded to the grid
+        line 8  metal 5,-100,0.58 5,120,0.58 diameter 150  leaks
+      """
+    expect result.exit_code == 0 and number_after(lists, result.stdout).is_near(814.0, 8.14)
+  })
+}
+
 table Short    | lines: Str {
   pile_beneath | "metal 0,0,0.9 0,0,20 diameter 1000"
   pipe_beside  | "metal 10.25,5,0.5 80,5,0.5 diameter 600"

@@ -16,6 +16,7 @@ pub fn text(outcome: Outcome) -> Text {
     figures(outcome),
     section("Surface voltage", text_map.draw(site)),
     unbonded_metal(site),
+    bonded_metal(site),
     added_copper(outcome),
     materials_list(outcome),
     worst(site),
@@ -37,6 +38,8 @@ fn rounded_up(value: F64) -> F64 {
 }
 
 fn volts(value: F64) -> Text { "{rounded_up(value).to_fixed(1)} V" }
+
+fn amperes(value: F64) -> Text { "{(value.round_to(1) + 0.0).to_fixed(1)} A" }
 
 fn spot_text(spot: Spot) -> Text { "{spot.x.round_to(2) + 0.0},{spot.y.round_to(2) + 0.0}" }
 
@@ -108,17 +111,29 @@ fn materials_list(outcome: Outcome) -> Text {
   section("Materials", format_table(rows, [:left, :right, :right, :right]) + stock)
 }
 
-fn unbonded_metal(site: Assessment) -> Text {
-  rows: List<List<Text>> = site.unbonded().map(index => [
+// A row for each of the drawn conductors at `indexes`, which ends with a remark about it.
+fn metal_table(site: Assessment, indexes: [Size], remark: fn(Size) -> Text) -> Text {
+  rows: List<List<Text>> = indexes.map(index => [
     "line {site.design.lines[index]}",
     conductor_text(site.model.conductors[index]),
-    "floats at {volts(site.field.voltages[site.model.groups[index]])}",
+    remark(index),
   ])
 
-  section(
-    "Metal that isn't connected to the grid",
-    if rows.is_empty() { "none" } else { format_table(rows, []) },
-  )
+  if rows.is_empty() { "none" } else { format_table(rows, []) }
+}
+
+fn unbonded_metal(site: Assessment) -> Text {
+  body = metal_table(site, site.unbonded(), index => {
+    "floats at {volts(site.field.voltages[site.model.groups[index]])}"
+  })
+
+  section("Metal that isn't connected to the grid", body)
+}
+
+fn bonded_metal(site: Assessment) -> Text {
+  body =
+    metal_table(site, site.bonded_metal(), index => "leaks {amperes(site.field.leakage_of(index))}")
+  section("Other metal that's bonded to the grid", body)
 }
 
 fn whereabouts(probe: Probe, site: Assessment) -> Text {

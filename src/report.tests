@@ -9,6 +9,12 @@ test volts {
   838.2     => "838.2 V"
 }
 
+test amperes {
+  814.04 => "814.0 A"
+  813.96 => "814.0 A"
+  -0.04  => "0.0 A"
+}
+
 test "the least voltage that's over a limit looks over it, and one at the limit doesn't" {
   for tenths in 1..20_000 {
     limit = F64(tenths) / 10.0
@@ -77,6 +83,58 @@ test "each piece of unconnected metal is listed, with its line and its own volta
     "line 10 metal 4,-9,3 4,30,3 diameter 100 floats at {volts(floating[1])}",
     "line 11 metal 30,2,0 30,2,1 diameter 50 floats at {volts(floating[2])}",
   ]
+}
+
+const unconnected = "Metal that isn't connected to the grid"
+const bonded = "Other metal that's bonded to the grid"
+
+// The lines that are given begin at line 7.
+fn checked(lines: Str) -> Text {
+  design = design_file.parse("""
+    soil 100
+    fault 200 at 0,0,0.5
+    step-limit 900
+    touch-limit 900
+    property 0,0 4,0 0,4
+    wire 0,0,0.5 4,0,0.5 diameter 10
+    {lines}
+    """)
+  text(outcome.solve(design, false))
+}
+
+// The wire is inside the first piece, so the pipe's two like pieces share all the current.
+test "each straight piece of bonded metal has its own row and its own current" {
+  report = checked("""
+    metal 5,0,0.5 -1,0,0.5 -1,6,0.5 diameter 100
+    metal 1,0,0.5 2,0,0.5 diameter 50
+    """)
+  expect lines_under(bonded, report) == [
+    "line 7 metal 5,0,0.5 -1,0,0.5 diameter 100 leaks 100.0 A",
+    "line 7 metal -1,0,0.5 -1,6,0.5 diameter 100 leaks 100.0 A",
+    "line 8 metal 1,0,0.5 2,0,0.5 diameter 50 leaks 0.0 A",
+  ]
+}
+
+// It runs north from the wire's line, and reaches the wire only if it's level with it.
+data Crossing { is_metal: Bool, is_level: Bool }
+type Crossings = List<Crossing> where it.size <= 4
+
+test "every piece of metal is printed in just one list, in the file's order" (pieces: Crossings) {
+  var lines = "", joined = List<Text>(), loose = List<Text>()
+  for x, piece in pieces {
+    (kind, depth) =
+      (if piece.is_metal { "metal" } else { "wire" }, if piece.is_level { 0.5 } else { 1.0 })
+    line = "{kind} {x},0,{depth} {x},2,{depth} diameter 50"
+    lines.add("{line}\n")
+    if not piece.is_level { loose.push("line {x + 7} {line}") }
+    if piece.is_level and piece.is_metal { joined.push("line {x + 7} {line}") }
+  }
+
+  report = checked(lines)
+  for (title, remark, wanted) in [(unconnected, " floats ", loose), (bonded, " leaks ", joined)] {
+    rows = lines_under(title, report).map(row => copy row.cut_text(remark).0)
+    expect rows == if wanted.is_empty() { ["none"] } else { wanted }
+  }
 }
 
 test "all the added copper is printed just as it was judged, and is weighed" {

@@ -96,6 +96,16 @@ pub fn Model.solve(self, resistivity: F64, fault_current: F64) -> Field {
 
 pub fn Field.grid_voltage(self) -> F64 { @voltages[grid] }
 
+// The amperes that go into the soil from the conductor at `index`.
+pub fn Field.leakage_of(self, index: Size) -> F64 {
+  var total = 0.0
+  for at, segment in @segments {
+    if segment.conductor == index { total += @leakage[at] }
+  }
+
+  total
+}
+
 pub fn Field.surface_voltage(self, spot: Spot) -> F64 {
   var total = 0.0
   for index, segment in @segments { total += @leakage[index] * segment.surface_voltage(spot) }
