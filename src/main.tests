@@ -127,6 +127,24 @@ test "a pass that rests on a pipe which grazes the grid says so" with scenarios 
   })
 }
 
+test "a pipe that just misses the grid floats above the touch limit, and is marked" with scenarios {
+  with_design(crossed_yard + "metal 5,-100,0.6 5,120,0.6 diameter 150", () => {
+    result = run_command("site --check")
+    row = "line 8  metal 5,-100,0.6 5,120,0.6 diameter 150  floats at"
+    expect result.exit_code == 1 and number_after(row, result.stdout).is_near(523.0, 5.23)
+    expect result.stdout.contains(
+      " V, above the touch limit\n\nOther metal that's bonded to the grid\n  none\n"
+    )
+  })
+}
+
+test "metal that floats above the touch limit doesn't fail a design" with scenarios {
+  with_design(site + "metal 2,0,1 8,0,1 diameter 100", () => {
+    result = run_command("site --check")
+    expect result.exit_code == 0 and result.stdout.contains(", above the touch limit\n")
+  })
+}
+
 table Short    | lines: Str {
   pile_beneath | "metal 0,0,0.9 0,0,20 diameter 1000"
   pipe_beside  | "metal 10.25,5,0.5 80,5,0.5 diameter 600"

@@ -2,6 +2,7 @@
 import unicode { Align, format_table }
 import ./assessment { Assessment }
 import ./bonding
+import ./design { Limits }
 import ./materials
 import ./notation { conductor_text, point_text }
 import ./outcome { Outcome }
@@ -122,9 +123,13 @@ fn metal_table(site: Assessment, indexes: [Size], remark: fn(Size) -> Text) -> T
   if rows.is_empty() { "none" } else { format_table(rows, []) }
 }
 
+fn floating(voltage: F64, limits: Limits) -> Text {
+  "floats at {volts(voltage)}" + if voltage > limits.touch { ", above the touch limit" } else { "" }
+}
+
 fn unbonded_metal(site: Assessment) -> Text {
   body = metal_table(site, site.unbonded(), index => {
-    "floats at {volts(site.field.voltages[site.model.groups[index]])}"
+    floating(site.field.voltages[site.model.groups[index]], site.design.limits)
   })
 
   section("Metal that isn't connected to the grid", body)

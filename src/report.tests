@@ -15,6 +15,12 @@ test amperes {
   -0.04  => "0.0 A"
 }
 
+test "metal is marked just when it floats above the touch limit" {
+  limits = Limits { step: each(100.0, 900.0), touch: 500.0 }
+  expect floating(500.0, limits) == "floats at 500.0 V"
+  expect floating(500.001, limits) == "floats at 500.1 V, above the touch limit"
+}
+
 test "the least voltage that's over a limit looks over it, and one at the limit doesn't" {
   for tenths in 1..20_000 {
     limit = F64(tenths) / 10.0
@@ -80,7 +86,7 @@ test "each piece of unconnected metal is listed, with its line and its own volta
   both = solved(each(false, true))
   floating = both.finished.field.voltages
   expect lines_under("Metal that isn't connected", text(both)) == [
-    "line 10 metal 4,-9,3 4,30,3 diameter 100 floats at {volts(floating[1])}",
+    "line 10 metal 4,-9,3 4,30,3 diameter 100 floats at {volts(floating[1])}, above the touch limit",
     "line 11 metal 30,2,0 30,2,1 diameter 50 floats at {volts(floating[2])}",
   ]
 }
