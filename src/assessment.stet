@@ -8,6 +8,9 @@ import ./safety { Reading, all_within, is_measured_in, share_of_limit }
 import ./sampling
 import ./solver { Field, Model }
 
+// How far a map may go past the yards and the bonded copper, in metres.
+const map_reach = 20.0
+
 // Where bonded equipment stands. Added copper is buried, so it never widens this.
 pub fn yards(design: Design) -> List<Outline> {
   claim design.yards.is_empty() or result == design.yards
@@ -79,10 +82,16 @@ pub fn survey(design: Design, take model: Model) -> Assessment {
   Assessment { design, model, field, passes: safety.passes(readings, design.limits), readings }
 }
 
-// The ground that a map shows.
+// The ground that a map shows. Other people's metal may run for miles, so it stops near the site.
 pub fn Assessment.area(self) -> Area {
   corners = yards(@design).flat_map(yard => yard.corners.map(corner => corner.spot()))
-  Area.around(corners + @model.conductors.flat_map(conductor => conductor.ends()), sampling.margin)
+  var site = copy corners
+  for index, conductor in @model.conductors {
+    if conductor.kind != :metal and @model.groups[index] == grid { site.extend(conductor.ends()) }
+  }
+
+  everything = corners + @model.conductors.flat_map(conductor => conductor.ends())
+  Area.around(everything, sampling.margin).overlap(Area.around(site, map_reach))
 }
 
 pub fn Assessment.over_limit(self) -> List<Reading> {

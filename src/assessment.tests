@@ -103,6 +103,26 @@ test "with no yard, touches cover the bonded metal's hull, and added copper does
   expect widest_gap(patch(-9, 0, 4, 4).spots(5.0), found.step_spots()) <= 0.71
 }
 
+table Surroundings | lines: Str                             | low: (F64, F64)             | high: (F64, F64) {
+  pipe_nearby      | "metal 9,-8,1 9,4,1 diameter 50"       | (-5.0, -13.0)               | (14.0, 9.0)
+  loose_pipeline   | "metal -90,9,1 90,9,1 diameter 50"     | (-20.0, -5.0)               | (24.0, 14.0)
+  bonded_pipeline  | "metal 2,-90,0.5 2,90,0.5 diameter 50" | (-5.0, -20.0)               | (9.0, 24.0)
+  loose_wire       | "wire 9,0,1 90,0,1 diameter 10"        | (-5.0, -5.0)                | (24.0, 9.0)
+  bonded_wire      | "wire 4,0,0.5 90,0,0.5 diameter 10"    | (-5.0, -5.0)                | (95.0, 9.0)
+  second_yard      | "yard 40,0 44,0 44,4\nmetal 9,0,1 90,0,1 diameter 50" | (-5.0, -5.0) | (64.0, 9.0)
+}
+
+test "a map stops 20 m past the yards and the bonded copper" {
+  around = each(Surroundings.all)
+  area = site("yard 0,0 4,0 4,4 0,4\n{around.lines}").area()
+  expect (area.low.x, area.low.y) == around.low and (area.high.x, area.high.y) == around.high
+}
+
+test "added copper takes the map farther along a pipeline" {
+  drawn = site(Surroundings.loose_pipeline.lines)
+  expect assess(drawn.design, [fixtures.wire(0, 0, -9, 0)]).area().low.x == -29.0
+}
+
 type Station = Int where -2 <= it <= 2
 
 test "the default yard reads back as it's written, and holds all the bonded metal" (

@@ -145,6 +145,25 @@ test "metal that floats above the touch limit doesn't fail a design" with scenar
   })
 }
 
+test "beside a long pipeline, the map stays on the site" with scenarios {
+  set_time_limit(120s)
+  with_design(crossed_yard + "metal 30,-2000,1.5 30,2000,1.5 diameter 300", () => {
+    result = run_command("site --check")
+    expect result.exit_code == 1 and number_after("floats at", result.stdout).is_near(41.0, 1.0)
+    expect not result.stdout.contains("above the touch limit")
+    expect result.stdout.contains("x runs from -5 to 35 m, and y up from -20 to 40 m.")
+  })
+}
+
+test "a reading beyond the map isn't marked on it, but still fails the design" with scenarios {
+  riser = "yard 4,4 6,4 6,6\nmetal 10,5,0.5 60,5,0.5 60,5,0 diameter 10"
+  with_design(site.replace("touch-limit 600", "touch-limit 250") + riser, () => {
+    report = run_command("site --check").stdout
+    expect report.contains("x runs from -5 to 30 m") and report.contains("OVER  at 61.01,5\n")
+    expect report.count("!") == 1 and report.contains("\nFAIL: ")  // The map's key has one.
+  })
+}
+
 table Short    | lines: Str {
   pile_beneath | "metal 0,0,0.9 0,0,20 diameter 1000"
   pipe_beside  | "metal 10.25,5,0.5 80,5,0.5 diameter 600"

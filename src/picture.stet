@@ -2,9 +2,8 @@
 import markup
 import vectors { Vec3, vec2, vec3 }
 import ./bonding { grid }
-import ./conductor { Conductor }
 import ./outcome { Outcome }
-import ./plan { Outline, Spot }
+import ./plan { Outline, Point, Spot }
 import ./raster { Area, Raster }
 import ./safety { worst_spots }
 
@@ -63,8 +62,13 @@ fn ground(raster: Raster, rise: F64) -> List<Html> {
   shapes
 }
 
-fn metal(raster: Raster, conductor: Conductor, colour: Str) -> Html {
-  [from, to] = conductor.ends().map(end => pixel(raster, end)) else panic("it has two ends")
+// The ends of the part of a line that's on the map, in pixels.
+fn shown(raster: Raster, area: Area, from: Point, to: Point) -> (Spot, Spot)? {
+  (start, end) = try area.clip(from.spot(), to.spot())
+  (pixel(raster, start), pixel(raster, end))
+}
+
+fn metal(from: Spot, to: Spot, colour: Str) -> Html {
   if from == to {
     return "<circle cx='{from.x}' cy='{from.y}' r='4' fill='{colour}' stroke='white'/>"
   }
@@ -72,10 +76,15 @@ fn metal(raster: Raster, conductor: Conductor, colour: Str) -> Html {
   "<line x1='{from.x}' y1='{from.y}' x2='{to.x}' y2='{to.y}' stroke='{colour}' stroke-width='2'/>"
 }
 
-fn boundary(raster: Raster, outline: Outline) -> Html {
-  corners = outline.corners.map(corner => pixel(raster, corner.spot()))
-  points = corners.map(corner => "{corner.x},{corner.y}").join(" ")
-  "<polygon points='{points}' fill='none' stroke='white' stroke-width='2' stroke-dasharray='8 5'/>"
+fn boundary(raster: Raster, area: Area, outline: Outline) -> Html {
+  var path = ""
+  for index, corner in outline.corners {
+    next = outline.corners[(index + 1) % outline.corners.size]
+    (from, to) = shown(raster, area, corner, next) else continue
+    path.add("M{from.x},{from.y} L{to.x},{to.y} ")
+  }
+
+  "<path d='{path}' fill='none' stroke='white' stroke-width='2' stroke-dasharray='8 5'/>"
 }
 
 fn label(x: F64, y: F64, colour: Str, text: Str) -> Html {
@@ -117,18 +126,21 @@ pub fn draw(outcome: Outcome) -> Text {
 
   var shapes = List<Html>()
   for reading in site.over_limit() {
+    if not area.has(reading.probe.spot()) { continue }
     at = pixel(raster, reading.probe.spot())
     shapes.push("<circle cx='{at.x}' cy='{at.y}' r='2' fill='{danger_colour}'/>")
   }
 
-  shapes.push(boundary(raster, design.property))
+  shapes.push(boundary(raster, area, design.property))
   for index, conductor in site.model.conductors {
+    (from, to) = shown(raster, area, conductor.from.point, conductor.to.point) else continue
     bonded_colour = if index < design.conductors.size { drawn_colour } else { added_colour }
     colour = if site.model.groups[index] == grid { bonded_colour } else { loose_colour }
-    shapes.push(metal(raster, conductor, colour))
+    shapes.push(metal(from, to, colour))
   }
 
   for reading in worst_spots(site.readings, 5, reading => reading.severity(design.limits)) {
+    if not area.has(reading.probe.spot()) { continue }
     at = pixel(raster, reading.probe.spot())
     colour = if reading.is_within(design.limits) { drawn_colour } else { danger_colour }
     shapes.push(

@@ -39,6 +39,34 @@ pub fn Area.around(spots: [Spot], margin: F64) -> Area {
 
 pub fn Area.extent(self) -> Spot { @high - @low }
 
+pub fn Area.has(self, spot: Spot) -> Bool {
+  @low.x <= spot.x <= @high.x and @low.y <= spot.y <= @high.y
+}
+
+pub fn Area.overlap(self, other: Area) -> Area {
+  Area {
+    low: vec2(max(@low.x, other.low.x), max(@low.y, other.low.y)),
+    high: vec2(min(@high.x, other.high.x), min(@high.y, other.high.y)),
+  }
+}
+
+// The ends of the part of a straight line that's in the area, if any is.
+pub fn Area.clip(self, from: Spot, to: Spot) -> (Spot, Spot)? {
+  var enters = 0.0, leaves = 1.0
+  for (start, end, low, high) in [
+    (from.x, to.x, @low.x, @high.x),
+    (from.y, to.y, @low.y, @high.y),
+  ] {
+    if max(start, end) < low or min(start, end) > high { return none }
+    if start == end { continue }
+    (at_low, at_high) = ((low - start) / (end - start), (high - start) / (end - start))
+    enters = max(enters, min(at_low, at_high))
+    leaves = min(leaves, max(at_low, at_high))
+  }
+
+  if enters <= leaves { (from.mix(to, enters), from.mix(to, leaves)) } else { none }
+}
+
 pub fn Area.description(self) -> Text {
   (low, high) = (@low.map(metres => metres.round_to(1)), @high.map(metres => metres.round_to(1)))
   "x runs from {low.x} to {high.x} m, and y up from {low.y} to {high.y} m."

@@ -19,6 +19,7 @@ pub fn draw(site: Assessment) -> Text {
   }
 
   for reading in site.over_limit() {
+    if not area.has(reading.probe.spot()) { continue }
     (column, row) = raster.nearest_cell(reading.probe.spot())
     lines[row / 2][column] = '!'
   }
