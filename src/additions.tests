@@ -31,6 +31,12 @@ test "every rod in stock can be used, and then only wire" {
   expect additions.add(wire(9, 0, 9, 5))
 }
 
+test "wire can't be driven down in place of a rod when the stock is used up" {
+  var additions = site()
+  expect additions.add(rod(1, 0, 0.5, 3)) and additions.add(rod(5, 0, 0.5, 3))
+  expect not additions.add(Conductor { ..rod(9, 0, 0.5, 3), kind: :wire })
+}
+
 test "a rod is refused within a metre of another, and only then" {
   var additions = site()
   expect additions.add(rod(1, 0, 0.5, 3))

@@ -35,6 +35,25 @@ test "with no room to spread, a design passes only if there are rods" {
   expect solve(design(lines + "stock 12 rods length 6 diameter 16"), true).finished.passes
 }
 
+test "a design that needs more rods than are in stock fails, and gets no deep wire" {
+  lines = "step-limit 900\ntouch-limit 250\nstock 1 rods length 6 diameter 16"
+  outcome = solve(design(square + tight + lines), true)
+  expect not outcome.finished.passes and outcome.added.count(added => added.kind == :rod) <= 1
+  expect outcome.added.all(added => added.kind == :rod or max(added.from.depth, added.to.depth) <= 1200)
+}
+
+test "a spur that would only work as a rod isn't added" {
+  deep = "mesh 0,0 8,8 depth 5 wires 2 by 2 diameter 10\nmetal 0,0,5 -3,0,0 -3,8,0 diameter 20\n"
+  site = design_file.parse("soil 100\nfault 200 at 0,0,5\nstep-limit 900\ntouch-limit 250\n{deep}{roomy}")
+  outcome = solve(site, true)
+  expect outcome.finished.passes
+
+  // Wire that goes steeply down has to lead to more copper.
+  for added in outcome.added.filter(added => (added.to.depth - added.from.depth).abs() > 1200) {
+    expect outcome.added.any(other => other != added and other.contains(added.to))
+  }
+}
+
 test "rods that are added in one round stand a metre apart" {
   site = design("""
     mesh 0,0 8,4 depth 0.5 wires 2 by 2 diameter 10
