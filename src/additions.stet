@@ -3,6 +3,7 @@ import ./bonding
 import ./conductor { Conductor }
 import ./design { Design }
 import ./plan { encloses_line }
+import ./trench
 
 // The soil that's left between new copper and unconnected metal, in metres.
 const keep_clear = 0.3
@@ -31,6 +32,13 @@ pub spec fn rods_stand_apart(drawn: [Conductor], added: [Conductor]) -> Bool {
   }
 }
 
+// No added wire is driven down, as a rod is.
+pub spec fn wires_are_laid(bonded: [Conductor], added: [Conductor]) -> Bool {
+  every k, wire in added {
+    if wire.kind == :wire { trench.is_laid(wire, bonded, added[..k]) }
+  }
+}
+
 pub type Additions {
   pub readonly design: Design,
   pub readonly conductors: List<Conductor>,
@@ -44,6 +52,10 @@ pub type Additions {
   claim @conductors.count(added => added.kind == :rod) <= (@design.stock?.rods else 0)
   claim every added in @conductors { is_wire_or_stock_rod(added, @design) }
   claim rods_stand_apart(@design.conductors, @conductors)
+  claim wires_are_laid(@bonded, @conductors)
+  claim every added in @conductors {
+    added.kind == :rod or any metal in @bonded { trench.goes_little_deeper(added, metal) }
+  }
   claim every index in 0..@design.conductors.size {
     @loose.has(index) or bonding.joined_to(@design.conductors, @design.feed).has(index)
   }
@@ -103,6 +115,7 @@ fn crowds(conductor: Conductor, other: Conductor) -> Bool {
 // Returns false, and adds nothing, unless the conductor is allowed and is joined to the grid.
 pub fn Additions.add(edit self, conductor: Conductor) -> Bool {
   claim identical(@design, old @design) and identical(@loose, old @loose)
+  claim identical(@bonded, old @bonded)
   claim identical(@conductors, if result { old @conductors + [conductor] } else { old @conductors })
 
   if not @can_supply(conductor) { return false }

@@ -1,8 +1,10 @@
+import ./conductor { Place }
 import ./design_file
 import ./fixtures { place, rod, wire }
+import ./plan { Point }
 
 // An L, without the quarter where x and y are both above 10.
-fn site() -> Additions {
+fn site(more: Str = "") -> Additions {
   Additions.new(design_file.parse("""
     soil 100
     fault 200 at 0,0,0.5
@@ -12,6 +14,7 @@ fn site() -> Additions {
     stock 2 rods length 3 diameter 16
     wire 0,20,0.5 0,0,0.5 20,0,0.5 diameter 10
     metal 5,4,0.5 5,6,0.5 diameter 10
+    {more}
     """))
 }
 
@@ -35,6 +38,27 @@ test "wire can't be driven down in place of a rod when the stock is used up" {
   var additions = site()
   expect additions.add(rod(1, 0, 0.5, 3)) and additions.add(rod(5, 0, 0.5, 3))
   expect not additions.add(Conductor { ..rod(9, 0, 0.5, 3), kind: :wire })
+}
+
+type Sideways = Int where 0 <= it <= 3
+type Down = Int where 1 <= it <= 60
+
+// In tenths of a metre.
+data Thrust { sideways: Sideways, down: Down }
+
+// The site has a deep wire and a deep rod too, which mustn't excuse it.
+test "wire can't be driven below a trench, at any slant or in any number of pieces" (
+  thrusts: List<Thrust>,
+) {
+  var additions = site("wire 0,20,0.5 0,20,9 9,20,9 diameter 10\nrod 14,0,0.5 length 6 diameter 16")
+  var top = place(15, 0, 0.5)
+  for thrust in thrusts {
+    point = Point { ..top.point, x: max(top.point.x - thrust.sideways * 100, 14_000) }
+    bottom = Place { point, depth: top.depth + thrust.down * 100 }
+    is_added = additions.add(Conductor { kind: :wire, from: top, to: bottom, diameter: 16.0 })
+    expect is_added == (bottom.depth <= 1200)
+    if is_added { top = bottom }
+  }
 }
 
 test "a rod is refused within a metre of another, and only then" {

@@ -1,5 +1,5 @@
 // The whole job, from a design to the finished grid.
-import ./additions { Additions, is_wire_or_stock_rod, rods_stand_apart }
+import ./additions { Additions, is_wire_or_stock_rod, rods_stand_apart, wires_are_laid }
 import ./assessment { Assessment, assess }
 import ./bonding
 import ./conductor { Conductor }
@@ -7,6 +7,7 @@ import ./design { Design }
 import ./plan { encloses_line }
 import ./planner
 import ./safety { share_of_limit }
+import ./trench { goes_little_deeper }
 
 pub data Outcome { drawn: Assessment, added: List<Conductor>, finished: Assessment }
 
@@ -36,6 +37,14 @@ pub fn solve(design: Design, may_add: Bool) -> Outcome {
   }
 
   claim if succeeds { rods_stand_apart(design.conductors, result.added) }
+  claim if succeeds { wires_are_laid(Additions.new(design).bonded, result.added) }
+
+  // Only a rod from the stock reaches soil that's much deeper than the designer's own metal.
+  claim if succeeds {
+    every added in result.added {
+      added.kind == :rod or any metal in design.conductors { goes_little_deeper(added, metal) }
+    }
+  }
 
   // Nothing that's added comes near metal that the designer left unconnected.
   claim if succeeds {

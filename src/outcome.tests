@@ -39,12 +39,16 @@ test "a design that needs more rods than are in stock fails, and gets no deep wi
   lines = "step-limit 900\ntouch-limit 250\nstock 1 rods length 6 diameter 16"
   outcome = solve(design(square + tight + lines), true)
   expect not outcome.finished.passes and outcome.added.count(added => added.kind == :rod) <= 1
-  expect outcome.added.all(added => added.kind == :rod or max(added.from.depth, added.to.depth) <= 1200)
+  expect outcome.added.all(
+    added => added.kind == :rod or max(added.from.depth, added.to.depth) <= 1200
+  )
 }
 
 test "a spur that would only work as a rod isn't added" {
   deep = "mesh 0,0 8,8 depth 5 wires 2 by 2 diameter 10\nmetal 0,0,5 -3,0,0 -3,8,0 diameter 20\n"
-  site = design_file.parse("soil 100\nfault 200 at 0,0,5\nstep-limit 900\ntouch-limit 250\n{deep}{roomy}")
+  site = design_file.parse(
+    "soil 100\nfault 200 at 0,0,5\nstep-limit 900\ntouch-limit 250\n{deep}{roomy}"
+  )
   outcome = solve(site, true)
   expect outcome.finished.passes
 
@@ -117,7 +121,7 @@ test "whatever the site, the rules hold" {
     if added.kind == :rod {
       expect added.length().is_near(3.0, 1e-9) and added.diameter == 16.0
     } else {
-      expect added.kind == :wire and min(added.from.depth, added.to.depth) <= 1200
+      expect added.kind == :wire and max(added.from.depth, added.to.depth) <= 1200
     }
   }
 

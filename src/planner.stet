@@ -35,6 +35,7 @@ const useful_share = 0.98
 // Returns the additions that pass, or else those that left the worst reading lowest.
 pub fn plan(drawn: Assessment) -> Additions {
   claim if succeeds { identical(result.design, drawn.design) }
+  claim if succeeds { identical(result.bonded, Additions.new(drawn.design).bonded) }
   claim if succeeds and drawn.passes { result.conductors.is_empty() }
 
   design = drawn.design
@@ -135,6 +136,7 @@ fn worth(proposal: Proposal, before: Trial, after: Trial) -> F64 {
 // Returns the model with this round's copper in it, or none if nothing helps.
 fn add_round(edit additions: Additions, current: Assessment, limits: Limits) -> Model? {
   claim identical(additions.design, old additions.design)
+  claim identical(additions.bonded, old additions.bonded)
 
   design = current.design
   over = current.readings.filter(reading => not reading.is_within(limits))

@@ -28,6 +28,10 @@ const round_position = 0.25
 
 // Every proposal that's returned is one that `additions` accepts.
 pub fn near(probe: Probe, additions: Additions) -> List<Proposal> {
+  ideas(probe, additions).filter(proposal => is_sensible(proposal, additions))
+}
+
+fn ideas(probe: Probe, additions: Additions) -> List<Proposal> {
   spot = match probe {
     :touch(feet, _) => feet
     :step(_, to) => to
@@ -67,7 +71,7 @@ pub fn near(probe: Probe, additions: Additions) -> List<Proposal> {
     }
   }
 
-  found.filter(proposal => is_sensible(proposal, additions))
+  found
 }
 
 // Inside the grid, a wire is laid right across a mesh, and isn't left with a loose end.
@@ -139,6 +143,11 @@ fn tie(place: Place, pattern: Pattern, grid: [Conductor]) -> Proposal {
 
 // A rod that stood proud of the ground would be one more thing to touch.
 fn rod_at(place: Place, pattern: Pattern, additions: Additions) -> List<Proposal> {
+  // Whatever is driven down counts against the stock.
+  claim every proposal in result {
+    every conductor in proposal { conductor.kind == :rod }
+  }
+
   stock = additions.design.stock else return []
   top = Place { ..place, depth: max(place.depth, pattern.depth) }
   bottom = Place { ..top, depth: Depth.of(top.depth + stock.length) else return [] }

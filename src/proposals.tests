@@ -97,3 +97,23 @@ test "a new rod never stands at the surface, even beside wire that does" {
   rods = found.flat_map(proposal => proposal).filter(each => each.kind == :rod)
   expect rods.size > 0 and rods.all(each => each.from.depth >= 300)
 }
+
+type Across = Int where -9 <= it <= 29
+type Rods = Int where 0 <= it <= 2
+
+// `additions` would refuse such wire, so this looks at the ideas before they're sifted.
+test "no idea has wire deeper than a trench, however many rods are left" (
+  x: Across,
+  y: Across,
+  in_stock: Rods,
+) {
+  var additions = site(roomy, "stock {in_stock} rods length 6 diameter 16")
+  for k in 0..each(0, in_stock) { expect additions.add(rod(F64(k) * 10.0, 0, 0.5, 6)) }
+
+  spot = vec2(F64(x), F64(y))
+  for probe in [Probe.touch(spot, 0), :step(spot, spot + vec2(0.0, 1.0))] {
+    for idea in ideas(probe, additions).flat_map(proposal => proposal) {
+      expect idea.kind == :rod or max(idea.from.depth, idea.to.depth) <= 1200
+    }
+  }
+}
