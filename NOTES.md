@@ -6,7 +6,7 @@ None.
 ## Rules that must always hold
 1. A design passes only when every sampled step and touch is within its limit.
 2. Nothing is added outside the property, not even the middle of a wire whose ends are inside.
-3. No more rods are added than are in stock.
+3. No more rods are added than are in stock, and added wire never stands in for a rod.
 4. Metal that isn't connected to the grid is listed, and is never treated as bonded. Nothing that's
    added touches it.
 5. The voltages are those of the physics: all the fault current leaves through the grid, and
@@ -45,6 +45,9 @@ None.
 - New wire takes the diameter and depth of the nearest level wire that was drawn, and is laid at
   least 0.3 m deep. With no such wire, it's 10.5 mm at 0.5 m. Wire for a step goes 0.7 m deeper.
   A wire that ties on to shallower metal slopes up to meet it, even to the surface.
+- New wire that slopes ends no deeper than 1.2 m, or 0.7 m below the nearest level wire that was
+  drawn. The one exception is the shortest tie down to bonded metal that lies deeper. A wire that
+  drops more than 1.2 m, at over 45°, is only added to join more copper.
 - A new rod stands at least 1 m from any other rod.
 - If no additions pass, those that left the worst reading lowest are reported, and the design fails.
 - Where a conductor runs inside another, only the thicker one leaks, or the earlier if they're

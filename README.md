@@ -73,6 +73,8 @@ These hold for every run that gets as far as a verdict. That a run gets there is
   its shape. That copper which does fit is accepted is only tested.
 - Each addition is a wire, or an upright rod of the stock's length and diameter, and no more rods
   are added than are in stock. Each new rod is at least 1 m from every other rod.
+- No added wire goes below both 1.2 m and 0.7 m under the deepest metal that was drawn. Each one
+  passes a check that it's laid and not driven down. What that check accepts is only tested.
 - Every addition is bonded, and is at least 0.3 m from all unconnected metal.
 - Nothing is added to a design that already passes, or with `--check`.
 

@@ -93,7 +93,7 @@ pub fn Additions.rods_used(self) -> Size { @conductors.count(added => added.kind
 
 fn Additions.can_supply(self, conductor: Conductor) -> Bool {
   match conductor.kind {
-    :wire => true
+    :wire => trench.is_laid(conductor, @bonded, @conductors)
     :metal => false
     :rod => @design.stock is some(stock)
       and @rods_used() < stock.rods

@@ -53,9 +53,8 @@ test "a spur that would only work as a rod isn't added" {
   expect outcome.finished.passes
 
   // Wire that goes steeply down has to lead to more copper.
-  for added in outcome.added.filter(added => (added.to.depth - added.from.depth).abs() > 1200) {
-    expect outcome.added.any(other => other != added and other.contains(added.to))
-  }
+  steep = outcome.added.filter(added => (added.to.depth - added.from.depth).abs() > 1200)
+  expect steep.all(wire => outcome.added.any(other => other != wire and other.contains(wire.to)))
 }
 
 test "rods that are added in one round stand a metre apart" {

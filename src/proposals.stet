@@ -62,7 +62,10 @@ fn ideas(probe: Probe, additions: Additions) -> List<Proposal> {
     aim = (exact / round_position).map(steps => steps.round()) * round_position
     anchor = farthest(foot, aim, laid, additions)
     spur = tie(anchor, laid, grid)
-    if is_outside(anchor, additions.bonded) { found.push(spur) }
+    if is_outside(anchor, additions.bonded) and not spur.any(wire => plunges(wire)) {
+      found.push(spur)
+    }
+
     found.append(rod_at(anchor, laid, additions).map(rod => spur + rod))
     for heading in laid.headings() {
       found.append(
@@ -78,6 +81,13 @@ fn ideas(probe: Probe, additions: Additions) -> List<Proposal> {
 fn is_outside(place: Place, drawn: [Conductor]) -> Bool {
   hull = Outline.around(drawn.flat_map(metal => [metal.from.point, metal.to.point]))
   not hull.covers(place.point, place.point)
+}
+
+// A steep wire that's taller than a usual trench is only a rod, unless it leads to more copper.
+fn plunges(wire: Conductor) -> Bool {
+  drop = (wire.to.depth - wire.from.depth).abs()
+  run = (wire.to.point.spot() - wire.from.point.spot()).length()
+  drop > usual_pattern.depth + extra_depth and F64(drop) / 1000.0 > run
 }
 
 // New wire copies the nearest level wire that the designer drew.
