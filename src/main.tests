@@ -38,6 +38,58 @@ test "a design fails if either limit is broken" with scenarios {
   })
 }
 
+const lone_pile = """
+  soil 100
+  fault 1000 at 0,0,0.5
+  property -5,-5 5,-5 5,5 -5,5
+  touch-limit 5000
+  metal 0,0,0.5 0,0,10 diameter 600
+  """
+
+const lone_rod = """
+  soil 100
+  fault 100 at 0,0,0.5
+  property -5,-5 5,-5 5,5 -5,5
+  touch-limit 5000
+  rod 0,0,0.5 length 3 diameter 16
+  """
+
+const finished_grid = """
+  soil 40
+  fault 800 at 0,0,0.3
+  touch-limit 273
+  property -1,-1 23,-1 23,5.5 11,4.5 11,12 -1,12
+  yard 1,1 21,1 20,10 1,9
+  mesh 0,0 22,11 depth 0.3 wires 4 by 2 diameter 10.5
+  rod 22,0,0.3 length 3 diameter 16
+  metal 7.3,-5,0.3 11,15,0.5 diameter 100
+  rod 1.3,1.1,0.3 length 3 diameter 16
+  wire 17,5,0.3 22,5,0.3 diameter 10.5
+  wire 7.333,6,0.3 0,6,0.3 diameter 10.5
+  wire 0,11,0.3 -1,12,1 diameter 10.5
+  wire 22,0,1 22.75,-0.5,1 diameter 10.5
+  wire 22.75,-1,1 22.75,5.25,1 diameter 10.5
+  wire -1,-1,1 -1,12,1 diameter 10.5
+  wire 14.666,3,0.3 22,3,0.3 diameter 10.5
+  wire 0,2.5,0.3 22,2.5,0.3 diameter 10.5
+  """
+
+table Close | design: Str   | limit: Int | least_step: F64 | exit_code: Int {
+  pile      | lone_pile     | 1000       | 1072.0          | 1
+  rod       | lone_rod      | 280        | 283.0           | 1
+  safe_rod  | lone_rod      | 305        | 283.0           | 0
+  grid      | finished_grid | 203        | 211.0           | 1
+}
+
+test "a step above the end of buried metal isn't put low at the default settings" with scenarios {
+  close = each(Close.all)
+  with_design("{close.design}\nstep-limit {close.limit}", () => {
+    result = run_command("site --check")
+    expect number_after("Worst step", result.stdout) >= close.least_step
+    expect result.exit_code == close.exit_code
+  })
+}
+
 test "copper is added until the design passes, and can be pasted into it" with scenarios {
   weak = site.replace("touch-limit 600", "touch-limit 300") + "yard 0,0 10,0 10,10 0,10\n"
   with_design(weak, () => {
