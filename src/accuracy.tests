@@ -1,0 +1,106 @@
+// Holds the default settings against finer ones, on generated sites.
+import ./assessment { Assessment, assess }
+import ./design { Design }
+import ./design_file
+import ./outcome
+import ./safety { Reading }
+
+type Across = Int where 0 <= it <= 9
+
+table Cover | metres: F64 {
+  usual     | 0.5
+  least     | 0.3
+  deep      | 1.5
+  very_deep | 6.0
+  slight    | 0.2
+  dusting   | 0.03
+  bare      | 0.0
+}
+
+table Gauge | mm: Int {
+  wire      | 10
+  post      | 50
+  pipe      | 150
+  pile      | 600
+  pier      | 1500
+}
+
+// In steps of 70 cm, so that ends and joints fall anywhere along a segment.
+data End { x: Across, y: Across, cover: Cover }
+
+fn End.text(self, deeper: F64 = 0.0) -> Text {
+  "{F64(@x * 7) / 10.0},{F64(@y * 7) / 10.0},{@cover.metres + deeper}"
+}
+
+type Piece = upright(End, Gauge) | run(End, End, Gauge) | mesh(Cover)
+type Others = List<Piece> where it.size <= 4
+
+// Returns the piece's line, and a place on it.
+fn Piece.drawing(self) -> (Text, Text) {
+  match self {
+    :upright(top, gauge) => ("metal {top.text()} {top.text(3.1)} diameter {gauge.mm}", top.text())
+    :run(from, to, gauge) => {
+      // A conductor has to be longer than it's thick.
+      is_stub = max((from.x - to.x).abs(), (from.y - to.y).abs()) < 3
+      (
+        "metal {from.text()} {to.text(if is_stub { 8.0 } else { 0.0 })} diameter {gauge.mm}",
+        from.text(),
+      )
+    }
+    :mesh(cover) =>
+      ("mesh 0,0 6.3,4.9 depth {cover.metres} wires 3 by 2 diameter 10", "0,0,{cover.metres}")
+  }
+}
+
+// The fault enters the first piece. The others are bonded or not, as they happen to fall.
+data Site { first: Piece, others: Others, has_yard: Bool }
+
+fn Site.design(self) -> Design {
+  (line, entry) = @first.drawing()
+  design_file.parse("""
+    soil 100
+    fault 100 at {entry}
+    step-limit 900
+    touch-limit 900
+    property -2,-2 8,-2 8,8 -2,8
+    {if @has_yard { "yard 1,1 5,1.3 4,4 1,3.5" } else { "" }}
+    {line}
+    {@others.map(piece => piece.drawing().0).join("\n")}
+    """)
+}
+
+fn most_volts(readings: [Reading]) -> F64 {
+  readings.map(reading => reading.volts).max() else panic("no readings")
+}
+
+// The worst step and the worst touch, as shares of what the finer assessment finds.
+fn shares(site: Assessment, finer: Assessment) -> [F64; 2] {
+  [
+    most_volts(safety.steps(site.readings)) / most_volts(safety.steps(finer.readings)),
+    most_volts(safety.touches(site.readings)) / most_volts(safety.touches(finer.readings)),
+  ]
+}
+
+// Too high would be a hidden margin, so this holds both ways.
+test "the default `segment` gives the steps and touches of `segment 0.25`" (site: Site) {
+  set_time_limit(120s)
+  design = site.design()
+  finer = assess(Design { ..design, segment_length: 0.25 })
+  expect shares(assess(design), finer).all(share => share.is_near(1.0, 0.02))
+}
+
+test "a design with added copper is judged as finely as a drawn one" {
+  set_time_limit(120s)
+  design = design_file.parse("""
+    soil 100
+    fault 200 at 0,0,0.5
+    {each("step-limit 150\ntouch-limit 900", "step-limit 900\ntouch-limit 400")}
+    property -4,-4 9,-4 9,9 -4,9
+    stock 2 rods length 3 diameter 16
+    mesh 0,0 5,4 depth 0.5 wires 2 by 2 diameter 10
+    """)
+  solved = outcome.solve(design, true)
+  finer = assess(Design { ..design, segment_length: 0.25, sample_spacing: 0.25 }, solved.added)
+  expect solved.finished.passes and not solved.added.is_empty()
+  expect shares(solved.finished, finer).all(share => share.is_near(1.0, 0.02))
+}
