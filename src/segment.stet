@@ -15,11 +15,16 @@ pub data Segment {
   sag: F64,  // the least blur that it's seen with from the surface, in metres
 }
 
+// A segment splits into pieces of at most this many metres, which each have their own current.
+const piece_length = 0.25
+
+// Long segments are asked for to save time and memory, so their pieces are longer too.
+const max_pieces = 8.0
+
 // Cuts the conductor at `index` into segments of at most `longest` metres. Any stretch that runs
 // inside another is left out, as where two meshes share a side, since it adds no surface.
 pub fn cut(conductors: [Conductor], index: Size, longest: F64) -> List<Segment> {
   conductor = conductors[index]
-  radius = conductor.radius()
 
   // Where two lie along each other, the thicker one leaks, or else the earlier.
   outer = conductors[..index].filter(other => other.diameter >= conductor.diameter)
@@ -27,21 +32,39 @@ pub fn cut(conductors: [Conductor], index: Size, longest: F64) -> List<Segment> 
 
   var segments = List<Segment>()
   for stretch in bare_stretches(conductor, outer) {
-    // The current is taken to be on the axis, which fails for a segment far shorter than it's
-    // thick.
-    pieces = stretch.length() / max(longest, 2.0 * radius)
-    count = (pieces * (1.0 - 1e-6)).ceil().to_int() else panic("a length is finite")
+    // Segments end where pieces do, so that the pieces are just what a finer `longest` would cut.
+    count = parts_in(stretch, conductor, longest)
+    pieces = parts_in(stretch, conductor, longest_piece(longest))
+    ends = List.filled_by(count + 1, k => F64(k * pieces / count) / F64(pieces))
     for k in 0..count {
-      axis = stretch.part(F64(k) / F64(count), F64(k + 1) / F64(count))
-
-      // The surface turns a buried pipe's current to its underside, so it acts as a deeper line
-      // would. That fades as the pipe comes up, and is gone when half of it is out.
-      sag = min(conductor.crown(), 1.5 * axis.at(0.5).z)
-      segments.push(Segment { conductor: index, axis, length: axis.length(), radius, sag })
+      segments.push(segment_on(stretch.part(ends[k], ends[k + 1]), conductor, index))
     }
   }
 
   segments
+}
+
+// The pieces of a segment. The arguments are the conductor and the length that it was cut with.
+pub fn Segment.split(self, conductor: Conductor, longest: F64) -> List<Segment> {
+  count = parts_in(@axis, conductor, longest_piece(longest))
+  List.filled_by(count, k => {
+    segment_on(@axis.part(F64(k) / F64(count), F64(k + 1) / F64(count)), conductor, @conductor)
+  })
+}
+
+fn longest_piece(longest: F64) -> F64 { longest / min((longest / piece_length).ceil(), max_pieces) }
+
+// The current is taken to be on the axis, which fails for a part far shorter than it's thick.
+fn parts_in(line: Line, conductor: Conductor, longest: F64) -> Int {
+  parts = line.length() / max(longest, 2.0 * conductor.radius())
+  (parts * (1.0 - 1e-6)).ceil().to_int() else panic("a length is finite")
+}
+
+fn segment_on(axis: Line, conductor: Conductor, index: Size) -> Segment {
+  // The surface turns a buried pipe's current to its underside, so it acts as a deeper line would.
+  // That fades as the pipe comes up, and is gone when half of it is out.
+  sag = min(conductor.crown(), 1.5 * axis.at(0.5).z)
+  Segment { conductor: index, axis, length: axis.length(), radius: conductor.radius(), sag }
 }
 
 fn bare_stretches(conductor: Conductor, outer: [Conductor]) -> List<Line> {
@@ -97,16 +120,22 @@ pub inline fn Segment.surface_voltage(self, spot: Spot) -> F64 {
   position = Vec3.of(spot, 0.0)
   swept = (position - @axis.from).cross(@axis.to - @axis.from)
   off_axis_squared = swept.length_squared() / (@length * @length)
+  mean_inverse_distance(@axis, @length, position, @surface_blur(off_axis_squared)) * (0.5 / pi)
+}
 
-  // Outside its skin, round metal acts as its axis does. No spot is nearer to the axis than that.
-  blur = max(@radius * @radius - off_axis_squared, @sag * @sag)
-  mean_inverse_distance(@axis, @length, position, blur) * (0.5 / pi)
+// Outside its skin, round metal acts as its axis does. No spot is nearer to the axis than that.
+pub inline fn Segment.surface_blur(self, off_axis_squared: F64) -> F64 {
+  max(@radius * @radius - off_axis_squared, @sag * @sag)
+}
+
+// With this blur the matrix is positive definite, whatever the mix of radii.
+pub inline fn Segment.blur_with(self, other: Segment) -> F64 {
+  (@radius * @radius + other.radius * other.radius) / 2.0
 }
 
 // The mean voltage that either segment raises along the other.
 pub fn Segment.mutual_resistance(self, other: Segment) -> F64 {
-  // With this blur the matrix is positive definite, whatever the mix of radii.
-  blur = (@radius * @radius + other.radius * other.radius) / 2.0
+  blur = @blur_with(other)
   direct = other.mean_along(@axis, @length, blur)
   reflected = other.mean_along(@axis.mirrored(), @length, blur)
   (direct + reflected) / (4.0 * pi)

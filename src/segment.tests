@@ -13,6 +13,31 @@ test "a conductor is cut into equal segments, whatever crosses or meets it" {
   expect lengths(wire(0, 0, 4, 0), [wire(1, -1, 2, 1), wire(4, 0, 9, 0)]) == [2.0, 2.0]
 }
 
+type Centimetres = Int where 1 <= it <= 3000
+
+test "the pieces of the default segments are the segments of 0.25 m" (length: Centimetres) {
+  conductor = Conductor {
+    ..wire(0, 0, F64(length) / 100.0, 0),
+    diameter: each(10.0, 300.0, 2500.0),
+  }
+
+  pieces = cut([conductor], 0, 2.0).flat_map(segment => segment.split(conductor, 2.0))
+  fine = cut([conductor], 0, 0.25)
+  expect pieces.size == fine.size and fine.all(each => each.split(conductor, 0.25).size == 1)
+  for k, piece in pieces {
+    expect piece.axis.to.x.is_near(fine[k].axis.to.x, 1e-9) and piece.sag == fine[k].sag
+  }
+}
+
+test "a thin segment is never longer than was asked for, and has at most 8 pieces" (
+  length: Centimetres,
+) {
+  (conductor, longest) = (wire(0, 0, F64(length) / 100.0, 0), each(0.1, 0.6, 2.0, 9.0))
+  for segment in cut([conductor], 0, longest) {
+    expect segment.length <= longest + 1e-5 and segment.split(conductor, longest).size <= 8
+  }
+}
+
 test "a stretch inside an earlier conductor is left out" {
   expect lengths(wire(0, 0, 6, 0), [wire(9, 0, -1, 0)]) == []
   expect lengths(wire(0, 0, 6, 0), [wire(5, 0, 8, 0), wire(1, 0, 4.5, 0)]) == [1.0, 0.5]
