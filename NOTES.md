@@ -14,6 +14,8 @@ None.
 6. The added copper never leaves the worst spot worse than the designer had it. A step and a touch
    are compared as shares of their own limits.
 7. Every piece of `metal` is in exactly one of the report's two lists, as unconnected or as bonded.
+8. At the default settings, the worst step and the worst touch are at most 2% below what
+   `segment 0.25` and `sample 0.25` give, as drawn and with additions. There's no hidden margin.
 
 ## Other rules
 - Bonded equipment may stand anywhere in the `yard`, and a person can reach it from 1 m away. With
@@ -52,6 +54,10 @@ None.
 - If no additions pass, those that left the worst reading lowest are reported, and the design fails.
 - Where a conductor runs inside another, only the thicker one leaks, or the earlier if they're
   equally thick. Both are in the materials list.
+- A segment's current is shared among up to 8 pieces, which are 0.25 m long at the default `segment`
+  and never much shorter than they're thick. Segments end where pieces do, so on metal thicker than
+  0.25 m one may be a little longer than `segment`. Where metal meets at a narrow angle, each piece
+  may be reported as a segment.
 - A design is refused if it needs over 50,000 segments or 20 million sample points, since either
   takes about 10 GB. So is a bundle of conductors that lie too much inside one another to solve.
 - An output that names the design file is refused, and so are two outputs that are one file. If that

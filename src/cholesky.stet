@@ -75,6 +75,13 @@ pub fn Factor.backward(self, edit values: [F64]) {
   }
 }
 
+// Solves L Lᵀ x = b.
+pub fn Factor.solve(self, take values: List<F64>) -> List<F64> {
+  @forward(edit values)
+  @backward(edit values)
+  values
+}
+
 pub simd fn subtract_scaled(edit values: [F64], other: [F64], scale: F64) {
   require values.size == other.size
 

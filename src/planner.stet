@@ -1,5 +1,5 @@
-// Adds copper, in rounds, until a design passes or more stops helping. A round solves the whole
-// site again for each proposal near the worst spots, and keeps those that do most for each metre.
+// Adds copper, in rounds, until a design passes or more stops helping. A round estimates the whole
+// field again for each proposal near the worst spots, and keeps those that do most for each metre.
 import parallel
 import ./additions { Additions }
 import ./assessment { Assessment }
@@ -80,21 +80,32 @@ fn total_risk(current: Assessment) -> F64 {
   current.readings.sum(reading => risk(reading, current.design.limits))
 }
 
-// A reading that stands for `weight` others.
-data Watched { reading: Reading, weight: F64 }
+// A reading that stands for `weight` others. An estimate of the field puts it `error` volts too
+// high.
+data Watched { reading: Reading, weight: F64, error: F64 }
+
+fn Watched.new(reading: Reading, weight: F64, estimate: Field) -> Watched {
+  Watched { reading, weight, error: measure(estimate, reading.probe).volts - reading.volts }
+}
+
+fn Watched.risk_in(self, estimate: Field, limits: Limits) -> F64 {
+  volts = measure(estimate, @reading.probe).volts - @error
+  @weight * risk(Reading { ..@reading, volts }, limits)
+}
 
 // Watches the worst spots, and an even share of the other readings that are over their limits.
-fn watch(over: [Reading], spots: [Reading], limits: Limits) -> List<Watched> {
+fn watch(over: [Reading], spots: [Reading], estimate: Field, limits: Limits) -> List<Watched> {
   ranked = over.sorted_by(reading => -reading.severity(limits))
-  var watched = spots.map(reading => Watched { reading, weight: 1.0 })
+  var watched = spots.map(reading => Watched(reading, 1.0, estimate))
   for group in ranked.chunks(ranked.size.ceil_div(watched_readings)) {
-    watched.push(Watched { reading: group[group.size / 2], weight: F64(group.size) })
+    watched.push(Watched(group[group.size / 2], F64(group.size), estimate))
   }
 
   watched
 }
 
-// A solved site. Its risk is that of the watched readings, plus the harm that this round has done.
+// A site with an estimate of its field. Its risk is that of the watched readings, plus the harm
+// that this round has done.
 data Trial { model: Model, field: Field, risk: F64, harm: F64 = 0.0 }
 
 // Returns none if the site can't be solved with the proposal in it.
@@ -107,7 +118,7 @@ fn Trial.adding(
 ) -> Trial? {
   var model = @model
   model.add(proposal, List.filled(proposal.size, grid)) catch _ { return none }
-  field = model.solve(design.resistivity, design.fault_current) catch _ { return none }
+  field = model.estimate(design.resistivity, design.fault_current) catch _ { return none }
 
   // New copper makes steps of its own. They count against it where they're worse than before.
   var harm = @harm
@@ -124,7 +135,7 @@ fn Trial.adding(
     }
   }
 
-  left = watched.sum(each => each.weight * risk(measure(field, each.reading.probe), limits))
+  left = watched.sum(each => each.risk_in(field, limits))
   Trial { model, field, risk: left + harm, harm }
 }
 
@@ -147,10 +158,11 @@ fn add_round(edit additions: Additions, current: Assessment, limits: Limits) -> 
     for proposal in proposals.near(spot.probe, additions) { ideas.push_unique(proposal) }
   }
 
-  watched = watch(over, spots, limits)
+  field = current.model.estimate(design.resistivity, design.fault_current)
+  watched = watch(over, spots, field, limits)
   start = Trial {
     model: current.model,
-    field: current.field,
+    field,
     risk: watched.sum(each => each.weight * risk(each.reading, limits)),
   }
 

@@ -150,7 +150,9 @@ fn Segment.mean_along(self, line: Line, length: F64, blur: F64) -> F64 {
   middle = line.at(0.5)
   clear = 3.0 * length
   is_near = (middle - @axis.from).length_squared() < (clear + @length) * (clear + @length)
-  if is_near and length * length > blur and @axis.distance(middle) < clear {
+
+  // Half of a thick piece is often just as long as its radius, and rounding mustn't decide then.
+  if is_near and length * length > 0.999 * blur and @axis.distance(middle) < clear {
     first = @mean_along(Line { from: line.from, to: middle }, length / 2.0, blur)
     second = @mean_along(Line { from: middle, to: line.to }, length / 2.0, blur)
     return (first + second) / 2.0

@@ -3,12 +3,17 @@
 // With R for the segments' mutual resistances and E for which group each is in, the leakages q and
 // the groups' voltages v satisfy R q = E v, since joined metal is all at one voltage. Eᵀ q is the
 // fault current for the grid, and 0 for each other group, which floats.
+//
+// That's an estimate, since it has each segment leak evenly. Sharing the current among a segment's
+// pieces adds offsets b to the voltages, so that R q + b = E v, and the two are solved by turns.
 import math
 import ./bonding { grid }
 import ./cholesky { Factor, subtract_scaled }
 import ./conductor { Conductor }
 import ./plan { Spot }
 import ./segment { Segment, cut, hides }
+import ./sharing { Sharing }
+import ./source { Source }
 
 // Conductors lie so much inside one another that their currents can't be told apart.
 pub data Crowded { conductor: Size }
@@ -44,11 +49,15 @@ pub fn Model.add(edit self, conductors: [Conductor], groups: [Size]) {
 
   @conductors.extend(conductors)
   @groups.extend(groups)
+  var added = List<Segment>()
+  for index in solved..@conductors.size { added.append(cut(@conductors, index, @segment_length)) }
+  @add_segments(added)
+}
+
+fn Model.add_segments(edit self, added: [Segment]) {
   first = @segments.size
-  for index in solved..@conductors.size {
-    @segments.append(cut(@conductors, index, @segment_length))
-    @reduced.grow_to(@groups[index] + 1, List.filled(first, 0.0))
-  }
+  @segments.extend(added)
+  @reduced.grow_to((@groups.max() else grid) + 1, List.filled(first, 0.0))
 
   segments = @segments
   @factor.grow_to(segments.size, (i, j) => segments[i].mutual_resistance(segments[j])) catch e {
@@ -56,8 +65,8 @@ pub fn Model.add(edit self, conductors: [Conductor], groups: [Size]) {
   }
 
   for group, edit column in @reduced {
-    for added in segments[first..] {
-      column.push(if @groups[added.conductor] == group { 1.0 } else { 0.0 })
+    for each in added {
+      column.push(if @groups[each.conductor] == group { 1.0 } else { 0.0 })
     }
 
     @factor.forward(edit column, first)
@@ -71,27 +80,79 @@ pub data Field {
   leakage: List<F64>,
   voltages: List<F64>,
   resistivity: F64,
+  sources: List<Source> = [],  // the segments piece by piece, or none if they leak evenly
 }
 
-pub fn Model.solve(self, resistivity: F64, fault_current: F64) -> Field {
-  // Eᵀ R⁻¹ E gives the groups' currents from their voltages.
+// Eᵀ R⁻¹ E gives the groups' currents from their voltages.
+fn Model.conductance(self) -> Factor {
   reduced = @reduced
   var conductance = Factor.new()
   conductance.grow_to(reduced.size, (a, b) => math.dot(reduced[a], reduced[b])) catch e {
     fail Crowded { conductor: @groups.find(e.row) else panic("every group has a conductor") }
   }
 
-  var unit_voltages = List.filled(reduced.size, 0.0)
-  unit_voltages[grid] = fault_current
-  conductance.forward(edit unit_voltages)
-  conductance.backward(edit unit_voltages)
+  conductance
+}
 
-  var leakage = List.filled(@segments.size, 0.0)
-  for group, column in reduced { subtract_scaled(edit leakage, column, -unit_voltages[group]) }
+// `offsets` is L⁻¹ b, for soil of 1 Ω·m.
+fn Model.balance(
+  self,
+  conductance: Factor,
+  offsets: [F64],
+  resistivity: F64,
+  fault_current: F64,
+) -> Field {
+  var currents = @reduced.map(column => math.dot(column, offsets))
+  currents[grid] += fault_current
+  unit_voltages = conductance.solve(currents)
+
+  var leakage = offsets.map(offset => -offset)
+  for group, column in @reduced { subtract_scaled(edit leakage, column, -unit_voltages[group]) }
   @factor.backward(edit leakage)
 
   voltages = unit_voltages.map(volts => volts * resistivity)
   Field { segments: @segments, leakage, voltages, resistivity }
+}
+
+// This is quick, but can put a step a sixth too low. No verdict may rest on it.
+pub fn Model.estimate(self, resistivity: F64, fault_current: F64) -> Field {
+  @balance(@conductance(), List.filled(@segments.size, 0.0), resistivity, fault_current)
+}
+
+// How far apart the pieces of a segment may be, as a share of the grid's voltage.
+const settled = 3e-4
+
+// Most sites settle in five.
+const max_turns = 12
+
+pub fn Model.solve(self, resistivity: F64, fault_current: F64) -> Field {
+  conductance = @conductance()
+  var field = @balance(conductance, List.filled(@segments.size, 0.0), resistivity, fault_current)
+  pieces = @segments.map(each => each.split(@conductors[each.conductor], @segment_length))
+  if pieces.all(own => own.size == 1) { return field }
+
+  var sharing = Sharing.new(@segments, pieces, field.leakage), is_uneven = List<Bool>()
+  allowed = settled * field.grid_voltage() / resistivity
+  for _ in 0..max_turns {
+    is_uneven = sharing.level(field.leakage).map(range => range > allowed)
+    var offsets = sharing.offsets()
+    @factor.forward(edit offsets)
+    field = @balance(conductance, offsets, resistivity, fault_current)
+    if not is_uneven.has(true) {
+      return Field { ..field, sources: sharing.sources(field.leakage) }
+    }
+  }
+
+  // Metal that meets at a narrow angle would go on trading current for thousands of turns. So its
+  // pieces become segments, which are solved all at once.
+  var segments = List<Segment>()
+  for index, segment in @segments {
+    if is_uneven[index] { segments.extend(pieces[index]) } else { segments.push(segment) }
+  }
+
+  var finer = Model { segment_length: @segment_length, conductors: @conductors, groups: @groups }
+  finer.add_segments(segments)
+  finer.solve(resistivity, fault_current)
 }
 
 pub fn Field.grid_voltage(self) -> F64 { @voltages[grid] }
@@ -107,6 +168,10 @@ pub fn Field.leakage_of(self, index: Size) -> F64 {
 }
 
 pub fn Field.surface_voltage(self, spot: Spot) -> F64 {
+  if not @sources.is_empty() {
+    return @sources.sum(source => source.surface_voltage(spot)) * @resistivity
+  }
+
   var total = 0.0
   for index, segment in @segments { total += @leakage[index] * segment.surface_voltage(spot) }
   total * @resistivity

@@ -61,7 +61,7 @@ test "in any tangle, current is conserved and joined metal is at one voltage" (
   pieces: List<Piece>,
 ) {
   model = model_of(tangle(pieces))
-  field = model.solve(100.0, 50.0)
+  field = model.estimate(100.0, 50.0)
 
   var totals = List.filled(field.voltages.size, 0.0)
   for i, target in field.segments {
@@ -79,6 +79,48 @@ test "in any tangle, current is conserved and joined metal is at one voltage" (
   expect totals[grid].is_near(50.0, 1e-6)
   expect totals[1..].all(total => total.is_near(0.0, 1e-6))
   expect field.voltages[1..].all(volts => 0.0 < volts < field.grid_voltage())
+}
+
+type FewPieces = List<Piece> where it.size <= 8
+
+// Segments of 0.25 m aren't split, so they're solved all at once, as in the test above.
+test "in any tangle, sharing current among pieces agrees with solving for them all" (
+  pieces: FewPieces,
+) {
+  conductors = tangle(pieces)
+  groups = bonding.groups(conductors, 0)
+  field = model_of(conductors).solve(100.0, 50.0)
+  fine = Model.new(conductors, groups, 0.25).solve(100.0, 50.0)
+
+  var totals = List.filled(field.voltages.size, 0.0)
+  for index, group in groups {
+    totals[group] += field.leakage_of(index)
+    expect is_within(field.voltages[group], fine.voltages[group], 0.001)
+
+    // Where two thick pipes lie inside each other, it makes no odds to the soil which one leaks.
+    if pieces.count(piece => piece.is_thick) < 2 {
+      expect field.leakage_of(index).is_near(fine.leakage_of(index), 0.05)
+    }
+  }
+
+  for k in 0..100 {
+    spot = vec2(F64(k % 10), F64(k / 10)) * 0.9 - 1.0
+    gap = field.surface_voltage(spot) - fine.surface_voltage(spot)
+    expect gap.abs() <= 0.002 * fine.grid_voltage()
+  }
+
+  expect totals[grid].is_near(50.0, 1e-6)
+  expect totals[1..].all(total => total.is_near(0.0, 1e-6))
+}
+
+test "thick pipes that meet at a narrow angle are solved as finely as any other metal" {
+  level = Conductor { ..wire(0, 0, 0, each(2.0, 7.0), depth: 0), diameter: each(150.0, 600.0) }
+  conductors = [Conductor { ..level, from: fixtures.place(0, 0, 0.5) }, level]
+  field = model_of(conductors).solve(100.0, 50.0)
+  fine = Model.new(conductors, [grid, grid], 0.25).solve(100.0, 50.0)
+  tip = level.to.point.spot()
+  expect is_within(field.surface_voltage(tip), fine.surface_voltage(tip), 0.003)
+  expect field.leakage_of(0).is_near(fine.leakage_of(0), 0.25)
 }
 
 test "adding to a model gives what solving it afresh does" (pieces: List<Piece>, split: u8) {
