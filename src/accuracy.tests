@@ -89,6 +89,30 @@ test "the default `segment` gives the steps and touches of `segment 0.25`" (site
   expect shares(assess(design), finer).all(share => share.is_near(1.0, 0.02))
 }
 
+const square = "fault 100 at 0,0,0.5\nmesh 0,0 10,10 depth 0.5 wires 2 by 2 diameter 10\n"
+const surfacing_wire = square + "wire 0,0,0.5 -7,-4,0 diameter 10"
+const thick_rim = square + "metal -2.654,0.403,0.1 10,-0.018,0.1 diameter 600"
+
+const loose_pile_in_reach = """
+  fault 100 at 0,0,0.02
+  mesh 0,0 8.108,13.3 depth 0.02 wires 6 by 3 diameter 12
+  metal 2.6,9,0.02 2.6,9,3.02 diameter 600
+  yard 3,3 5.108,3 5.108,10.3 3,10.3
+  """
+
+test "the default samples don't miss a narrow peak above shallow metal" {
+  set_time_limit(120s)
+  design = design_file.parse("""
+    soil 100
+    step-limit 900
+    touch-limit 900
+    property 0,0 10,0 0,10
+    {each(surfacing_wire, thick_rim, loose_pile_in_reach)}
+    """)
+  finer = assess(Design { ..design, sample_spacing: 0.25 })
+  expect shares(assess(design), finer).all(share => share >= 0.98)
+}
+
 test "a design with added copper is judged as finely as a drawn one" {
   set_time_limit(120s)
   design = design_file.parse("""
