@@ -89,6 +89,13 @@ test "the default `segment` gives the steps and touches of `segment 0.25`" (site
   expect shares(assess(design), finer).all(share => share.is_near(1.0, 0.02))
 }
 
+test "the default settings find the worst step and touch that finer ones do" (site: Site) {
+  set_time_limit(120s)
+  design = site.design()
+  finer = assess(Design { ..design, segment_length: 0.25, sample_spacing: 0.25 })
+  expect shares(assess(design), finer).all(share => share >= 0.98)
+}
+
 const square = "fault 100 at 0,0,0.5\nmesh 0,0 10,10 depth 0.5 wires 2 by 2 diameter 10\n"
 const surfacing_wire = square + "wire 0,0,0.5 -7,-4,0 diameter 10"
 const thick_rim = square + "metal -2.654,0.403,0.1 10,-0.018,0.1 diameter 600"
