@@ -179,6 +179,22 @@ test "a rail that's bonded is touched at the grid's voltage, and one that's buri
   expect site("metal 20,0,0.011 28,0,0.011 diameter 20").touch_spots(1).is_empty()
 }
 
+// Feet on the post are at its voltage, which is far below that of the ground beside it.
+test "a person may stand on unconnected metal while touching the grid" {
+  found = site("yard 0,0 4,0 4,4 0,4\nmetal 2.3,1.7,0 2.3,1.7,9 diameter 16")
+  between = found.field.voltages[grid] - found.field.voltages[1]
+  on_post = safety.touches(found.readings)
+    .filter(each => (each.probe.spot() - vec2(2.3, 1.7)).length() < 0.01)
+  expect on_post.size > 0 and most_volts(on_post) > 0.9 * between
+}
+
+test "a step from one rail to another spans the whole voltage between them" {
+  gap = each(0.1, 0.6, 0.99)
+  found = site("wire 4,0,0.5 9,0,0 15,0,0 diameter 20\nmetal 12.3,{gap},0 40,9,0 diameter 20")
+  expect most_volts(safety.steps(found.readings))
+    > 0.95 * (found.field.voltages[grid] - found.field.voltages[1])
+}
+
 test "a thick pile that's cut off below the ground can't be touched" {
   expect site("metal 20,0,0.4 20,0,9 diameter 1000").touch_spots(1).is_empty()
 }

@@ -17,6 +17,14 @@ pub fn Line.downward(self) -> Line {
   if @from.z <= @to.z { self } else { Line { from: @to, to: @from } }
 }
 
+// The part of the line that's no deeper than this, from its shallower end.
+pub fn Line.down_to(self, depth: F64) -> Line? {
+  line = @downward()
+  if line.from.z > depth { return none }
+  if line.to.z <= depth { return line }
+  line.part(0.0, (depth - line.from.z) / (line.to.z - line.from.z))
+}
+
 // The line's reflection in the surface.
 pub fn Line.mirrored(self) -> Line {
   Line { from: vec3(@from.x, @from.y, -@from.z), to: vec3(@to.x, @to.y, -@to.z) }

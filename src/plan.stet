@@ -12,6 +12,11 @@ pub data Point { x: Mm, y: Mm }
 // A position in metres, for the physics.
 pub type Spot = Vec2<F64>
 
+// The direction that's this many radians north of east.
+pub fn toward(angle: F64) -> Spot { vec2(angle.cos(), angle.sin()) }
+
+pub fn left_of(way: Spot) -> Spot { vec2(-way.y, way.x) }
+
 pub fn metres(length: Mm) -> F64 { F64(length) / 1000.0 }
 
 // Returns the nearest whole millimetre, or none if that's out of range.

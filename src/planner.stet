@@ -4,6 +4,7 @@ import parallel
 import ./additions { Additions }
 import ./assessment { Assessment }
 import ./bonding { grid }
+import ./climbing
 import ./design { Design, Limits, Quantity }
 import ./proposals { Proposal }
 import ./safety { Reading, measure, steps, touches, worst_spots }
@@ -127,7 +128,7 @@ fn Trial.adding(
       sampling.steps_beside(conductor, design.sample_spacing).map(probe => measure(field, probe))
     if own.max_by(reading => reading.volts) is some(worst)
         and worst.severity(limits) > worth_climbing {
-      own.push(sampling.climb(field, worst, []))
+      own.push(climbing.climb(field, worst))
     }
 
     for reading in own.filter(reading => not reading.is_within(limits)) {

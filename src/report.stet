@@ -68,7 +68,7 @@ fn figures(outcome: Outcome) -> Text {
   var body = format_table(rows, alignments)
   for yard in assessment.yards(design) {
     corners = yard.corners.map(corner => point_text(corner)).join(" ")
-    body.add("Touch is sampled in and within {sampling.reach} m of the yard {corners}\n")
+    body.add("Touch is sampled in and within {safety.reach} m of the yard {corners}\n")
   }
 
   section("{design.fault_current} A into soil of {design.resistivity} Ω·m", body)

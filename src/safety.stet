@@ -3,6 +3,10 @@ import ./design { Limits }
 import ./plan { Spot }
 import ./solver { Field }
 
+// These are in metres, and are those of IEEE Std 80.
+pub const stride = 1.0
+pub const reach = 1.0
+
 // A touch is from a hand on a group of metal to feet on the ground. A step is from foot to foot.
 pub type Probe = touch(feet: Spot, group: Size) | step(from: Spot, to: Spot)
 
@@ -90,11 +94,24 @@ pub fn worst_spots(readings: [Reading], count: Size, badness: fn(Reading) -> F64
     any taken in readings { identical(reading, taken) }
   }
 
+  worst_distinct(readings, count, badness, (a, b) => (a.spot() - b.spot()).length() >= spot_size)
+}
+
+// Returns up to `count` readings whose probes all differ, worst first.
+pub fn worst_distinct(
+  readings: [Reading],
+  count: Size,
+  badness: fn(Reading) -> F64,
+  differ: fn(Probe, Probe) -> Bool,
+) -> List<Reading> {
+  claim every reading in result {
+    any taken in readings { identical(reading, taken) }
+  }
+
   var worst = List<Reading>()
   for reading in readings.sorted_by(reading => -badness(reading)) {
     if worst.size == count { break }
-    spot = reading.probe.spot()
-    if worst.all(known => (known.probe.spot() - spot).length() >= spot_size) { worst.push(reading) }
+    if worst.all(known => differ(known.probe, reading.probe)) { worst.push(reading) }
   }
 
   worst

@@ -3,18 +3,17 @@
 // those places get probes of their own, and the worst probes then climb to the peaks near them.
 import math { tau }
 import parallel
-import vectors { vec2 }
 import ./bonding { grid }
+import ./climbing
 import ./conductor { Conductor }
-import ./line { Line }
-import ./plan { Outline, Point, Spot, metres }
+import ./footing { Footing, exposed_part, is_in }
+import ./plan { Outline, Point, Spot, left_of, metres, toward }
 import ./raster { Area, Raster }
-import ./safety { Probe, Reading, is_measured_in, measure, steps, touches, worst_spots }
+import ./ridges
+import ./safety { Probe, Reading, is_measured_in, measure, reach, steps, stride, touches }
 import ./solver { Field, Model }
 
-// These are in metres. The stride and the reach are those of IEEE Std 80.
-const stride = 1.0
-pub const reach = 1.0
+// In metres.
 pub const margin = 5.0
 
 // How many ways a person may face, at a corner or the end of a conductor.
@@ -24,9 +23,6 @@ const headings = 16
 const max_points = 20_000_000
 
 pub data TooManySamples {}
-
-// How many of the worst steps, and of the worst touches, are followed to their peaks.
-const climbs = 16
 
 pub spec fn measures_all(taken: [Reading], wanted: [Probe]) -> Bool {
   wanted.size <= taken.size
@@ -56,9 +52,10 @@ pub fn readings(model: Model, field: Field, yards: [Outline], spacing: F64) -> L
   claim if succeeds { measures_all(result, probes(model, field, yards, spacing)) }
 
   sampled = parallel.map(probes(model, field, yards, spacing), probe => measure(field, probe))
-  starts = worst_spots(steps(sampled), climbs, reading => reading.volts)
-    + worst_spots(touches(sampled), climbs, reading => reading.volts)
-  sampled + parallel.map(starts, start => climb(field, start, yards))
+  footing = Footing.new(model, yards)
+  sampled
+    + climbing.peaks(field, steps(sampled), footing)
+    + climbing.peaks(field, touches(sampled), footing)
 }
 
 pub fn probes(model: Model, field: Field, yards: [Outline], spacing: F64) -> List<Probe> {
@@ -96,6 +93,7 @@ pub fn probes(model: Model, field: Field, yards: [Outline], spacing: F64) -> Lis
     found.append(around_metal(conductor, model.groups[index], spacing))
   }
 
+  found.append(ridges.probes(model, Footing.new(model, yards)))
   found
 }
 
@@ -182,21 +180,6 @@ fn around_metal(conductor: Conductor, group: Size, spacing: F64) -> List<Probe> 
   beside + touches_beside(part.from.xy(), part.to.xy(), conductor.radius(), group, spacing)
 }
 
-// The part of a conductor that shows above the ground.
-fn exposed_part(conductor: Conductor) -> Line? {
-  // All of a rail that lies along the surface shows.
-  claim if conductor.from.depth == conductor.to.depth
-      and metres(conductor.from.depth) <= conductor.radius() {
-    identical(result, conductor.axis().downward())
-  }
-
-  downward = conductor.axis().downward()
-  crown = conductor.crown()
-  if downward.from.z > crown { return none }
-  if downward.to.z <= crown { return downward }
-  downward.part(0.0, (crown - downward.from.z) / (downward.to.z - downward.from.z))
-}
-
 // A place on a line, as a fraction of its length, and a way to face from there.
 data Stance { fraction: F64, facing: Spot }
 
@@ -209,7 +192,7 @@ fn stances(from: Spot, to: Spot, spacing: F64) -> List<Stance> {
   along = (to - from).normalize() else return found
   found.append(compass.map(facing => Stance { fraction: 1.0, facing }))
 
-  left = vec2(-along.y, along.x)
+  left = left_of(along)
   count = ((to - from).length() / spacing).ceil().to_int() else panic("a length is finite")
   for k in 0..=count {
     fraction = F64(k) / F64(count)
@@ -245,42 +228,4 @@ pub fn steps_beside(conductor: Conductor, spacing: F64) -> List<Probe> {
     from = below.xy() + stance.facing * max(lead, conductor.radius())
     Probe.step(from, from + stance.facing * stride)
   })
-}
-
-// Moves a probe for as long as that makes its reading worse, by ever smaller shifts.
-pub fn climb(field: Field, start: Reading, yards: [Outline]) -> Reading {
-  claim if is_measured_in(field, start) { is_measured_in(field, result) }
-
-  var worst = start
-  for shift in [0.4, 0.2, 0.1, 0.05, 0.025] {
-    for _ in 0..8 {
-      tried = neighbours(worst.probe, shift, yards).map(probe => measure(field, probe))
-      next = tried.max_by(reading => reading.volts) else break
-      if next.volts <= worst.volts { break }
-      worst = next
-    }
-  }
-
-  worst
-}
-
-fn neighbours(probe: Probe, shift: F64, yards: [Outline]) -> List<Probe> {
-  moves = [vec2(shift, 0.0), vec2(-shift, 0.0), vec2(0.0, shift), vec2(0.0, -shift)]
-  match probe {
-    :touch(feet, group) if group == grid => {
-      moves.filter(move => is_in(yards, feet + move)).map(move => Probe.touch(feet + move, grid))
-    }
-    :touch(_, _) => []
-    :step(from, to) => {
-      heading = (to.y - from.y).atan2(to.x - from.x)
-      turned = [shift, -shift].map(turn => Probe.step(from, from + toward(heading + turn) * stride))
-      turned + moves.map(move => Probe.step(from + move, to + move))
-    }
-  }
-}
-
-fn toward(angle: F64) -> Spot { vec2(angle.cos(), angle.sin()) }
-
-fn is_in(yards: [Outline], spot: Spot) -> Bool {
-  Point.nearest_to(spot) is some(point) and yards.any(yard => yard.covers(point, point))
 }

@@ -1,4 +1,5 @@
 import math { pi }
+import vectors { vec2 }
 import ./conductor { Diameter }
 import ./fixtures { mesh, place, point, rod, wire }
 

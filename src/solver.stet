@@ -80,7 +80,7 @@ pub data Field {
   leakage: List<F64>,
   voltages: List<F64>,
   resistivity: F64,
-  sources: List<Source> = [],  // the segments piece by piece, or none if they leak evenly
+  sources: List<Source>,  // the segments, with how their current is spread along them
 }
 
 // Eᵀ R⁻¹ E gives the groups' currents from their voltages.
@@ -111,7 +111,9 @@ fn Model.balance(
   @factor.backward(edit leakage)
 
   voltages = unit_voltages.map(volts => volts * resistivity)
-  Field { segments: @segments, leakage, voltages, resistivity }
+  sources =
+    List.filled_by(leakage.size, i => Source.new(@segments[i], [@segments[i]], [leakage[i]]))
+  Field { segments: @segments, leakage, voltages, resistivity, sources }
 }
 
 // This is quick, but can put a step a sixth too low. No verdict may rest on it.
@@ -168,11 +170,5 @@ pub fn Field.leakage_of(self, index: Size) -> F64 {
 }
 
 pub fn Field.surface_voltage(self, spot: Spot) -> F64 {
-  if not @sources.is_empty() {
-    return @sources.sum(source => source.surface_voltage(spot)) * @resistivity
-  }
-
-  var total = 0.0
-  for index, segment in @segments { total += @leakage[index] * segment.surface_voltage(spot) }
-  total * @resistivity
+  @sources.sum(source => source.surface_voltage(spot)) * @resistivity
 }

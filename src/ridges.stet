@@ -1,0 +1,101 @@
+// Samples right above shallow metal. The ground's voltage has a ridge there, or a trough if the
+// metal is unconnected, that can be too narrow for any other sample to find.
+import math { tau }
+import vectors { Vec3, vec2 }
+import ./conductor { Conductor }
+import ./footing { Footing }
+import ./line { Line }
+import ./plan { Spot, left_of, toward }
+import ./safety { Probe, stride }
+import ./solver { Model }
+
+// These are in metres. Metal is shallow if its centre line is no deeper than this plus its
+// diameter.
+const shallow = 0.25
+
+// Between the feet that try a step to other metal, or a touch on it. It doesn't follow `sample`,
+// since what's in reach can change in less than a stride.
+const foot_spacing = 0.25
+
+// A ridge is highest a little way in from its end. The thinner the metal, the nearer that is.
+const from_ends = [0.02, 0.06, 0.15, 0.4]
+
+// Metal of this radius or more has an edge at each side, where the voltage begins to fall.
+const broad = 0.02
+
+// How many ways a person may face, near the end of a ridge.
+const headings = 8
+
+data Ridge { from: Spot, to: Spot, group: Size }
+
+fn ridges_over(conductor: Conductor, group: Size) -> List<Ridge> {
+  part = conductor.axis().down_to(shallow + 2.0 * conductor.radius()) else return []
+  (from, to) = (part.from.xy(), part.to.xy())
+  var found: List<Ridge> = [Ridge { from, to, group }]
+  if conductor.radius() >= broad and (to - from).normalize() is some(along) {
+    for side in [left_of(along), -left_of(along)].map(way => way * conductor.radius()) {
+      found.push(Ridge { from: from + side, to: to + side, group })
+    }
+  }
+
+  found
+}
+
+fn Ridge.length(self) -> F64 { (@to - @from).length() }
+
+fn Ridge.line(self) -> Line { Line { from: Vec3.of(@from, 0.0), to: Vec3.of(@to, 0.0) } }
+
+fn Ridge.near_ends(self) -> List<Spot> {
+  fractions =
+    from_ends.filter(distance => distance < @length()).map(distance => distance / @length())
+  ends: List<Spot> = if @from == @to { [@from] } else { [@from, @to] }
+  ends + fractions.flat_map(fraction => [@from.mix(@to, fraction), @to.mix(@from, fraction)])
+}
+
+// Leaves out the ends.
+fn Ridge.all_along(self) -> List<Spot> {
+  count = (@length() / foot_spacing).floor().to_int() else panic("a length is finite")
+  List.filled_by(count, k => @from.mix(@to, F64(k + 1) / F64(count + 1)))
+}
+
+// The spots on the ridge that are one stride from the foot.
+fn Ridge.landings(self, foot: Spot) -> List<Spot> {
+  along = (@to - @from).normalize() else return []
+  (ahead, aside) = (along.dot(foot - @from), along.cross(foot - @from))
+  if aside.abs() > stride { return [] }
+
+  half = (stride * stride - aside * aside).sqrt()
+  distances = [ahead - half, ahead + half].filter(distance => 0.0 <= distance <= @length())
+  distances.map(distance => @from + along * distance)
+}
+
+pub fn probes(model: Model, footing: Footing) -> List<Probe> {
+  var ridges = List<Ridge>(), found = List<Probe>()
+  for index, conductor in model.conductors {
+    ridges.append(ridges_over(conductor, model.groups[index]))
+  }
+
+  for ridge in ridges {
+    for foot in ridge.near_ends() {
+      for k in 0..headings {
+        found.push(:step(foot, foot + toward(tau * F64(k) / headings) * stride))
+      }
+    }
+
+    // A step to other metal, or a touch on it, spans the whole difference between the two.
+    others = ridges.filter(
+      other => other.group != ridge.group and other.line().gap(ridge.line()) <= stride
+    )
+    for foot in ridge.near_ends() + ridge.all_along() {
+      for landing in others.flat_map(other => other.landings(foot)) {
+        found.push(:step(foot, landing))
+      }
+
+      for group in footing.groups_in_reach(foot) {
+        if group != ridge.group { found.push(:touch(foot, group)) }
+      }
+    }
+  }
+
+  found
+}
