@@ -51,8 +51,9 @@ pub fn readings(model: Model, field: Field, yards: [Outline], spacing: F64) -> L
 
   claim if succeeds { measures_all(result, probes(model, field, yards, spacing)) }
 
-  sampled = parallel.map(probes(model, field, yards, spacing), probe => measure(field, probe))
   footing = Footing.new(model, yards)
+  wanted = probes(model, field, yards, spacing) + ridges.probes(model, footing)
+  sampled = parallel.map(wanted, probe => measure(field, probe))
   sampled
     + climbing.peaks(field, steps(sampled), footing)
     + climbing.peaks(field, touches(sampled), footing)
@@ -93,7 +94,6 @@ pub fn probes(model: Model, field: Field, yards: [Outline], spacing: F64) -> Lis
     found.append(around_metal(conductor, model.groups[index], spacing))
   }
 
-  found.append(ridges.probes(model, Footing.new(model, yards)))
   found
 }
 
