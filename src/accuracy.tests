@@ -107,6 +107,22 @@ const loose_pile_in_reach = """
   yard 3,3 5.108,3 5.108,10.3 3,10.3
   """
 
+const post_beside_loose_pipe = """
+  fault 100 at 2.8,2.8,0.5
+  metal 2.8,2.8,0.5 2.8,2.8,3.6 diameter 50
+  metal 4.9,1.4,0 4.9,1.4,3.1 diameter 10
+  metal 6.3,0,0.3 0,4.2,0.03 diameter 600
+  """
+
+const outnumbered_peak = """
+  fault 100 at 3.5,0.7,1.5
+  metal 3.5,0.7,1.5 3.5,0.7,4.6 diameter 50
+  metal 1.4,2.8,0.5 1.4,2.8,3.6 diameter 10
+  metal 0,1.4,0.4 5.6,2.1,0 diameter 600
+  metal 2.1,1.4,0.5 2.1,1.4,3.6 diameter 150
+  yard 1,1 5,1.3 4,4 1,3.5
+  """
+
 test "the default samples don't miss a narrow peak above shallow metal" {
   set_time_limit(120s)
   design = design_file.parse("""
@@ -114,7 +130,7 @@ test "the default samples don't miss a narrow peak above shallow metal" {
     step-limit 900
     touch-limit 900
     property 0,0 10,0 0,10
-    {each(surfacing_wire, thick_rim, loose_pile_in_reach)}
+    {each(surfacing_wire, thick_rim, loose_pile_in_reach, post_beside_loose_pipe, outnumbered_peak)}
     """)
   finer = assess(Design { ..design, sample_spacing: 0.25 })
   expect shares(assess(design), finer).all(share => share >= 0.98)

@@ -12,7 +12,7 @@ const climbs = 16
 // A spot can have several peaks, as on the two sides of a pipe, and the highest reading needn't be
 // on the highest one. So readings that come near the worst are each nudged uphill, and the best of
 // those climb on. A site with few readings has few rivals, to keep it quick.
-const rival_share = 0.7
+const rival_share = 0.6
 const readings_per_rival = 12
 const max_rivals = 160
 const finalists = 12
@@ -26,7 +26,11 @@ pub fn peaks(field: Field, readings: [Reading], footing: Footing) -> List<Readin
   spots = worst_spots(readings, climbs, reading => reading.volts)
   worst = spots.first()?.volts else return []
   close = readings.filter(reading => reading.volts >= rival_share * worst)
-  rivals = worst_apart(close, min(readings.size / readings_per_rival, max_rivals), 0.01)
+  count = min(readings.size / readings_per_rival, max_rivals)
+
+  // The highest may all be on one broad peak, so others are picked for being far apart.
+  var rivals = worst_apart(close, count, 0.01)
+  for rival in worst_apart(close, count / 2, 0.6) { rivals.push_unique(rival) }
   nudged = parallel.map(rivals, rival => nudge(field, rival, footing))
 
   starts = spots + worst_apart(nudged, finalists, 0.2)

@@ -13,6 +13,9 @@ import ./solver { Model }
 // diameter.
 const shallow = 0.25
 
+// Deeper metal than this makes too broad a ridge for a step to aim at.
+const worth_aiming_at = 1.0
+
 // Between the feet that try a step to other metal, or a touch on it. It doesn't follow `sample`,
 // since what's in reach can change in less than a stride.
 const foot_spacing = 0.25
@@ -28,8 +31,8 @@ const headings = 8
 
 data Ridge { from: Spot, to: Spot, group: Size }
 
-fn ridges_over(conductor: Conductor, group: Size) -> List<Ridge> {
-  part = conductor.axis().down_to(shallow + 2.0 * conductor.radius()) else return []
+fn ridges_over(conductor: Conductor, group: Size, depth: F64) -> List<Ridge> {
+  part = conductor.axis().down_to(depth + 2.0 * conductor.radius()) else return []
   (from, to) = (part.from.xy(), part.to.xy())
   var found: List<Ridge> = [Ridge { from, to, group }]
   if conductor.radius() >= broad and (to - from).normalize() is some(along) {
@@ -58,9 +61,14 @@ fn Ridge.all_along(self) -> List<Spot> {
   List.filled_by(count, k => @from.mix(@to, F64(k + 1) / F64(count + 1)))
 }
 
-// The spots on the ridge that are one stride from the foot.
+// Where a stride from the foot lands on the ridge. Over upright metal that's only a point, so the
+// stride goes toward it.
 fn Ridge.landings(self, foot: Spot) -> List<Spot> {
-  along = (@to - @from).normalize() else return []
+  along = (@to - @from).normalize() else {
+    way = (@from - foot).normalize() else return []
+    return if (@from - foot).length() <= 1.5 * stride { [foot + way * stride] } else { [] }
+  }
+
   (ahead, aside) = (along.dot(foot - @from), along.cross(foot - @from))
   if aside.abs() > stride { return [] }
 
@@ -70,9 +78,10 @@ fn Ridge.landings(self, foot: Spot) -> List<Spot> {
 }
 
 pub fn probes(model: Model, footing: Footing) -> List<Probe> {
-  var ridges = List<Ridge>(), found = List<Probe>()
+  var ridges = List<Ridge>(), targets = List<Ridge>(), found = List<Probe>()
   for index, conductor in model.conductors {
-    ridges.append(ridges_over(conductor, model.groups[index]))
+    ridges.append(ridges_over(conductor, model.groups[index], shallow))
+    targets.append(ridges_over(conductor, model.groups[index], worth_aiming_at))
   }
 
   for ridge in ridges {
@@ -83,8 +92,8 @@ pub fn probes(model: Model, footing: Footing) -> List<Probe> {
     }
 
     // A step to other metal, or a touch on it, spans the whole difference between the two.
-    others = ridges.filter(
-      other => other.group != ridge.group and other.line().gap(ridge.line()) <= stride
+    others = targets.filter(
+      other => other.group != ridge.group and other.line().gap(ridge.line()) <= 1.5 * stride
     )
     for foot in ridge.near_ends() + ridge.all_along() {
       for landing in others.flat_map(other => other.landings(foot)) {
