@@ -136,6 +136,21 @@ test "the default samples don't miss a narrow peak above shallow metal" {
   expect shares(assess(design), finer).all(share => share >= 0.98)
 }
 
+test "a loose wire at the surface feels how the current shifts in a pier that's metres away" {
+  design = design_file.parse("""
+    soil 100
+    fault 100 at 0.7,4.9,0.8
+    step-limit 900
+    touch-limit 900
+    property 0,0 10,0 0,10
+    metal 0.7,4.9,0.8 0.7,4.9,3.9 diameter 1500
+    metal 0.7,3.5,0.5 0.7,3.5,3.6 diameter 50
+    metal 4.2,6.3,0 0.7,4.2,0.3 diameter 50
+    """)
+  finer = assess(Design { ..design, segment_length: 0.25 })
+  expect shares(assess(design), finer).all(share => share.is_near(1.0, 0.005))
+}
+
 test "a design with added copper is judged as finely as a drawn one" {
   set_time_limit(120s)
   design = design_file.parse("""

@@ -11,14 +11,18 @@ const climbs = 16
 
 // A spot can have several peaks, as on the two sides of a pipe, and the highest reading needn't be
 // on the highest one. So readings that come near the worst are each nudged uphill, and the best of
-// those climb on. A site with few readings has few rivals, to keep it quick.
+// those climb on.
 const rival_share = 0.6
-const readings_per_rival = 12
-const max_rivals = 160
 const finalists = 12
 
+// The ground is rough if it has shallow or unconnected metal. Otherwise its peaks are few and
+// broad.
+fn rival_count(readings: Size, is_rough: Bool) -> Size {
+  min(readings / if is_rough { 12 } else { 48 }, 160)
+}
+
 // Returns the peaks that readings of one kind lead to.
-pub fn peaks(field: Field, readings: [Reading], footing: Footing) -> List<Reading> {
+pub fn peaks(field: Field, readings: [Reading], footing: Footing, is_rough: Bool) -> List<Reading> {
   claim if every reading in readings { is_measured_in(field, reading) } {
     every reading in result { is_measured_in(field, reading) }
   }
@@ -26,7 +30,7 @@ pub fn peaks(field: Field, readings: [Reading], footing: Footing) -> List<Readin
   spots = worst_spots(readings, climbs, reading => reading.volts)
   worst = spots.first()?.volts else return []
   close = readings.filter(reading => reading.volts >= rival_share * worst)
-  count = min(readings.size / readings_per_rival, max_rivals)
+  count = rival_count(readings.size, is_rough)
 
   // The highest may all be on one broad peak, so others are picked for being far apart.
   var rivals = worst_apart(close, count, 0.01)

@@ -26,7 +26,7 @@ test "where no copper passes, the planner's own choice is no worse than the draw
   expect not planned.passes and planned.severity() <= drawn.severity()
 }
 
-// Here the last rounds lower the total risk, but raise the worst step again from 234.7 to 244 V.
+// Here the last rounds lower the total risk, but raise the worst step again from 237.1 to 249.3 V.
 test "a failing plan is the round that left the worst reading lowest, and not the last" {
   design = design_file.parse("""
     soil 100
@@ -36,5 +36,5 @@ test "a failing plan is the round that left the worst reading lowest, and not th
     property -1,-1 4,-1 4,4 -1,4
     mesh 0,0 3,3 depth 0.5 wires 4 by 2 diameter 30
     """)
-  expect assess(design, plan(assess(design)).conductors).severity() <= 235.0 / 100.0
+  expect assess(design, plan(assess(design)).conductors).severity() <= 238.0 / 100.0
 }

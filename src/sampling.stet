@@ -52,11 +52,13 @@ pub fn readings(model: Model, field: Field, yards: [Outline], spacing: F64) -> L
   claim if succeeds { measures_all(result, probes(model, field, yards, spacing)) }
 
   footing = Footing.new(model, yards)
-  wanted = probes(model, field, yards, spacing) + ridges.probes(model, footing)
-  sampled = parallel.map(wanted, probe => measure(field, probe))
+  on_ridges = ridges.probes(model, footing)
+  sampled =
+    parallel.map(probes(model, field, yards, spacing) + on_ridges, probe => measure(field, probe))
+  is_rough = not on_ridges.is_empty() or model.groups.any(group => group != grid)
   sampled
-    + climbing.peaks(field, steps(sampled), footing)
-    + climbing.peaks(field, touches(sampled), footing)
+    + climbing.peaks(field, steps(sampled), footing, is_rough)
+    + climbing.peaks(field, touches(sampled), footing, is_rough)
 }
 
 pub fn probes(model: Model, field: Field, yards: [Outline], spacing: F64) -> List<Probe> {

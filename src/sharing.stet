@@ -16,20 +16,19 @@ data Split { segment: Segment, pieces: List<Segment>, start: Size, end: Size }
 
 // What a segment's pieces feel.
 data Setting {
-  neighbours: List<Size>,   // the segments that are near, in order and with this one among them
-  ohms: List<List<F64>>,    // a row for each piece, and a column for each piece of a neighbour
-  far_voltages: List<F64>,  // what all the other segments raise at each piece
-  own: Factor,              // of the pieces' resistances to one another
-  at_one_volt: List<F64>,   // what the pieces would leak if they were alone
+  neighbours: List<Size>,  // the segments that are near, in order and with this one among them
+  ohms: List<List<F64>>,   // a row for each piece, and a column for each piece of a neighbour
+  own: Factor,             // of the pieces' resistances to one another
+  at_one_volt: List<F64>,  // what the pieces would leak if they were alone
 }
 
 pub type Sharing {
   splits: List<Split>,
-  settings: List<Setting> = [],
+  settings: List<Setting>,
   extra: List<F64>,  // what each piece leaks beyond an even share, so a segment's add up to nothing
+  far_voltages: List<List<F64>> = [],  // what all but a segment's neighbours raise at its pieces
 }
 
-// `leakage` only has to be about right, since it's used for the segments that are far apart.
 pub fn Sharing.new(segments: [Segment], pieces: [List<Segment>], leakage: [F64]) -> Sharing {
   var splits = List<Split>(), start = 0
   for index, own in pieces {
@@ -37,10 +36,18 @@ pub fn Sharing.new(segments: [Segment], pieces: [List<Segment>], leakage: [F64])
     start += own.size
   }
 
-  var sharing = Sharing { splits, extra: List.filled(start, 0.0) }
-  even = sharing.sources(leakage)
-  sharing.settings = parallel.map(splits, split => Setting.new(split, splits, even))
+  settings = parallel.map(splits, split => Setting.new(split, splits))
+  var sharing = Sharing { splits, settings, extra: List.filled(start, 0.0) }
+  sharing.update_far_voltages(leakage)
   sharing
+}
+
+// This is slow, so it isn't done for every change of the currents.
+pub fn Sharing.update_far_voltages(edit self, leakage: [F64]) {
+  sources = @sources(leakage)
+  @far_voltages = parallel.filled_by(@splits.size, index => {
+    @splits[index].pieces.map(piece => from_afar(sources, @settings[index].neighbours, piece))
+  })
 }
 
 // If not, every piece of each is two lengths from the other's middle.
@@ -49,7 +56,7 @@ fn are_neighbours(a: Segment, b: Segment) -> Bool {
   (a.axis.at(0.5) - b.axis.at(0.5)).length_squared() < reach * reach
 }
 
-fn Setting.new(split: Split, splits: [Split], sources: [Source]) -> Setting {
+fn Setting.new(split: Split, splits: [Split]) -> Setting {
   var neighbours = List<Size>(), felt = List<Segment>(), first_own = 0
   for index, other in splits {
     if not are_neighbours(split.segment, other.segment) { continue }
@@ -64,13 +71,7 @@ fn Setting.new(split: Split, splits: [Split], sources: [Source]) -> Setting {
     panic("pieces that lie end to end can be told apart")
   }
 
-  Setting {
-    far_voltages: split.pieces.map(piece => from_afar(sources, neighbours, piece)),
-    at_one_volt: own.solve(List.filled(ohms.size, 1.0)),
-    neighbours,
-    ohms,
-    own,
-  }
+  Setting { at_one_volt: own.solve(List.filled(ohms.size, 1.0)), neighbours, ohms, own }
 }
 
 // The voltage that all but its neighbours raise at a segment, or at one of its pieces.
@@ -115,7 +116,7 @@ pub fn Sharing.level(edit self, leakage: [F64]) -> List<F64> {
   var currents = @currents(leakage), ranges = List<F64>()
   for index, setting in @settings {
     var volts = @from_nearby(currents, index)
-    for k, far in setting.far_voltages { volts[k] += far }
+    for k, far in @far_voltages[index] { volts[k] += far }
     sorted = volts.sorted_by(each => each)
     ranges.push(sorted[sorted.size - 1] - sorted[0])
 

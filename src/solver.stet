@@ -127,6 +127,9 @@ const settled = 3e-4
 // Most sites settle in five.
 const max_turns = 12
 
+// By this turn the currents have moved most of the way. Around thick metal, that shows from afar.
+const second_look = 2
+
 pub fn Model.solve(self, resistivity: F64, fault_current: F64) -> Field {
   conductance = @conductance()
   var field = @balance(conductance, List.filled(@segments.size, 0.0), resistivity, fault_current)
@@ -135,12 +138,13 @@ pub fn Model.solve(self, resistivity: F64, fault_current: F64) -> Field {
 
   var sharing = Sharing.new(@segments, pieces, field.leakage), is_uneven = List<Bool>()
   allowed = settled * field.grid_voltage() / resistivity
-  for _ in 0..max_turns {
+  for turn in 0..max_turns {
+    if turn == second_look { sharing.update_far_voltages(field.leakage) }
     is_uneven = sharing.level(field.leakage).map(range => range > allowed)
     var offsets = sharing.offsets()
     @factor.forward(edit offsets)
     field = @balance(conductance, offsets, resistivity, fault_current)
-    if not is_uneven.has(true) {
+    if turn >= second_look and not is_uneven.has(true) {
       return Field { ..field, sources: sharing.sources(field.leakage) }
     }
   }
