@@ -123,6 +123,31 @@ const outnumbered_peak = """
   yard 1,1 5,1.3 4,4 1,3.5
   """
 
+const rim_of_a_pile = """
+  fault 100 at 2.8,1.4,0
+  metal 2.8,1.4,0 2.8,1.4,3.1 diameter 600
+  mesh 0,0 6.3,4.9 depth 0 wires 3 by 2 diameter 10
+  mesh 0,0 6.3,4.9 depth 0.2 wires 3 by 2 diameter 10
+  yard 1,1 5,1.3 4,4 1,3.5
+  """
+
+const post_at_the_end_of_reach = """
+  fault 100 at 2.8,5.6,0
+  metal 2.8,5.6,0 2.8,5.6,3.1 diameter 150
+  metal 0.7,4.9,0.3 3.5,2.8,0.8 diameter 1500
+  mesh 0,0 6.3,4.9 depth 0.5 wires 3 by 2 diameter 10
+  """
+
+const narrow_peaks: List<Text> = [
+  surfacing_wire,
+  thick_rim,
+  loose_pile_in_reach,
+  post_beside_loose_pipe,
+  outnumbered_peak,
+  rim_of_a_pile,
+  post_at_the_end_of_reach,
+]
+
 test "the default samples don't miss a narrow peak above shallow metal" {
   set_time_limit(120s)
   design = design_file.parse("""
@@ -130,7 +155,7 @@ test "the default samples don't miss a narrow peak above shallow metal" {
     step-limit 900
     touch-limit 900
     property 0,0 10,0 0,10
-    {each(surfacing_wire, thick_rim, loose_pile_in_reach, post_beside_loose_pipe, outnumbered_peak)}
+    {each(narrow_peaks)}
     """)
   finer = assess(Design { ..design, sample_spacing: 0.25 })
   expect shares(assess(design), finer).all(share => share >= 0.98)

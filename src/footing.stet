@@ -62,11 +62,15 @@ pub fn Footing.nearest(self, spot: Spot, group: Size) -> Spot? {
   found.min_by(each => (each - spot).length())
 }
 
-pub fn Footing.groups_in_reach(self, spot: Spot) -> List<Size> {
-  var found: List<Size> = if is_in(@yards, spot) { [grid] } else { [] }
+// In metres.
+const just_beside = 0.25
+
+// The groups that can be touched from the spot or from just beside it, each with where to stand.
+pub fn Footing.close_to(self, spot: Spot) -> List<(Size, Spot)> {
+  var groups: List<Size> = if is_in(@yards, spot) { [grid] } else { [] }
   for strip in @strips {
-    if strip.nearest(spot) == spot { found.push_unique(strip.group) }
+    if (strip.nearest(spot) - spot).length() <= just_beside { groups.push_unique(strip.group) }
   }
 
-  found
+  groups.filter_map(group => (group, try @nearest(spot, group)))
 }

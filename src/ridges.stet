@@ -34,14 +34,22 @@ data Ridge { from: Spot, to: Spot, group: Size }
 fn ridges_over(conductor: Conductor, group: Size, depth: F64) -> List<Ridge> {
   part = conductor.axis().down_to(depth + 2.0 * conductor.radius()) else return []
   (from, to) = (part.from.xy(), part.to.xy())
-  var found: List<Ridge> = [Ridge { from, to, group }]
-  if conductor.radius() >= broad and (to - from).normalize() is some(along) {
-    for side in [left_of(along), -left_of(along)].map(way => way * conductor.radius()) {
-      found.push(Ridge { from: from + side, to: to + side, group })
-    }
+  centre = Ridge { from, to, group }
+  if conductor.radius() < broad { return [centre] }
+
+  sides: List<Spot> = if (to - from).normalize() is some(along) {
+    [left_of(along), -left_of(along)]
+  } else {
+    compass()
   }
 
-  found
+  [centre] + sides
+    .map(way => way * conductor.radius())
+    .map(side => Ridge { from: from + side, to: to + side, group })
+}
+
+fn compass() -> List<Spot> {
+  List.filled_by(headings, k => toward(tau * F64(k) / headings))
 }
 
 fn Ridge.length(self) -> F64 { (@to - @from).length() }
@@ -86,9 +94,7 @@ pub fn probes(model: Model, footing: Footing) -> List<Probe> {
 
   for ridge in ridges {
     for foot in ridge.near_ends() {
-      for k in 0..headings {
-        found.push(:step(foot, foot + toward(tau * F64(k) / headings) * stride))
-      }
+      for way in compass() { found.push(:step(foot, foot + way * stride)) }
     }
 
     // A step to other metal, or a touch on it, spans the whole difference between the two.
@@ -100,8 +106,8 @@ pub fn probes(model: Model, footing: Footing) -> List<Probe> {
         found.push(:step(foot, landing))
       }
 
-      for group in footing.groups_in_reach(foot) {
-        if group != ridge.group { found.push(:touch(foot, group)) }
+      for (group, feet) in footing.close_to(foot) {
+        if group != ridge.group { found.push(:touch(feet, group)) }
       }
     }
   }
