@@ -1,7 +1,7 @@
 # Notes
 
 ## Open questions about the spec
-None.
+None. One known miss of rule 8 is left: 1 of 15,000 random sites had a step 2.3% low (README.md).
 
 ## Rules that must always hold
 1. A design passes only when every sampled step and touch is within its limit.

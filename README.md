@@ -43,8 +43,16 @@ The soil is uniform, the metal is bare, and joined metal is all at one voltage. 
 floats. The search for copper is greedy, so it may not find the cheapest design, and a failure
 doesn't show that none would pass.
 
-A pass leaves no margin. Above the end of a buried rod or pile, the default `segment` can put a step
-15% low, so check a design that's near its limits again with `segment 0.5` and a closer `sample`.
+A pass leaves no margin. The default settings were measured against `segment 0.25` and `sample 0.25`:
+
+| Random designs | Worst step, at most | Worst touch, at most |
+|-|-|-|
+| 100 grids with pipes and rails, with any additions | 0.04% low | 0.04% low |
+| 3,000 sites with metal of any depth and thickness | 0.5% low | 0.2% low |
+| 12,000 small, crowded sites, many with metal at the surface | 2.3% low in one, and 1.8% in the rest | 0.4% low |
+
+That one has a bare mesh on the surface, right over a buried wire's tip. The finer settings aren't
+exact either: above a buried rod, `segment 0.1` gives a step that's 1% higher.
 
 On four cores, a 70 m grid takes about 3 seconds, and one of 200 m by 150 m takes from 10 seconds to
 a minute. Checking 12,000 segments takes about 70 seconds. Time grows with the cube of the segments.
@@ -82,6 +90,8 @@ These hold for every run that gets as far as a verdict. That a run gets there is
 - The metal that's handed to the solver as bonded is just what a chain of touching metal joins to
   the conductor where the fault enters. All other metal is in the list that the report prints from,
   and adding copper never changes that list.
+- Each piece of `metal` is in exactly one of the two lists that the report prints from, as
+  unconnected or as bonded. Printing them, with their voltages and currents, is only tested.
 - Which conductors touch, how far apart they are and which one the fault enters are only tested.
   These proofs, and the distances above, take them as given.
 
@@ -93,7 +103,10 @@ proved that no run skips this. That the search itself does no harm is only teste
 ## What's only tested
 - The voltages: against Dwight's rod, Sunde's wire, the 70 m example of IEEE Std 80 and sums over
   point sources, and beside thick piles and pipes against separate solutions over their skins. In
-  generated tangles of metal, current is conserved and the order of the lines hardly matters.
+  generated tangles of metal, current is conserved and the order of the lines hardly matters. The
+  published figures in the tests weren't checked against their sources.
+- That the default settings come within 2% of the finer ones: on generated sites, and on grids with
+  added copper.
 - Which metal is joined: against the shape of the metal, for generated pipes and piles of any slope.
 - Where the samples fall: on generated yards, and on posts, rails and piers, they cover the ground
   that NOTES.md describes. On the test layouts, the worst step and touch are within 3% of a fine
