@@ -15,7 +15,13 @@ None. One known miss of rule 8 is left: 1 of 15,000 random sites had a step 2.3%
    are compared as shares of their own limits.
 7. Every piece of `metal` is in exactly one of the report's two lists, as unconnected or as bonded.
 8. At the default settings, the worst step and the worst touch are at most 2% below what
-   `segment 0.25` and `sample 0.25` give, as drawn and with additions. There's no hidden margin.
+   `segment 0.25` and `sample 0.25` give, as drawn and with additions, in one layer or two. There's
+   no hidden margin.
+9. Two equal layers give the uniform answer within 0.5%, and no row of the leakage file crosses the
+   boundary between layers.
+10. The printed soil is exactly the soil that was judged. Pasted in place of a survey's readings,
+    it's accepted, and gives the same voltages, copper and verdict.
+11. No design passes on a fitted soil whose misfit is over 15%.
 
 ## Other rules
 - Bonded equipment may stand anywhere in the `yard`, and a person can reach it from 1 m away. With
@@ -32,8 +38,12 @@ None. One known miss of rule 8 is left: 1 of 15,000 random sites had a step 2.3%
 - Both maps reach 5 m past the yards and all the metal, but stop 20 m past the rectangle that holds
   the yards and the bonded wires and rods, added ones included. Nothing beyond a map is drawn or
   marked on it. A reading there still counts, and may be listed as a worst spot.
-- The soil has one resistivity. Any allowance for crushed rock, for the fault's duration or for a
-  margin belongs in the limits that the designer enters.
+- The soil has one resistivity, or two level layers. Any allowance for crushed rock, for the fault's
+  duration or for a margin belongs in the limits that the designer enters.
+- The boundary's depth is rounded to the millimetre, but has to be in range as it's written.
+- A fitted resistivity is rounded to four figures before anything is judged. The fitted values, the
+  errors and the misfit are those of the rounded soil. The 3% and the 15% are compared with misfits
+  that haven't been rounded to a tenth.
 - There's no limit on how much wire is added.
 - A conductor is a cylinder with flat ends, and stops at the places that are drawn.
 - A touch is the whole difference between the metal's voltage and the ground's at the feet.
