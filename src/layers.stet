@@ -1,0 +1,114 @@
+// How two layers of soil change the voltage that a current raises. It's the same as in endless soil
+// of the top layer's kind, summed over images of the place that feels it, which lie straight above
+// and below that place. Voltages are for a top layer of 1 Ω·m.
+import ./ladder { Rung }
+import ./plan { metres }
+import ./soil { Soil }
+
+const rung_count = 8
+
+// A place at some depth has an image at `sign` times that depth, plus `shift`.
+data Image { sign: F64, shift: F64, weight: F64 }
+
+// Images are worked on this many at a time, in the processor's vectors.
+const lanes = 4
+
+data Batch { signs: [F64; lanes], shifts: [F64; lanes], weights: [F64; lanes] }
+
+pub type Images { batches: List<Batch> }
+
+fn Images.new(take images: List<Image>) -> Images {
+  images.grow_to(images.size.round_up(lanes), Image { ..images[images.size - 1], weight: 0.0 })
+  Images {
+    batches: images.chunks(lanes).map(some_images => {
+      var batch = Batch { signs: [0.0; lanes], shifts: [0.0; lanes], weights: [0.0; lanes] }
+      for k, image in some_images {
+        batch.signs[k] = image.sign
+        batch.shifts[k] = image.shift
+        batch.weights[k] = image.weight
+      }
+
+      batch
+    }),
+  }
+}
+
+// The weighted sum of `felt_at` over the depths of a place's images. None of them is nearer to the
+// source than the place itself.
+pub inline fn Images.sum(self, depth: F64, felt_at: fn(F64) -> F64) -> F64 {
+  var totals = [0.0; lanes]
+  for batch in @batches {
+    for k in 0..lanes {
+      totals[k] += batch.weights[k] * felt_at(batch.signs[k] * depth + batch.shifts[k])
+    }
+  }
+
+  (totals[0] + totals[2]) + (totals[1] + totals[3])
+}
+
+// The images that stand for a source in one layer, for each kind of place.
+data Views { upper: Images, lower: Images, surface: Images }
+
+pub type Layers {
+  pub readonly boundary: F64,  // its depth, in metres
+  from_upper: Views,
+  from_lower: Views,
+}
+
+// What the boundary sends back of a current that meets it from above, from -1 to 1. `ratio` is the
+// lower resistivity over the upper.
+pub fn reflection(ratio: F64) -> F64 { (ratio - 1.0) / (ratio + 1.0) }
+
+// Returns none if the soil is the same at every depth.
+pub fn Layers.of(soil: Soil) -> Layers? {
+  lower = try soil.lower
+  if lower.resistivity == soil.resistivity { return none }
+
+  (boundary, ratio) = (metres(lower.depth), lower.resistivity / soil.resistivity)
+  (trip, back) = (2.0 * boundary, reflection(ratio))
+  (rungs, through) = (ladder.rungs(back, rung_count), 1.0 + back)
+  from_upper = Views {
+    upper: Images(
+      [Image { sign: 1.0, shift: 0.0, weight: 1.0 }]
+        + along(rungs, -1.0, 0.0, -trip, 1.0)
+        + along(rungs, -1.0, trip, trip, back)
+        + along(rungs, 1.0, trip, trip, back)
+        + along(rungs, 1.0, -trip, -trip, back)
+    ),
+    lower: Images(along(rungs, 1.0, 0.0, trip, through) + along(rungs, -1.0, 0.0, -trip, through)),
+    surface: Images(along(rungs, 1.0, 0.0, -trip, 2.0) + along(rungs, 1.0, trip, trip, 2.0 * back)),
+  }
+
+  from_lower = Views {
+    upper: Images(along(rungs, 1.0, 0.0, -trip, through) + along(rungs, -1.0, 0.0, -trip, through)),
+    lower: Images(
+      [
+        Image { sign: 1.0, shift: 0.0, weight: ratio },
+        Image { sign: -1.0, shift: trip, weight: -back * ratio },
+      ] + along(rungs, -1.0, 0.0, -trip, through * through)
+    ),
+    surface: Images(along(rungs, 1.0, 0.0, -trip, 2.0 * through)),
+  }
+
+  Layers { boundary, from_upper, from_lower }
+}
+
+// A ladder of images that begins at the shift `first`, and moves by `trip` for each round trip.
+fn along(rungs: [Rung], sign: F64, first: F64, trip: F64, weight: F64) -> List<Image> {
+  rungs.map(rung => Image { sign, shift: first + rung.trips * trip, weight: weight * rung.weight })
+}
+
+// On the boundary itself, either layer's images give the same voltage.
+inline fn Layers.views_of(self, source_depth: F64) -> read Views {
+  if source_depth < @boundary { @from_upper } else { @from_lower }
+}
+
+pub inline fn Layers.between(self, source_depth: F64, place_depth: F64) -> read Images {
+  views = @views_of(source_depth)
+  if place_depth < @boundary { views.upper } else { views.lower }
+}
+
+// On the surface the images fall together in pairs, so there are half as many.
+pub inline fn Layers.at_surface(self, source_depth: F64) -> read Images {
+  @views_of(source_depth).surface
+}
