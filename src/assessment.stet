@@ -2,6 +2,7 @@
 import ./bonding { grid }
 import ./conductor { Conductor }
 import ./design { Design }
+import ./layers { Layers }
 import ./plan { Outline, Point }
 import ./raster { Area }
 import ./safety { Reading, all_within, is_measured_in, share_of_limit }
@@ -42,7 +43,7 @@ pub type Assessment {
   pub readonly passes: Bool,
 }
   claim @passes == all_within(@readings, @design.limits)
-  claim @model.solve(@design.resistivity, @design.fault_current) returns solved
+  claim @model.solve(@design.soil.resistivity, @design.fault_current) returns solved
     and identical(@field, solved)
   claim every reading in @readings { is_measured_in(@field, reading) }
   claim sampling.probes(@model, @field, yards(@design), @design.sample_spacing) returns wanted
@@ -61,8 +62,12 @@ pub fn assess(design: Design, added: [Conductor] = []) -> Assessment {
   }
 
   claim if succeeds {
-    Model.new(result.model.conductors, result.model.groups, design.segment_length) returns afresh
-      and identical(result.model, afresh)
+    Model.new(
+      result.model.conductors,
+      result.model.groups,
+      design.segment_length,
+      Layers.of(design.soil),
+    ) returns afresh and identical(result.model, afresh)
   }
 
   claim if succeeds {
@@ -71,13 +76,13 @@ pub fn assess(design: Design, added: [Conductor] = []) -> Assessment {
 
   conductors = design.conductors + added
   groups = bonding.groups(conductors, design.feed)
-  survey(design, Model.new(conductors, groups, design.segment_length))
+  survey(design, Model.new(conductors, groups, design.segment_length, Layers.of(design.soil)))
 }
 
 pub fn survey(design: Design, take model: Model) -> Assessment {
   require model.conductors.size > 0
 
-  field = model.solve(design.resistivity, design.fault_current)
+  field = model.solve(design.soil.resistivity, design.fault_current)
   readings = sampling.readings(model, field, yards(design), design.sample_spacing)
   Assessment { design, model, field, passes: safety.passes(readings, design.limits), readings }
 }

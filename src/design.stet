@@ -1,6 +1,7 @@
 // What the designer enters.
 import ./conductor { Conductor, Diameter }
 import ./plan { Mm, Outline }
+import ./soil { Soil }
 
 // A resistivity, a current or a voltage. Real ones are far inside this range.
 pub type Quantity = F64 where 0.001 <= it <= 1e9
@@ -16,7 +17,7 @@ pub data Limits { step: Quantity, touch: Quantity }
 pub data Stock { rods: Size, length: Length, diameter: Diameter }
 
 pub data Design {
-  resistivity: Quantity,
+  soil: Soil,
   fault_current: Quantity,
   limits: Limits,
   property: Outline,

@@ -3,6 +3,7 @@ import ./conductor { Conductor, Depth, Diameter, Kind, Place }
 import ./design { Design, Limits, Quantity, Resolution, Stock }
 import ./notation { Mistake }
 import ./plan { Mm, Outline, Point }
+import ./soil { Soil }
 
 // A mistake that's in no one line has none.
 pub data Invalid { line: Int?, message: Text }
@@ -164,7 +165,7 @@ fn Draft.finish(self) -> Design {
   }
 
   Design {
-    resistivity,
+    soil: Soil { resistivity },
     fault_current: fault.amperes,
     limits: Limits { step, touch },
     property,

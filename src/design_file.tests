@@ -23,7 +23,7 @@ const everything = settings + """
 
 test "every kind of line is read" {
   design = parse(each(everything, "\u{feff}" + everything.replace("\n", "\r\n")))
-  expect (design.resistivity, design.fault_current) == (400.0, 1908.0)
+  expect (design.soil, design.fault_current) == (Soil { resistivity: 400.0 }, 1908.0)
   expect design.limits == Limits { step: 2686.0, touch: 838.0 }
   expect design.property.corners == [point(-5, -5), point(75, -5), point(75, 75)]
   expect design.yards == [Outline { corners: [point(0, 0), point(10, 0), point(10, 4)] }]

@@ -1,7 +1,10 @@
 // Short ways for tests to write conductors, in metres.
 import vectors { vec2 }
 import ./conductor { Conductor, Depth, Place }
+import ./design { Quantity }
+import ./layers { Layers }
 import ./plan { Point, millimetres }
+import ./soil { Lower, Soil, Thickness }
 
 pub fn point(x: F64, y: F64) -> Point { Point.nearest_to(vec2(x, y)) else panic("out of range") }
 
@@ -21,4 +24,10 @@ pub fn rod(x: F64, y: F64, top: F64, length: F64) -> Conductor {
 pub fn mesh(side: F64, count: Int) -> List<Conductor> {
   offsets = List.filled_by(count, k => side * F64(k) / F64(count - 1))
   offsets.map(y => wire(0, y, side, y)) + offsets.map(x => wire(x, 0, x, side))
+}
+
+// Soil whose resistivity changes by this ratio at this depth.
+pub fn layered(depth: F64, ratio: F64) -> Layers? {
+  lower = Lower { depth: Thickness(place(0, 0, depth).depth), resistivity: Quantity(ratio) }
+  Layers.of(Soil { resistivity: 1.0, lower })
 }

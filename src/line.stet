@@ -25,6 +25,15 @@ pub fn Line.down_to(self, depth: F64) -> Line? {
   line.part(0.0, (depth - line.from.z) / (line.to.z - line.from.z))
 }
 
+// The line in two parts if it crosses this depth, and otherwise whole. An end that's only past it
+// by a rounding error doesn't count.
+pub fn Line.split_at(self, depth: F64) -> List<Line> {
+  if not (min(@from.z, @to.z) + 1e-9 < depth < max(@from.z, @to.z) - 1e-9) { return [self] }
+
+  crossing = Vec3.of(@at((depth - @from.z) / (@to.z - @from.z)).xy(), depth)
+  [Line { from: @from, to: crossing }, Line { from: crossing, to: @to }]
+}
+
 // The line's reflection in the surface.
 pub fn Line.mirrored(self) -> Line {
   Line { from: vec3(@from.x, @from.y, -@from.z), to: vec3(@to.x, @to.y, -@to.z) }

@@ -71,7 +71,7 @@ fn figures(outcome: Outcome) -> Text {
     body.add("Touch is sampled in and within {safety.reach} m of the yard {corners}\n")
   }
 
-  section("{design.fault_current} A into soil of {design.resistivity} Ω·m", body)
+  section("{design.fault_current} A into soil of {design.soil.resistivity} Ω·m", body)
 }
 
 fn add_column(edit rows: [List<Text>], title: Str, site: Assessment) {

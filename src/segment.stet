@@ -1,9 +1,11 @@
-// Short pieces of conductor that each leak evenly into uniform soil, and the voltage that they
+// Short pieces of conductor that each leak evenly into the soil, and the voltage that they
 // raise. Answers are in volts for 1 A and soil of 1 Ω·m. The air carries no current, which is the
-// same as endless soil that also holds each segment's reflection in the surface.
+// same as endless soil that also holds each segment's reflection in the surface. In layered soil,
+// it's the top layer that has 1 Ω·m, and each segment lies in just one layer.
 import math { pi }
 import vectors { Vec3 }
 import ./conductor { Conductor }
+import ./layers { Images, Layers }
 import ./line { Line, Position }
 import ./plan { Spot }
 
@@ -23,15 +25,24 @@ const max_pieces = 8.0
 
 // Cuts the conductor at `index` into segments of at most `longest` metres. Any stretch that runs
 // inside another is left out, as where two meshes share a side, since it adds no surface.
-pub fn cut(conductors: [Conductor], index: Size, longest: F64) -> List<Segment> {
+pub fn cut(
+  conductors: [Conductor],
+  index: Size,
+  longest: F64,
+  layers: Layers? = none,
+) -> List<Segment> {
   conductor = conductors[index]
 
   // Where two lie along each other, the thicker one leaks, or else the earlier.
   outer = conductors[..index].filter(other => other.diameter >= conductor.diameter)
     + conductors[index + 1..].filter(other => other.diameter > conductor.diameter)
 
-  var segments = List<Segment>()
-  for stretch in bare_stretches(conductor, outer) {
+  var stretches = bare_stretches(conductor, outer), segments = List<Segment>()
+  if layers is some(known) {
+    stretches = stretches.flat_map(stretch => stretch.split_at(known.boundary))
+  }
+
+  for stretch in stretches {
     // Segments end where pieces do, so that the pieces are just what a finer `longest` would cut.
     count = parts_in(stretch, conductor, longest)
     pieces = parts_in(stretch, conductor, longest_piece(longest))
@@ -104,16 +115,42 @@ pub fn shared_stretch(conductor: Conductor, other: Conductor) -> (F64, F64)? {
 // The mean of 1 / distance along a line. `blur` is added to each squared distance, and stands for
 // the gap between a conductor's axis and its skin.
 inline fn mean_inverse_distance(line: Line, length: F64, position: Position, blur: F64) -> F64 {
+  inverse = over_both_ends(line, position, blur)
+  ratio = length * inverse
+  if ratio > far_ratio { 2.0 * ratio.atanh() / length } else { by_series(length, inverse) }
+}
+
+// 1 over the sum of the distances to a line's two ends.
+inline fn over_both_ends(line: Line, position: Position, blur: F64) -> F64 {
   to_start = ((position - line.from).length_squared() + blur).sqrt()
   to_end = ((position - line.to).length_squared() + blur).sqrt()
-  inverse = 1.0 / (to_start + to_end)
-  ratio = length * inverse
-  if ratio > 0.1 { return 2.0 * ratio.atanh() / length }
+  1.0 / (to_start + to_end)
+}
 
-  // Most points are far away, where the series for atanh is quicker and good to 9 digits.
+// Most points are far away, where the series for atanh is quicker and good to 9 digits.
+const far_ratio = 0.1
+
+inline fn by_series(length: F64, inverse: F64) -> F64 {
+  ratio = length * inverse
   square = ratio * ratio
   2.0 * inverse * (1.0 + square * (1.0 / 3.0 + square * (1.0 / 5.0 + square * (1.0 / 7.0))))
 }
+
+// `mean_inverse_distance`, summed over the position's images.
+pub simd fn Segment.felt_through(self, images: Images, position: Position, blur: F64) -> F64 {
+  (axis, length, spot) = (@axis, @length, position.xy())
+  if length * over_both_ends(axis, position, blur) > far_ratio {
+    images.sum(position.z, depth => mean_inverse_distance(axis, length, Vec3.of(spot, depth), blur))
+  } else {
+    images.sum(
+      position.z,
+      depth => by_series(length, over_both_ends(axis, Vec3.of(spot, depth), blur)),
+    )
+  }
+}
+
+// That of its middle, which says which layer it's in.
+pub inline fn Segment.depth(self) -> F64 { (@axis.from.z + @axis.to.z) / 2.0 }
 
 // On the surface, the reflection adds as much as the segment does.
 pub inline fn Segment.surface_voltage(self, spot: Spot) -> F64 {
@@ -134,11 +171,23 @@ pub inline fn Segment.blur_with(self, other: Segment) -> F64 {
 }
 
 // The mean voltage that either segment raises along the other.
-pub fn Segment.mutual_resistance(self, other: Segment) -> F64 {
+pub fn Segment.mutual_resistance(self, other: Segment, layers: Layers? = none) -> F64 {
   blur = @blur_with(other)
-  direct = other.mean_along(@axis, @length, blur)
-  reflected = other.mean_along(@axis.mirrored(), @length, blur)
+
+  // Images may all but cancel, so they're taken at the same points, and their errors cancel too.
+  if layers is some(known) {
+    images = known.between(other.depth(), @depth())
+    felt = other.mean_along(@axis, @length, blur, at => other.felt_through(images, at, blur))
+    return felt / (4.0 * pi)
+  }
+
+  direct = other.uniform_mean_along(@axis, @length, blur)
+  reflected = other.uniform_mean_along(@axis.mirrored(), @length, blur)
   (direct + reflected) / (4.0 * pi)
+}
+
+inline fn Segment.uniform_mean_along(self, line: Line, length: F64, blur: F64) -> F64 {
+  @mean_along(line, length, blur, at => mean_inverse_distance(@axis, @length, at, blur))
 }
 
 // Gauss's two points, as fractions of a line.
@@ -146,19 +195,17 @@ const gauss_low = 0.21132486540518713
 const gauss_high = 0.7886751345948129
 
 // Averages over a line, which is halved until the field is smooth along each part.
-fn Segment.mean_along(self, line: Line, length: F64, blur: F64) -> F64 {
+fn Segment.mean_along(self, line: Line, length: F64, blur: F64, felt: fn(Position) -> F64) -> F64 {
   middle = line.at(0.5)
   clear = 3.0 * length
   is_near = (middle - @axis.from).length_squared() < (clear + @length) * (clear + @length)
 
   // Half of a thick piece is often just as long as its radius, and rounding mustn't decide then.
   if is_near and length * length > 0.999 * blur and @axis.distance(middle) < clear {
-    first = @mean_along(Line { from: line.from, to: middle }, length / 2.0, blur)
-    second = @mean_along(Line { from: middle, to: line.to }, length / 2.0, blur)
+    first = @mean_along(Line { from: line.from, to: middle }, length / 2.0, blur, felt)
+    second = @mean_along(Line { from: middle, to: line.to }, length / 2.0, blur, felt)
     return (first + second) / 2.0
   }
 
-  low = mean_inverse_distance(@axis, @length, line.at(gauss_low), blur)
-  high = mean_inverse_distance(@axis, @length, line.at(gauss_high), blur)
-  (low + high) / 2.0
+  (felt(line.at(gauss_low)) + felt(line.at(gauss_high))) / 2.0
 }

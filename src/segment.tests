@@ -1,5 +1,5 @@
 import vectors { vec2 }
-import ./fixtures { rod, wire }
+import ./fixtures { layered, place, rod, wire }
 
 fn whole(conductor: Conductor) -> Segment { cut([conductor], 0, 1000.0)[0] }
 
@@ -48,6 +48,18 @@ test "where a thin conductor runs inside a thick one, only the thick one leaks" 
   (thin, thick) = (wire(0, 0, 6, 0), Conductor { ..wire(4, 0, 8, 0), diameter: 50.0 })
   expect lengths(thick, [thin]) == [2.0, 2.0] and lengths(thin, [thick]) == [2.0, 2.0]
   expect cut([thin, thick], 0, 2.0).size == 2
+}
+
+test "segments end at the boundary between layers, however little lies past it" {
+  slant = Conductor { ..wire(0, 0, 0, 0), from: place(8, 0, 3), to: place(0, 0, 1) }
+  depths = cut([slant], 0, 2.0, layered(2.5, 10.0)).map(each => each.axis.to.z.round_to(1))
+  expect depths == [2.8, 2.5, 2.1, 1.8, 1.4, 1.0]
+
+  poking = cut([rod(0, 0, 1, 2.001)], 0, 2.0, layered(3, 0.1))
+  expect poking.map(each => each.length.round_to(6)) == [2.0, 0.001]
+  for touching in [rod(0, 0, 1, 2), rod(0, 0, 3, 2), wire(0, 0, 2, 0, depth: 3)] {
+    expect cut([touching], 0, 2.0, layered(3, 0.1)).size == 1
+  }
 }
 
 test "a rod's own resistance is Dwight's" {

@@ -3,12 +3,13 @@
 //
 // Solving for all the pieces at once would take hundreds of times as long. But moving current along
 // a segment hardly shows from far away, so only neighbours are matched piece by piece. Voltages are
-// for soil of 1 Ω·m.
+// for soil of 1 Ω·m, or for layers whose top one has that.
 import math
 import parallel
 import ./cholesky { Factor, subtract_scaled }
+import ./layers { Layers }
 import ./segment { Segment }
-import ./source { Source }
+import ./source { Source, far_voltage }
 
 // A segment and its pieces. In a list of all the pieces' currents, theirs are from `start` to
 // `end`.
@@ -23,21 +24,27 @@ data Setting {
 }
 
 pub type Sharing {
+  layers: Layers?,
   splits: List<Split>,
   settings: List<Setting>,
   extra: List<F64>,  // what each piece leaks beyond an even share, so a segment's add up to nothing
   far_voltages: List<List<F64>> = [],  // what all but a segment's neighbours raise at its pieces
 }
 
-pub fn Sharing.new(segments: [Segment], pieces: [List<Segment>], leakage: [F64]) -> Sharing {
+pub fn Sharing.new(
+  segments: [Segment],
+  pieces: [List<Segment>],
+  leakage: [F64],
+  layers: Layers?,
+) -> Sharing {
   var splits = List<Split>(), start = 0
   for index, own in pieces {
     splits.push(Split { segment: segments[index], pieces: own, start, end: start + own.size })
     start += own.size
   }
 
-  settings = parallel.map(splits, split => Setting.new(split, splits))
-  var sharing = Sharing { splits, settings, extra: List.filled(start, 0.0) }
+  settings = parallel.map(splits, split => Setting.new(split, splits, layers))
+  var sharing = Sharing { layers, splits, settings, extra: List.filled(start, 0.0) }
   sharing.update_far_voltages(leakage)
   sharing
 }
@@ -46,7 +53,7 @@ pub fn Sharing.new(segments: [Segment], pieces: [List<Segment>], leakage: [F64])
 pub fn Sharing.update_far_voltages(edit self, leakage: [F64]) {
   sources = @sources(leakage)
   @far_voltages = parallel.filled_by(@splits.size, index => {
-    @splits[index].pieces.map(piece => from_afar(sources, @settings[index].neighbours, piece))
+    @splits[index].pieces.map(piece => @from_afar(sources, index, piece))
   })
 }
 
@@ -56,7 +63,7 @@ fn are_neighbours(a: Segment, b: Segment) -> Bool {
   (a.axis.at(0.5) - b.axis.at(0.5)).length_squared() < reach * reach
 }
 
-fn Setting.new(split: Split, splits: [Split]) -> Setting {
+fn Setting.new(split: Split, splits: [Split], layers: Layers?) -> Setting {
   var neighbours = List<Size>(), felt = List<Segment>(), first_own = 0
   for index, other in splits {
     if not are_neighbours(split.segment, other.segment) { continue }
@@ -65,7 +72,7 @@ fn Setting.new(split: Split, splits: [Split]) -> Setting {
     felt.extend(other.pieces)
   }
 
-  ohms = split.pieces.map(piece => felt.map(other => piece.mutual_resistance(other)))
+  ohms = split.pieces.map(piece => felt.map(other => piece.mutual_resistance(other, layers)))
   var own = Factor.new()
   own.grow_to(ohms.size, (row, column) => ohms[row][first_own + column]) catch _ {
     panic("pieces that lie end to end can be told apart")
@@ -74,15 +81,15 @@ fn Setting.new(split: Split, splits: [Split]) -> Setting {
   Setting { at_one_volt: own.solve(List.filled(ohms.size, 1.0)), neighbours, ohms, own }
 }
 
-// The voltage that all but its neighbours raise at a segment, or at one of its pieces.
-fn from_afar(sources: [Source], neighbours: [Size], target: Segment) -> F64 {
+// The voltage that all but its neighbours raise at the segment at `index`, or at one of its pieces.
+fn Sharing.from_afar(self, sources: [Source], index: Size, target: Segment) -> F64 {
   var volts = 0.0, first = 0
-  for neighbour in neighbours {
-    volts += sources[first..neighbour].sum(source => source.far_voltage(target))
+  for neighbour in @settings[index].neighbours {
+    volts += far_voltage(sources[first..neighbour], target, @layers)
     first = neighbour + 1
   }
 
-  volts + sources[first..].sum(source => source.far_voltage(target))
+  volts + far_voltage(sources[first..], target, @layers)
 }
 
 // The voltage that its neighbours raise at each of a segment's pieces.
@@ -136,7 +143,6 @@ pub fn Sharing.offsets(self) -> List<F64> {
   moved = @sources(List.filled(@splits.size, 0.0))
   parallel.filled_by(@splits.size, index => {
     near = @from_nearby(@extra, index)
-    near.sum() / F64(near.size)
-      + from_afar(moved, @settings[index].neighbours, @splits[index].segment)
+    near.sum() / F64(near.size) + @from_afar(moved, index, @splits[index].segment)
   })
 }

@@ -6,10 +6,13 @@
 //
 // That's an estimate, since it has each segment leak evenly. Sharing the current among a segment's
 // pieces adds offsets b to the voltages, so that R q + b = E v, and the two are solved by turns.
+//
+// In layered soil, `resistivity` is always the top layer's.
 import math
 import ./bonding { grid }
 import ./cholesky { Factor, subtract_scaled }
 import ./conductor { Conductor }
+import ./layers { Layers }
 import ./plan { Spot }
 import ./segment { Segment, cut, hides }
 import ./sharing { Sharing }
@@ -21,6 +24,7 @@ pub data Crowded { conductor: Size }
 // The metal in the soil, with most of the work of solving it done. It's cheap to copy and add to.
 pub type Model {
   segment_length: F64,
+  layers: Layers?,
   pub readonly conductors: List<Conductor> = [],
   pub readonly groups: List<Size> = [],
   segments: List<Segment> = [],
@@ -28,8 +32,13 @@ pub type Model {
   reduced: List<List<F64>> = [],  // L⁻¹ E, with a list for each group
 }
 
-pub fn Model.new(conductors: [Conductor], groups: [Size], segment_length: F64) -> Model {
-  var model = Model { segment_length }
+pub fn Model.new(
+  conductors: [Conductor],
+  groups: [Size],
+  segment_length: F64,
+  layers: Layers? = none,
+) -> Model {
+  var model = Model { segment_length, layers }
   model.add(conductors, groups)
   model
 }
@@ -43,15 +52,28 @@ pub fn Model.add(edit self, conductors: [Conductor], groups: [Size]) {
   var solved = @conductors.size
   if conductors.any(later => @conductors.any(earlier => hides(later, earlier))) {
     // Some of the old segments no longer leak, so the work on them can't be kept.
-    self = Model { segment_length: @segment_length, conductors: @conductors, groups: @groups }
+    self = @uncut()
     solved = 0
   }
 
   @conductors.extend(conductors)
   @groups.extend(groups)
   var added = List<Segment>()
-  for index in solved..@conductors.size { added.append(cut(@conductors, index, @segment_length)) }
+  for index in solved..@conductors.size {
+    added.append(cut(@conductors, index, @segment_length, @layers))
+  }
+
   @add_segments(added)
+}
+
+// The same metal in the same soil, with no segments yet.
+fn Model.uncut(take self) -> Model {
+  Model {
+    segment_length: @segment_length,
+    layers: @layers,
+    conductors: @conductors,
+    groups: @groups,
+  }
 }
 
 fn Model.add_segments(edit self, added: [Segment]) {
@@ -59,8 +81,11 @@ fn Model.add_segments(edit self, added: [Segment]) {
   @segments.extend(added)
   @reduced.grow_to((@groups.max() else grid) + 1, List.filled(first, 0.0))
 
-  segments = @segments
-  @factor.grow_to(segments.size, (i, j) => segments[i].mutual_resistance(segments[j])) catch e {
+  (segments, layers) = (@segments, @layers)
+  @factor.grow_to(
+    segments.size,
+    (i, j) => segments[i].mutual_resistance(segments[j], layers),
+  ) catch e {
     fail Crowded { conductor: segments[e.row].conductor }
   }
 
@@ -80,6 +105,7 @@ pub data Field {
   leakage: List<F64>,
   voltages: List<F64>,
   resistivity: F64,
+  layers: Layers?,
   sources: List<Source>,  // the segments, with how their current is spread along them
 }
 
@@ -113,7 +139,7 @@ fn Model.balance(
   voltages = unit_voltages.map(volts => volts * resistivity)
   sources =
     List.filled_by(leakage.size, i => Source.new(@segments[i], [@segments[i]], [leakage[i]]))
-  Field { segments: @segments, leakage, voltages, resistivity, sources }
+  Field { segments: @segments, leakage, voltages, resistivity, layers: @layers, sources }
 }
 
 // This is quick, but can put a step a sixth too low. No verdict may rest on it.
@@ -136,7 +162,7 @@ pub fn Model.solve(self, resistivity: F64, fault_current: F64) -> Field {
   pieces = @segments.map(each => each.split(@conductors[each.conductor], @segment_length))
   if pieces.all(own => own.size == 1) { return field }
 
-  var sharing = Sharing.new(@segments, pieces, field.leakage), is_uneven = List<Bool>()
+  var sharing = Sharing.new(@segments, pieces, field.leakage, @layers), is_uneven = List<Bool>()
   allowed = settled * field.grid_voltage() / resistivity
   for turn in 0..max_turns {
     if turn == second_look { sharing.update_far_voltages(field.leakage) }
@@ -156,7 +182,7 @@ pub fn Model.solve(self, resistivity: F64, fault_current: F64) -> Field {
     if is_uneven[index] { segments.extend(pieces[index]) } else { segments.push(segment) }
   }
 
-  var finer = Model { segment_length: @segment_length, conductors: @conductors, groups: @groups }
+  var finer = @uncut()
   finer.add_segments(segments)
   finer.solve(resistivity, fault_current)
 }
@@ -174,5 +200,5 @@ pub fn Field.leakage_of(self, index: Size) -> F64 {
 }
 
 pub fn Field.surface_voltage(self, spot: Spot) -> F64 {
-  @sources.sum(source => source.surface_voltage(spot)) * @resistivity
+  source.surface_voltage(@sources, spot, @layers) * @resistivity
 }

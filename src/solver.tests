@@ -1,6 +1,6 @@
 import vectors { vec2 }
 import ./conductor { Place }
-import ./fixtures { mesh, rod, wire }
+import ./fixtures { layered, mesh, rod, wire }
 
 fn model_of(conductors: [Conductor]) -> Model {
   Model.new(conductors, bonding.groups(conductors, 0), 2.0)
@@ -152,4 +152,65 @@ test "in any tangle, the order of drawing hardly changes the grid's voltage" (pi
 
   // Overlapping wires are cut in other places.
   expect is_within(model.solve(100.0, 50.0).grid_voltage(), forward.grid_voltage(), 0.01)
+}
+
+fn in_layers(conductors: [Conductor], layers: Layers?, segment_length: F64 = 2.0) -> Field {
+  Model.new(conductors, bonding.groups(conductors, 0), segment_length, layers).solve(100.0, 50.0)
+}
+
+test "layers that hardly differ give the uniform answer, for metal in either and across both" {
+  conductors = mesh(10, 3) + [rod(0, 0, 0.5, 6), wire(5, -5, 5, 15, depth: 4)]
+  uniform = model_of(conductors).solve(100.0, 50.0)
+  field = in_layers(conductors, layered(each(0.5, 1.37, 4.0, 100.0), each(0.9999, 1.0001)))
+  for group, volts in field.voltages { expect is_within(volts, uniform.voltages[group], 0.001) }
+  for spot in [vec2(0.0, 0.0), vec2(2.5, 2.5), vec2(5.0, 14.0), vec2(40.0, 0.0)] {
+    expect is_within(field.surface_voltage(spot), uniform.surface_voltage(spot), 0.001)
+  }
+}
+
+test "far below the surface, a wire on the boundary sees the two conductivities side by side" {
+  (deep, ratio) = ([wire(0, 0, 1, 0, depth: 100)], each(0.01, 0.5, 10.0))
+  uniform = model_of(deep).solve(100.0, 50.0).grid_voltage()
+  expect is_within(
+    in_layers(deep, layered(100, ratio)).grid_voltage(),
+    uniform * 2.0 * ratio / (1.0 + ratio),
+    0.01,
+  )
+}
+
+type ThreePieces = List<Piece> where it.size <= 3
+
+table Ground | depth: F64 | ratio: F64 {
+  thin_dry   | 0.5        | 0.01
+  thin_wet   | 0.5        | 100.0
+  over_clay  | 0.73       | 0.1
+  over_rock  | 0.999      | 20.0
+}
+
+test "in any tangle in layers, current is conserved and sharing agrees with solving it all" (
+  pieces: ThreePieces,
+  ground: Ground,
+) {
+  set_time_limit(120s)
+  (conductors, layers) = (tangle(pieces), layered(ground.depth, ground.ratio))
+  (field, fine) = (in_layers(conductors, layers), in_layers(conductors, layers, 0.25))
+  var totals = List.filled(field.voltages.size, 0.0)
+  for index, group in bonding.groups(conductors, 0) {
+    totals[group] += field.leakage_of(index)
+    expect field.voltages[group].is_near(fine.voltages[group], 0.002 * fine.grid_voltage())
+  }
+
+  expect totals[grid].is_near(50.0, 1e-6)
+  expect totals[1..].all(total => total.is_near(0.0, 1e-6))
+  expect field.voltages[1..].all(volts => 0.0 < volts < field.grid_voltage())
+}
+
+// Rayleigh's rule: raising the resistivity anywhere never lowers a resistance.
+test "in any tangle, worse ground below gives a higher rise" (pieces: ThreePieces, ground: Ground) {
+  set_time_limit(120s)
+  rises = [0.01, 0.3, 1.0, 3.0, 100.0].map(ratio => {
+    in_layers(tangle(pieces), layered(ground.depth, ratio)).grid_voltage()
+  })
+
+  expect every k in 1..rises.size { rises[k - 1] < rises[k] < rises[k - 1] * 34.0 }
 }

@@ -1,7 +1,8 @@
 // A segment whose pieces each leak a current of their own, and the voltage that it raises in soil
-// of 1 Ω·m.
+// of 1 Ω·m, or in layers whose top one has that.
 import math { pi }
 import vectors { Vec3, vec3 }
+import ./layers { Images, Layers }
 import ./line { Position }
 import ./plan { Spot }
 import ./segment { Segment }
@@ -55,7 +56,7 @@ pub fn Source.new(segment: Segment, pieces: [Segment], currents: [F64]) -> Sourc
 }
 
 // The voltage at the middle of a segment that's at least two of the source's lengths away.
-pub inline fn Source.far_voltage(self, target: Segment) -> F64 {
+inline fn Source.far_voltage(self, target: Segment) -> F64 {
   (middle, blur) = (target.axis.at(0.5), @segment.blur_with(target))
   (direct, reflected) = (middle - @middle, vec3(middle.x, middle.y, -middle.z) - @middle)
   (
@@ -64,7 +65,32 @@ pub inline fn Source.far_voltage(self, target: Segment) -> F64 {
   ) * (0.25 / pi)
 }
 
-pub inline fn Source.surface_voltage(self, spot: Spot) -> F64 {
+// `far_voltage`, in layered soil.
+inline fn Source.far_voltage_in(self, layers: Layers, target: Segment) -> F64 {
+  images = layers.between(@segment.depth(), target.depth())
+  place = target.axis.at(0.5)
+  @through(images, @moments, @middle, place, @segment.blur_with(target)) * (0.25 / pi)
+}
+
+// `over_distance` for moments about `centre`, summed over the images of a place.
+inline fn Source.through(
+  self,
+  images: Images,
+  moments: Moments,
+  centre: Position,
+  place: Position,
+  blur: F64,
+) -> F64 {
+  across = (place - centre).xy()
+  (level_along, level_squared) = (across.dot(@heading.xy()), across.length_squared() + blur)
+  (dip, middle_depth) = (@heading.z, centre.z)
+  images.sum(place.z, depth => {
+    down = depth - middle_depth
+    moments.over_distance(level_along + dip * down, level_squared + down * down)
+  })
+}
+
+inline fn Source.surface_voltage(self, spot: Spot) -> F64 {
   offset = Vec3.of(spot, 0.0) - @middle
   along = offset.dot(@heading)
   off_axis_squared = offset.length_squared() - along * along
@@ -79,6 +105,37 @@ pub inline fn Source.surface_voltage(self, spot: Spot) -> F64 {
   volts
 }
 
+// `surface_voltage`, in layered soil. Images may all but cancel, so each is treated just as the
+// spot itself is, and their errors cancel too.
+inline fn Source.surface_voltage_in(self, layers: Layers, spot: Spot) -> F64 {
+  (images, place) = (layers.at_surface(@segment.depth()), Vec3.of(spot, 0.0))
+  offset = place - @middle
+  along = offset.dot(@heading)
+  off_axis_squared = offset.length_squared() - along * along
+  if is_far(@segment, offset.length_squared()) {
+    blur = @segment.surface_blur(off_axis_squared)
+    return @through(images, @moments, @middle, place, blur) * (0.25 / pi)
+  }
+
+  var felt = 0.0
+  for piece in @pieces {
+    centre = piece.segment.axis.at(0.5)
+    blur = piece.segment.surface_blur(off_axis_squared)
+    felt += if is_far(piece.segment, (place - centre).length_squared()) {
+      @through(images, piece.moments, centre, place, blur)
+    } else {
+      piece.moments.total * piece.segment.felt_through(images, place, blur)
+    }
+  }
+
+  felt * (0.25 / pi)
+}
+
+inline fn is_far(segment: Segment, distance_squared: F64) -> Bool {
+  far = far_lengths * segment.length
+  distance_squared >= far * far
+}
+
 // The voltage at a spot on the surface, or none if it's too near for the moments to give that.
 inline fn seen_from_afar(
   segment: Segment,
@@ -86,7 +143,31 @@ inline fn seen_from_afar(
   along: F64,
   off_axis_squared: F64,
 ) -> F64? {
-  (squared, far) = (along * along + off_axis_squared, far_lengths * segment.length)
-  if squared < far * far { return none }
+  squared = along * along + off_axis_squared
+  if not is_far(segment, squared) { return none }
   moments.over_distance(along, squared + segment.surface_blur(off_axis_squared)) * (0.5 / pi)
+}
+
+// The voltage that all the sources raise at a segment that's far from each of them.
+pub fn far_voltage(sources: [Source], target: Segment, layers: Layers?) -> F64 {
+  known = layers else return sources.sum(source => source.far_voltage(target))
+  layered_far_voltage(sources, target, known)
+}
+
+simd fn layered_far_voltage(sources: [Source], target: Segment, layers: Layers) -> F64 {
+  var volts = 0.0
+  for source in sources { volts += source.far_voltage_in(layers, target) }
+  volts
+}
+
+// The voltage that all the sources raise at a spot on the surface.
+pub fn surface_voltage(sources: [Source], spot: Spot, layers: Layers?) -> F64 {
+  known = layers else return sources.sum(source => source.surface_voltage(spot))
+  layered_surface_voltage(sources, spot, known)
+}
+
+simd fn layered_surface_voltage(sources: [Source], spot: Spot, layers: Layers) -> F64 {
+  var volts = 0.0
+  for source in sources { volts += source.surface_voltage_in(layers, spot) }
+  volts
 }
