@@ -27,12 +27,14 @@ table Keyword | word: Str     | form: Str                                       
   sample      | "sample"      | "METRES"                                        | false
 }
 
+const layered_form = "soil OHM_METRES to METRES then OHM_METRES"
+
 data Fault { amperes: Quantity, entry: Place, line: Int }
 
 // What has been read so far.
 type Draft {
   seen: Set<Keyword> = Set(),
-  resistivity: Quantity? = none,
+  soil: Soil? = none,
   fault: Fault? = none,
   step_limit: Quantity? = none,
   touch_limit: Quantity? = none,
@@ -70,7 +72,10 @@ fn Draft.read(edit self, words: [Str], line: Int) {
   @seen.add(keyword)
   rest = words[1..]
   match (keyword, rest) {
-    (:soil, [ohm_metres]) => @resistivity = notation.quantity(ohm_metres)
+    (:soil, [ohm_metres]) => @soil = Soil { resistivity: notation.quantity(ohm_metres) }
+    (:soil, [upper, "to", depth, "then", lower]) =>
+      @soil = notation.layered_soil(upper, depth, lower)
+    (:soil, _) => fail Mistake { message: "write this as: soil OHM_METRES, or {layered_form}" }
     (:fault, [amperes, "at", entry]) => {
       @fault = Fault { amperes: notation.quantity(amperes), entry: notation.place(entry), line }
     }
@@ -148,7 +153,7 @@ fn missing(keyword: Keyword) -> Invalid {
 }
 
 fn Draft.finish(self) -> Design {
-  resistivity = @resistivity else fail missing(:soil)
+  soil = @soil else fail missing(:soil)
   fault = @fault else fail missing(:fault)
   step = @step_limit else fail missing(:step_limit)
   touch = @touch_limit else fail missing(:touch_limit)
@@ -158,14 +163,16 @@ fn Draft.finish(self) -> Design {
     fail Invalid { line: fault.line, message }
   }
 
-  segments = @conductors.sum(conductor => (conductor.length() / @segment_length).ceil())
+  segments = @conductors
+    .flat_map(conductor => soil.in_each_layer(conductor.axis()))
+    .sum(part => (part.length() / @segment_length).ceil())
   if segments > max_segments {
     message = "{segments} segments won't fit in memory; set a longer `segment`"
     fail Invalid { line: none, message }
   }
 
   Design {
-    soil: Soil { resistivity },
+    soil,
     fault_current: fault.amperes,
     limits: Limits { step, touch },
     property,

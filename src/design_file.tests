@@ -69,6 +69,33 @@ test "a mistake is named, with its line" {
     == "0: 500000 segments won't fit in memory; set a longer `segment`"
 }
 
+fn with_soil(lines: Str) -> Text { everything.replace("soil 400", lines) }
+
+test "two layers are read, up to the ends of their ranges" {
+  expect parse(with_soil("soil 500 to 3.0004 then 50")).soil
+    == Soil { resistivity: 500.0, lower: soil.Lower { depth: 3000, resistivity: 50.0 } }
+  layers = each("20 to 0.5 then 2000", "2000 to 100 then 20", "0.57 to 1 then 57", "9 to 1 then 9")
+  expect mistake_in(with_soil("soil {layers}")) == "none"
+}
+
+test "any other layers are refused, with their line" {
+  for layers in ["20 to 0.5 then 2001", "2000.000001 to 3 then 20"] {
+    expect mistake_in(with_soil("soil {layers}"))
+      == "1: neither resistivity may be over 100 times the other"
+  }
+
+  for depth in ["0.4999", "100.0001", "0", "-3", "nan", "deep"] {
+    expect mistake_in(with_soil("soil 5 to {depth} then 9"))
+      == "1: expected a depth of 0.5 to 100 metres, but found \"{depth}\""
+  }
+
+  expect mistake_in(with_soil("soil 5 to 3 then 0")).starts_with("1: expected a number from ")
+  for layers in ["5 to 3", "5 to 3 then", "5 then 3 to 9", "5 to 3 then 9 to 6 then 5"] {
+    expect mistake_in(with_soil("soil {layers}"))
+      == "1: write this as: soil OHM_METRES, or soil OHM_METRES to METRES then OHM_METRES"
+  }
+}
+
 test "none of the five required lines has a default" {
   word = each("soil", "fault", "step-limit", "touch-limit", "property")
   without = everything.lines().filter(line => not line.starts_with(word)).join("\n")

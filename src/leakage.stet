@@ -8,10 +8,21 @@ pub fn csv(site: Assessment) -> Text {
   for index, segment in site.field.segments {
     line = site.design.lines.get(segment.conductor).map(line => "{line}") else "added"
     group = site.model.groups[segment.conductor]
-    ends = [segment.axis.from, segment.axis.to].flat_map(end => [end.x, end.y, end.z])
-    positions = ends.map(metres => metres.to_fixed(3)).join(",")
     volts = site.field.voltages[group].to_fixed(3)
-    text.add("{line},{group == grid},{positions},{volts},{site.field.leakage[index].to_fixed(6)}\n")
+
+    // Equal layers are solved as uniform soil, so there a segment may cross the boundary.
+    parts = site.design.soil.in_each_layer(segment.axis)
+    for part in parts {
+      ends = [part.from, part.to].flat_map(end => [end.x, end.y, end.z])
+      positions = ends.map(metres => metres.to_fixed(3)).join(",")
+      amperes = if parts.size == 1 {
+        site.field.leakage[index]
+      } else {
+        site.field.sources[index].current_along(part)
+      }
+
+      text.add("{line},{group == grid},{positions},{volts},{amperes.to_fixed(6)}\n")
+    }
   }
 
   text

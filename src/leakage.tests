@@ -18,3 +18,33 @@ test "a row has its segment's ends and its own metal's voltage, and `segment` se
     "7,false,5.000,6.000,1.000,5.000,6.000,1.500,{volts[1]}",
   ]
 }
+
+// The two depths and the amperes of each row.
+fn rows_in(soil: Str) -> List<List<F64>> {
+  site = assessment.assess(design_file.parse("""
+    soil {soil}
+    fault 200 at 0,0,0.5
+    step-limit 900
+    touch-limit 900
+    property 0,0 10,0 0,10
+    wire 0,0,0.5 0,0,3.5 3,0,0.2 diameter 10
+    """))
+  csv(site).lines()[1..].map(row => {
+    cells = row.split(',').list()
+    [4, 7, 9].map(column => cells[column].to_float() else panic("no number"))
+  })
+}
+
+test "no row crosses the boundary, even between equal layers, and no current is lost" {
+  rows = rows_in("100 to 1.3 then {each(1, 100, 10_000)}")
+  expect rows.all(row => max(row[0], row[1]) <= 1.3 or min(row[0], row[1]) >= 1.3)
+  expect rows.sum(row => row[2]).is_near(200.0, 1e-4)
+}
+
+test "between equal layers, the current below the boundary is that of layers that hardly differ" {
+  [equal, close] = ["100", "100.001"].map(lower => {
+    rows_in("100 to 1.3 then {lower}").filter(row => row[0] + row[1] > 2.6).sum(row => row[2])
+  }) else panic("there are 2")
+
+  expect (equal / close).is_near(1.0, 0.001)
+}

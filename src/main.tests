@@ -311,3 +311,63 @@ test "a reader that goes away ends the tool with 141" with scenarios {
     expect process.wait_for_exit(1m) == 141
   })
 }
+
+const small_yard = """
+  fault 1000 at 0,0,0.5
+  property -3,-3 23,-3 23,23 -3,23
+  yard 0,0 20,0 20,20 0,20
+  mesh 0,0 20,20 depth 0.5 wires 3 by 3 diameter 10
+
+  """
+
+fn yard_in(soil: Str, step_limit: Int, touch_limit: Int) -> Text {
+  "{soil}\nstep-limit {step_limit}\ntouch-limit {touch_limit}\n{small_yard}"
+}
+
+// The figures that these are held against come from a separate solution by images.
+fn is_near(words: Str, report: Str, wanted: F64, share: F64) -> Bool {
+  (number_after(words, report) / wanted).is_near(1.0, share)
+}
+
+fn has_voltages(report: Str, rise: F64, touch: F64, step: F64) -> Bool {
+  is_near("Voltage rise", report, rise, 0.01)
+    and is_near("Worst touch", report, touch, 0.02)
+    and is_near("Worst step", report, step, 0.02)
+}
+
+test "rods that reach the clay carry most of the current" with scenarios {
+  set_time_limit(120s)
+  rods = ["0,0", "0,20", "20,0", "20,20"].map(top => "rod {top},0.5 length 6 diameter 16\n")
+  with_design(yard_in("soil 500 to 3 then 50", 595, 1790) + rods.join(""), () => {
+    result = run_command("site --check --leakage out.csv")
+    expect result.stdout.starts_with("1000 A into soil of 500 Ω·m to 3 m, then 50 Ω·m\n")
+    expect result.exit_code == 0 and has_voltages(result.stdout, 2704.0, 1735.0, 577.0)
+
+    csv = read_file("out.csv") else panic("it wasn't saved")
+    rows = csv.lines()[1..].map(row => row.split(',').list().filter_map(cell => cell.to_float()))
+    deep = rows.filter(row => row[6] > 3.0)
+    expect deep.all(row => row[3] >= 3.0) and deep.sum(row => row[8]).is_near(630.0, 12.6)
+  })
+}
+
+test "a loose pipe slopes down into rock" with scenarios {
+  set_time_limit(120s)
+  sloping = "metal 26,-10,1 26,30,3 diameter 150"
+  with_design(yard_in("soil 100 to 2 then 1000", 900, 1760) + sloping, () => {
+    result = run_command("site --check")
+    expect result.exit_code == 1 and has_voltages(result.stdout, 9760.0, 1817.0, 788.0)
+    expect is_near("floats at", result.stdout, 6269.0, 0.01)
+  })
+}
+
+test "a mesh lies on the boundary, at the greatest contrast" with scenarios {
+  set_time_limit(120s)
+  with_design(yard_in("soil 20 to 0.5 then 2000", 632, 1255), () => {
+    result = run_command("site --check")
+    expect result.exit_code == 0 and has_voltages(result.stdout, 11_711.0, 1215.0, 612.0)
+
+    write_file("site", yard_in("soil 20 to 0.5 then 2001", 5000, 5000))
+    refused = run_command("site --check")
+    expect refused.exit_code == 2 and refused.stderr.starts_with("earthgrid: line 1: ")
+  })
+}

@@ -2,6 +2,7 @@
 import ./conductor { Conductor, Depth, Diameter, Kind, Place }
 import ./design { Length, Quantity, Resolution }
 import ./plan { Mm, Outline, Point, metres, millimetres }
+import ./soil { Lower, Soil, Thickness, least_thickness, may_be_layered, most_thickness }
 
 pub data Mistake { message: Text }
 
@@ -40,6 +41,25 @@ pub fn length(word: Str) -> Length {
 
 pub fn depth(word: Str) -> Depth {
   Depth.of(distance(word)) else fail expected("a depth of 0 or more", word)
+}
+
+fn thickness(word: Str) -> Thickness {
+  if word.to_float() is some(number)
+      and metres(least_thickness) <= number <= metres(most_thickness) {
+    return Thickness(distance(word))
+  }
+
+  fail expected("a depth of 0.5 to 100 metres", word)
+}
+
+pub fn layered_soil(upper: Str, boundary: Str, below: Str) -> Soil {
+  resistivity = quantity(upper)
+  lower = Lower { depth: thickness(boundary), resistivity: quantity(below) }
+  if not may_be_layered(resistivity, lower.resistivity) {
+    fail Mistake { message: "neither resistivity may be over 100 times the other" }
+  }
+
+  Soil { resistivity, lower }
 }
 
 pub fn point(word: Str) -> Point {

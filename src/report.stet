@@ -9,6 +9,7 @@ import ./outcome { Outcome }
 import ./plan { Spot }
 import ./safety { Probe, Reading, steps, touches, worst_spots }
 import ./sampling
+import ./soil { Soil }
 import ./text_map
 
 pub fn text(outcome: Outcome) -> Text {
@@ -71,7 +72,12 @@ fn figures(outcome: Outcome) -> Text {
     body.add("Touch is sampled in and within {safety.reach} m of the yard {corners}\n")
   }
 
-  section("{design.fault_current} A into soil of {design.soil.resistivity} Ω·m", body)
+  section("{design.fault_current} A into soil of {soil_in_words(design.soil)}", body)
+}
+
+fn soil_in_words(soil: Soil) -> Text {
+  lower = soil.lower else return "{soil.resistivity} Ω·m"
+  "{soil.resistivity} Ω·m to {plan.metres(lower.depth)} m, then {lower.resistivity} Ω·m"
 }
 
 fn add_column(edit rows: [List<Text>], title: Str, site: Assessment) {

@@ -3,7 +3,7 @@
 import math { pi }
 import vectors { Vec3, vec3 }
 import ./layers { Images, Layers }
-import ./line { Position }
+import ./line { Line, Position }
 import ./plan { Spot }
 import ./segment { Segment }
 
@@ -53,6 +53,16 @@ pub fn Source.new(segment: Segment, pieces: [Segment], currents: [F64]) -> Sourc
 
   heading = (segment.axis.to - segment.axis.from) / segment.length
   Source { segment, middle: segment.axis.at(0.5), heading, moments, pieces: parts }
+}
+
+// The amperes that leave from a part of the segment.
+pub fn Source.current_along(self, part: Line) -> F64 {
+  (start, end) = ((part.from - @middle).dot(@heading), (part.to - @middle).dot(@heading))
+  @pieces.sum(piece => {
+    half = piece.segment.length / 2.0
+    shared = min(end, piece.along + half) - max(start, piece.along - half)
+    piece.moments.total * max(shared, 0.0) / piece.segment.length
+  })
 }
 
 // The voltage at the middle of a segment that's at least two of the source's lengths away.
