@@ -71,3 +71,13 @@ test "close to a source only its own layer shows, and far away only the lower on
     expect (layers.voltage(source, 1e6, each(0.0, 5.0)) * 1e6 / (2.0 * ratio)).is_near(1.0, 1e-4)
   }
 }
+
+test "only the sharp images come nearer to a source than the top layer is thick" {
+  layers = layered(each(ratios))
+  for source in source_depths {
+    for depth in source_depths {
+      smooth = layers.between(source, depth).smooth()
+      expect smooth.sum(depth, image => if (image - source).abs() < 2.0 { 1.0 } else { 0.0 }) == 0.0
+    }
+  }
+}

@@ -140,7 +140,11 @@ inline fn by_series(length: F64, inverse: F64) -> F64 {
 pub simd fn Segment.felt_through(self, images: Images, position: Position, blur: F64) -> F64 {
   (axis, length, spot) = (@axis, @length, position.xy())
   if length * over_both_ends(axis, position, blur) > far_ratio {
-    images.sum(position.z, depth => mean_inverse_distance(axis, length, Vec3.of(spot, depth), blur))
+    // In vectors, this is far quicker than atanh.
+    images.sum(position.z, depth => {
+      ratio = length * over_both_ends(axis, Vec3.of(spot, depth), blur)
+      ((1.0 + ratio) / (1.0 - ratio)).ln()
+    }) / length
   } else {
     images.sum(
       position.z,
@@ -177,7 +181,12 @@ pub fn Segment.mutual_resistance(self, other: Segment, layers: Layers? = none) -
   // Images may all but cancel, so they're taken at the same points, and their errors cancel too.
   if layers is some(known) {
     images = known.between(other.depth(), @depth())
-    felt = other.mean_along(@axis, @length, blur, at => other.felt_through(images, at, blur))
+    (sharp, smooth) = (images.sharp(), images.smooth())
+
+    // Most images keep their distance, so parts much shorter than that would gain nothing.
+    coarse = max(blur, (known.boundary / clear_lengths).powi(2))
+    felt = other.mean_along(@axis, @length, blur, at => other.felt_through(sharp, at, blur))
+      + other.mean_along(@axis, @length, coarse, at => other.felt_through(smooth, at, blur))
     return felt / (4.0 * pi)
   }
 
@@ -194,10 +203,14 @@ inline fn Segment.uniform_mean_along(self, line: Line, length: F64, blur: F64) -
 const gauss_low = 0.21132486540518713
 const gauss_high = 0.7886751345948129
 
-// Averages over a line, which is halved until the field is smooth along each part.
+// The field is smooth along a line that's this many of its lengths from the source.
+const clear_lengths = 3.0
+
+// Averages over a line, which is halved until the field is smooth along each part, or until the
+// square of a part's length is below `blur`.
 fn Segment.mean_along(self, line: Line, length: F64, blur: F64, felt: fn(Position) -> F64) -> F64 {
   middle = line.at(0.5)
-  clear = 3.0 * length
+  clear = clear_lengths * length
   is_near = (middle - @axis.from).length_squared() < (clear + @length) * (clear + @length)
 
   // Half of a thick piece is often just as long as its radius, and rounding mustn't decide then.

@@ -9,7 +9,7 @@ import parallel
 import ./cholesky { Factor, subtract_scaled }
 import ./layers { Layers }
 import ./segment { Segment }
-import ./source { Source, far_voltage }
+import ./source { Source, layered_far_voltage }
 
 // A segment and its pieces. In a list of all the pieces' currents, theirs are from `start` to
 // `end`.
@@ -52,9 +52,8 @@ pub fn Sharing.new(
 // This is slow, so it isn't done for every change of the currents.
 pub fn Sharing.update_far_voltages(edit self, leakage: [F64]) {
   sources = @sources(leakage)
-  @far_voltages = parallel.filled_by(@splits.size, index => {
-    @splits[index].pieces.map(piece => @from_afar(sources, index, piece))
-  })
+  @far_voltages =
+    parallel.filled_by(@splits.size, index => @from_afar(sources, index, @splits[index].pieces))
 }
 
 // If not, every piece of each is two lengths from the other's middle.
@@ -81,15 +80,30 @@ fn Setting.new(split: Split, splits: [Split], layers: Layers?) -> Setting {
   Setting { at_one_volt: own.solve(List.filled(ohms.size, 1.0)), neighbours, ohms, own }
 }
 
-// The voltage that all but its neighbours raise at the segment at `index`, or at one of its pieces.
-fn Sharing.from_afar(self, sources: [Source], index: Size, target: Segment) -> F64 {
+// The voltage that all but its neighbours raise at the segment at `index`, or at each of its
+// pieces. Inlined, and with the branch outside the loop, it works on the pieces side by side.
+inline fn Sharing.from_afar(self, sources: [Source], index: Size, targets: [Segment]) -> List<F64> {
+  neighbours = @settings[index].neighbours
+  if @layers is some(layers) {
+    targets.map(
+      target => all_but(neighbours, sources, run => layered_far_voltage(run, target, layers))
+    )
+  } else {
+    targets.map(
+      target => all_but(neighbours, sources, run => run.sum(source => source.far_voltage(target)))
+    )
+  }
+}
+
+// Adds up the voltage from each run of sources that lies between two neighbours.
+inline fn all_but(neighbours: [Size], sources: [Source], voltage: fn([Source]) -> F64) -> F64 {
   var volts = 0.0, first = 0
-  for neighbour in @settings[index].neighbours {
-    volts += far_voltage(sources[first..neighbour], target, @layers)
+  for neighbour in neighbours {
+    volts += voltage(sources[first..neighbour])
     first = neighbour + 1
   }
 
-  volts + far_voltage(sources[first..], target, @layers)
+  volts + voltage(sources[first..])
 }
 
 // The voltage that its neighbours raise at each of a segment's pieces.
@@ -143,6 +157,6 @@ pub fn Sharing.offsets(self) -> List<F64> {
   moved = @sources(List.filled(@splits.size, 0.0))
   parallel.filled_by(@splits.size, index => {
     near = @from_nearby(@extra, index)
-    near.sum() / F64(near.size) + @from_afar(moved, index, @splits[index].segment)
+    near.sum() / F64(near.size) + @from_afar(moved, index, [@splits[index].segment])[0]
   })
 }

@@ -66,7 +66,7 @@ pub fn Source.current_along(self, part: Line) -> F64 {
 }
 
 // The voltage at the middle of a segment that's at least two of the source's lengths away.
-inline fn Source.far_voltage(self, target: Segment) -> F64 {
+pub inline fn Source.far_voltage(self, target: Segment) -> F64 {
   (middle, blur) = (target.axis.at(0.5), @segment.blur_with(target))
   (direct, reflected) = (middle - @middle, vec3(middle.x, middle.y, -middle.z) - @middle)
   (
@@ -159,12 +159,7 @@ inline fn seen_from_afar(
 }
 
 // The voltage that all the sources raise at a segment that's far from each of them.
-pub fn far_voltage(sources: [Source], target: Segment, layers: Layers?) -> F64 {
-  known = layers else return sources.sum(source => source.far_voltage(target))
-  layered_far_voltage(sources, target, known)
-}
-
-simd fn layered_far_voltage(sources: [Source], target: Segment, layers: Layers) -> F64 {
+pub simd fn layered_far_voltage(sources: [Source], target: Segment, layers: Layers) -> F64 {
   var volts = 0.0
   for source in sources { volts += source.far_voltage_in(layers, target) }
   volts

@@ -66,7 +66,7 @@ test "in layers too, a source raises the ground and far metal as much as its pie
     target = cut([far], 0, 2.0)[0]
     exact =
       List.filled_by(pieces.size, k => currents[k] * pieces[k].mutual_resistance(target, layers))
-    error = (far_voltage([source], target, layers) - exact.sum()).abs()
+    error = (layered_far_voltage([source], target, known) - exact.sum()).abs()
     expect error <= 2e-3 * max(exact.sum(), source.far_voltage(target))
       and error <= 0.02 * exact.sum()
   }
