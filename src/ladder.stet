@@ -6,6 +6,10 @@ import math
 // `trips` needn't be whole.
 pub data Rung { trips: F64, weight: F64 }
 
+// What the boundary sends back of a current that meets it from above, from -1 to 1. `ratio` is the
+// lower resistivity over the upper.
+pub fn reflection_for(ratio: F64) -> F64 { (ratio - 1.0) / (ratio + 1.0) }
+
 // Above this reflection, the far rungs matter too much to be folded into the near ones.
 const slow_fading = 0.4
 

@@ -57,13 +57,10 @@ data Views { upper: List<Batch>, lower: List<Batch>, surface: List<Batch> }
 
 pub type Layers {
   pub readonly boundary: F64,  // its depth, in metres
+  pub readonly reflection: F64,
   from_upper: Views,
   from_lower: Views,
 }
-
-// What the boundary sends back of a current that meets it from above, from -1 to 1. `ratio` is the
-// lower resistivity over the upper.
-pub fn reflection(ratio: F64) -> F64 { (ratio - 1.0) / (ratio + 1.0) }
 
 // Returns none if the soil is the same at every depth.
 pub fn Layers.of(soil: Soil) -> Layers? {
@@ -71,7 +68,7 @@ pub fn Layers.of(soil: Soil) -> Layers? {
   if lower.resistivity == soil.resistivity { return none }
 
   (boundary, ratio) = (metres(lower.depth), lower.resistivity / soil.resistivity)
-  (trip, back) = (2.0 * boundary, reflection(ratio))
+  (trip, back) = (2.0 * boundary, ladder.reflection_for(ratio))
   (rungs, through) = (ladder.rungs(back, rung_count), 1.0 + back)
   from_upper = Views {
     upper: batched(
@@ -100,7 +97,7 @@ pub fn Layers.of(soil: Soil) -> Layers? {
     surface: batched(along(rungs, 1.0, 0.0, -trip, 2.0 * through)),
   }
 
-  Layers { boundary, from_upper, from_lower }
+  Layers { boundary, reflection: back, from_upper, from_lower }
 }
 
 // A ladder of images that begins at the shift `first`, and moves by `trip` for each round trip.

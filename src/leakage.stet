@@ -1,6 +1,7 @@
 // Each segment's current into the soil, as CSV.
 import ./assessment { Assessment }
 import ./bonding { grid }
+import ./contact
 
 // `line` is the conductor's line in the design file, or "added".
 pub fn csv(site: Assessment) -> Text {
@@ -13,7 +14,9 @@ pub fn csv(site: Assessment) -> Text {
     // Equal layers are solved as uniform soil, so there a segment may cross the boundary.
     parts = site.design.soil.in_each_layer(segment.axis)
     for part in parts {
-      ends = [part.from, part.to].flat_map(end => [end.x, end.y, end.z])
+      conductor = site.model.conductors[segment.conductor]
+      drawn = if site.field.layers is none { part } else { contact.as_drawn(part, conductor) }
+      ends = [drawn.from, drawn.to].flat_map(end => [end.x, end.y, end.z])
       positions = ends.map(metres => metres.to_fixed(3)).join(",")
       amperes = if parts.size == 1 {
         site.field.leakage[index]

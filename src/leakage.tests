@@ -48,3 +48,15 @@ test "between equal layers, the current below the boundary is that of layers tha
 
   expect (equal / close).is_near(1.0, 0.001)
 }
+
+test "metal that acts from nearer the boundary is listed where it's drawn" {
+  site = assessment.assess(design_file.parse("""
+    soil 1000 to 0.6 then 10
+    fault 200 at 1,2,0.5
+    step-limit 900
+    touch-limit 900
+    property 0,0 10,0 0,10
+    metal 1,2,0.5 2,2,0.5 diameter 300
+    """))
+  expect csv(site).lines()[1].starts_with("6,true,1.000,2.000,0.500,2.000,2.000,0.500,")
+}

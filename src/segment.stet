@@ -5,13 +5,14 @@
 import math { pi }
 import vectors { Vec3 }
 import ./conductor { Conductor }
+import ./contact
 import ./layers { Images, Layers }
 import ./line { Line, Position }
 import ./plan { Spot }
 
 pub data Segment {
   conductor: Size,  // the index of the conductor that it was cut from
-  axis: Line,
+  axis: Line,       // where its current leaves from, which a better layer nearby draws aside
   length: F64,
   radius: F64,
   sag: F64,  // the least blur that it's seen with from the surface, in metres
@@ -39,7 +40,9 @@ pub fn cut(
 
   var stretches = bare_stretches(conductor, outer), segments = List<Segment>()
   if layers is some(known) {
-    stretches = stretches.flat_map(stretch => stretch.split_at(known.boundary))
+    stretches = stretches
+      .flat_map(stretch => stretch.split_at(known.boundary))
+      .flat_map(stretch => contact.acting_lines(stretch, conductor, known))
   }
 
   for stretch in stretches {
