@@ -3,8 +3,11 @@ import ./conductor { Conductor, Diameter }
 import ./plan { Mm, Outline }
 import ./soil { Soil }
 
+pub const least_quantity = 0.001
+pub const most_quantity = 1e9
+
 // A resistivity, a current or a voltage. Real ones are far inside this range.
-pub type Quantity = F64 where 0.001 <= it <= 1e9
+pub type Quantity = F64 where least_quantity <= it <= most_quantity
 
 // How finely to cut conductors or sample the ground, in metres.
 pub type Resolution = F64 where 0.01 <= it <= 100.0
