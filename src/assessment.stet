@@ -43,7 +43,7 @@ pub type Assessment {
   pub readonly passes: Bool,
 }
   claim @passes == all_within(@readings, @design.limits)
-  claim @model.solve(@design.soil.resistivity, @design.fault_current) returns solved
+  claim @model.solve(@design.soil().resistivity, @design.fault_current) returns solved
     and identical(@field, solved)
   claim every reading in @readings { is_measured_in(@field, reading) }
   claim sampling.probes(@model, @field, yards(@design), @design.sample_spacing) returns wanted
@@ -66,7 +66,7 @@ pub fn assess(design: Design, added: [Conductor] = []) -> Assessment {
       result.model.conductors,
       result.model.groups,
       design.segment_length,
-      Layers.of(design.soil),
+      Layers.of(design.soil()),
     ) returns afresh and identical(result.model, afresh)
   }
 
@@ -76,13 +76,13 @@ pub fn assess(design: Design, added: [Conductor] = []) -> Assessment {
 
   conductors = design.conductors + added
   groups = bonding.groups(conductors, design.feed)
-  survey(design, Model.new(conductors, groups, design.segment_length, Layers.of(design.soil)))
+  survey(design, Model.new(conductors, groups, design.segment_length, Layers.of(design.soil())))
 }
 
 pub fn survey(design: Design, take model: Model) -> Assessment {
   require model.conductors.size > 0
 
-  field = model.solve(design.soil.resistivity, design.fault_current)
+  field = model.solve(design.soil().resistivity, design.fault_current)
   readings = sampling.readings(model, field, yards(design), design.sample_spacing)
   Assessment { design, model, field, passes: safety.passes(readings, design.limits), readings }
 }

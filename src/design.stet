@@ -2,6 +2,7 @@
 import ./conductor { Conductor, Diameter }
 import ./plan { Mm, Outline }
 import ./soil { Soil }
+import ./survey { Survey }
 
 pub const least_quantity = 0.001
 pub const most_quantity = 1e9
@@ -19,8 +20,17 @@ pub data Limits { step: Quantity, touch: Quantity }
 
 pub data Stock { rods: Size, length: Length, diameter: Diameter }
 
+pub type Ground = entered(Soil) | surveyed(Survey)
+
+pub fn Ground.soil(self) -> Soil {
+  match self {
+    :entered(soil) => soil
+    :surveyed(survey) => survey.soil
+  }
+}
+
 pub data Design {
-  soil: Soil,
+  ground: Ground,
   fault_current: Quantity,
   limits: Limits,
   property: Outline,
@@ -35,5 +45,7 @@ pub data Design {
   where feed < conductors.size
     and lines.size == conductors.size
     and yards.all(yard => yard.corners.size >= 3)
+
+pub fn Design.soil(self) -> Soil { @ground.soil() }
 
 pub fn Design.rods_in_stock(self) -> Size { @stock?.rods else 0 }

@@ -1,15 +1,20 @@
 // Reads a design file, which has one statement on each line. README.md describes it.
 import ./conductor { Conductor, Depth, Diameter, Kind, Place }
-import ./design { Design, Limits, Quantity, Resolution, Stock }
+import ./design { Design, Ground, Limits, Quantity, Resolution, Stock }
 import ./notation { Mistake }
 import ./plan { Mm, Outline, Point }
 import ./soil { Soil }
+import ./survey { Survey, most_misfit }
+import ./wenner { Sounding }
 
 // A mistake that's in no one line has none.
 pub data Invalid { line: Int?, message: Text }
 
 // The matrix for this many takes 10 GB.
 const max_segments = 50_000
+
+// Two layers have three unknowns, so they'd fit fewer whatever the ground was like.
+const least_spacings = 4
 
 table Keyword | word: Str     | form: Str                                       | may_repeat: Bool {
   soil        | "soil"        | "OHM_METRES"                                    | false
@@ -25,6 +30,7 @@ table Keyword | word: Str     | form: Str                                       
   metal       | "metal"       | "X,Y,DEPTH X,Y,DEPTH ... diameter MM"           | true
   segment     | "segment"     | "METRES"                                        | false
   sample      | "sample"      | "METRES"                                        | false
+  wenner      | "wenner"      | "METRES OHM_METRES"                             | true
 }
 
 const layered_form = "soil OHM_METRES to METRES then OHM_METRES"
@@ -35,6 +41,7 @@ data Fault { amperes: Quantity, entry: Place, line: Int }
 type Draft {
   seen: Set<Keyword> = Set(),
   soil: Soil? = none,
+  soundings: List<Sounding> = [],
   fault: Fault? = none,
   step_limit: Quantity? = none,
   touch_limit: Quantity? = none,
@@ -70,6 +77,10 @@ fn Draft.read(edit self, words: [Str], line: Int) {
   }
 
   @seen.add(keyword)
+  if @seen.has(:soil) and @seen.has(:wenner) {
+    fail Mistake { message: "a design has a soil line or wenner lines, but not both" }
+  }
+
   rest = words[1..]
   match (keyword, rest) {
     (:soil, [ohm_metres]) => @soil = Soil { resistivity: notation.quantity(ohm_metres) }
@@ -99,6 +110,12 @@ fn Draft.read(edit self, words: [Str], line: Int) {
     }
     (:segment, [metres]) => @segment_length = notation.resolution(metres)
     (:sample, [metres]) => @sample_spacing = notation.resolution(metres)
+    (:wenner, [metres, ohm_metres]) => {
+      @soundings.push(Sounding {
+        spacing: notation.spacing(metres),
+        measured: notation.quantity(ohm_metres),
+      })
+    }
     else => fail Mistake { message: "write this as: {keyword.word} {keyword.form}" }
   }
 }
@@ -152,8 +169,33 @@ fn missing(keyword: Keyword) -> Invalid {
   Invalid { line: none, message: "this line is missing: {keyword.word} {keyword.form}" }
 }
 
+fn Draft.ground(self) -> Ground {
+  if @soundings.is_empty() { return :entered(@soil else fail missing(:soil)) }
+
+  var spacings = @soundings.map(each => each.spacing).sorted_by(spacing => spacing)
+  spacings.dedup()
+  if spacings.size < least_spacings {
+    message = "a survey needs at least four different spacings, but this has {spacings.size}"
+    fail Invalid { line: none, message }
+  }
+
+  fitted = Survey(@soundings) catch poor {
+    message = "two layers don't describe this ground: the least misfit is "
+      + "{poor.misfit.to_fixed(1)}%, which is over {most_misfit}%. "
+      + "To use the best fit anyway, replace the readings with: {notation.soil_text(poor.soil)}"
+    fail Invalid { line: none, message }
+  }
+
+  :surveyed(fitted)
+}
+
 fn Draft.finish(self) -> Design {
-  soil = @soil else fail missing(:soil)
+  // A soil that's fitted never passes for one that the designer entered.
+  claim if succeeds and not @soundings.is_empty() {
+    result.ground is :surveyed(survey) and identical(survey.soundings, @soundings)
+  }
+
+  ground = @ground()
   fault = @fault else fail missing(:fault)
   step = @step_limit else fail missing(:step_limit)
   touch = @touch_limit else fail missing(:touch_limit)
@@ -164,7 +206,7 @@ fn Draft.finish(self) -> Design {
   }
 
   segments = @conductors
-    .flat_map(conductor => soil.in_each_layer(conductor.axis()))
+    .flat_map(conductor => ground.soil().in_each_layer(conductor.axis()))
     .sum(part => (part.length() / @segment_length).ceil())
   if segments > max_segments {
     message = "{segments} segments won't fit in memory; set a longer `segment`"
@@ -172,7 +214,7 @@ fn Draft.finish(self) -> Design {
   }
 
   Design {
-    soil,
+    ground,
     fault_current: fault.amperes,
     limits: Limits { step, touch },
     property,

@@ -23,7 +23,7 @@ const everything = settings + """
 
 test "every kind of line is read" {
   design = parse(each(everything, "\u{feff}" + everything.replace("\n", "\r\n")))
-  expect (design.soil, design.fault_current) == (Soil { resistivity: 400.0 }, 1908.0)
+  expect (design.soil(), design.fault_current) == (Soil { resistivity: 400.0 }, 1908.0)
   expect design.limits == Limits { step: 2686.0, touch: 838.0 }
   expect design.property.corners == [point(-5, -5), point(75, -5), point(75, 75)]
   expect design.yards == [Outline { corners: [point(0, 0), point(10, 0), point(10, 4)] }]
@@ -72,7 +72,7 @@ test "a mistake is named, with its line" {
 fn with_soil(lines: Str) -> Text { everything.replace("soil 400", lines) }
 
 test "two layers are read, up to the ends of their ranges" {
-  expect parse(with_soil("soil 500 to 3.0004 then 50")).soil
+  expect parse(with_soil("soil 500 to 3.0004 then 50")).soil()
     == Soil { resistivity: 500.0, lower: soil.Lower { depth: 3000, resistivity: 50.0 } }
   layers = each("20 to 0.5 then 2000", "2000 to 100 then 20", "0.57 to 1 then 57", "9 to 1 then 9")
   expect mistake_in(with_soil("soil {layers}")) == "none"
@@ -94,6 +94,55 @@ test "any other layers are refused, with their line" {
     expect mistake_in(with_soil("soil {layers}"))
       == "1: write this as: soil OHM_METRES, or soil OHM_METRES to METRES then OHM_METRES"
   }
+}
+
+const three_spacings = "wenner 4 90\nwenner 1 100\nwenner 2 95\nwenner 1.0 99\n"
+
+test "a survey is kept in the file's order, with its repeats, up to the ends of its range" {
+  :surveyed(fit) = parse(with_soil(three_spacings + "wenner {each(0.1, 1000.0)} 97")).ground
+    else panic("it has a survey")
+  expect fit.soundings.map(each => each.measured) == [90.0, 100.0, 95.0, 99.0, 97.0]
+}
+
+test "a survey is refused if it's too short, is written wrongly or comes with a soil line" {
+  expect mistake_in(with_soil(three_spacings))
+    == "0: a survey needs at least four different spacings, but this has 3"
+  for lines in ["soil 9\nwenner 1 9", "wenner 1 9\nsoil 9 to 1 then 5"] {
+    expect mistake_in(with_soil(lines))
+      == "2: a design has a soil line or wenner lines, but not both"
+  }
+
+  for spacing in ["0.0999", "1000.1", "nan"] {
+    expect mistake_in(with_soil("wenner {spacing} 9"))
+      == "1: expected a spacing of 0.1 to 1000 metres, but found \"{spacing}\""
+  }
+
+  expect mistake_in(with_soil("wenner 1 0")).starts_with("1: expected a number from ")
+  expect mistake_in(with_soil("wenner 1")) == "1: write this as: wenner METRES OHM_METRES"
+}
+
+// From the least resistivity that can be entered to the most.
+type Decade = Int where -30 <= it <= 90
+type Rise = Int where -12 <= it <= 12
+
+test "the soil that's printed for any survey is accepted, and is just the one that was fitted" (
+  first: Decade,
+  rises: [Rise; 4],
+) {
+  set_time_limit(120s)
+  var lines = "", tenths = Int(first)
+  for k, rise in rises {
+    tenths = (tenths + rise).clamp(-30, 90)
+    lines.add("wenner {4.pow(k)} {10.0.pow(F64(tenths) / 10.0).clamp(0.001, 1e9)}\n")
+  }
+
+  fitted = parse(with_soil(lines)) catch e {
+    offered = e.message.cut_text("replace the readings with: ").1 else panic("no soil is offered")
+    expect mistake_in(with_soil(offered)) == "none"
+    return
+  }
+
+  expect parse(with_soil(notation.soil_text(fitted.soil()))).soil() == fitted.soil()
 }
 
 test "none of the five required lines has a default" {

@@ -12,7 +12,7 @@ pub fn csv(site: Assessment) -> Text {
     volts = site.field.voltages[group].to_fixed(3)
 
     // Equal layers are solved as uniform soil, so there a segment may cross the boundary.
-    parts = site.design.soil.in_each_layer(segment.axis)
+    parts = site.design.soil().in_each_layer(segment.axis)
     for part in parts {
       conductor = site.model.conductors[segment.conductor]
       drawn = if site.field.layers is none { part } else { contact.as_drawn(part, conductor) }

@@ -3,6 +3,7 @@ import ./conductor { Conductor, Depth, Diameter, Kind, Place }
 import ./design { Length, Quantity, Resolution }
 import ./plan { Mm, Outline, Point, metres, millimetres }
 import ./soil { Lower, Soil, Thickness, least_thickness, may_be_layered, most_thickness }
+import ./wenner { Spacing }
 
 pub data Mistake { message: Text }
 
@@ -18,6 +19,11 @@ pub fn quantity(word: Str) -> Quantity {
 pub fn resolution(word: Str) -> Resolution {
   if word.to_float() is some(number) and Resolution.of(number) is some(found) { return found }
   fail expected("0.01 to 100 metres", word)
+}
+
+pub fn spacing(word: Str) -> Spacing {
+  if word.to_float() is some(number) and Spacing.of(number) is some(found) { return found }
+  fail expected("a spacing of 0.1 to 1000 metres", word)
 }
 
 pub fn diameter(word: Str) -> Diameter {
@@ -102,6 +108,12 @@ pub fn rod(top: Place, length: Length, diameter: Diameter) -> Conductor {
 pub fn point_text(point: Point) -> Text { "{metres(point.x)},{metres(point.y)}" }
 
 pub fn place_text(place: Place) -> Text { "{point_text(place.point)},{metres(place.depth)}" }
+
+// The line of a design file that gives just this soil.
+pub fn soil_text(soil: Soil) -> Text {
+  lower = soil.lower else return "soil {soil.resistivity}"
+  "soil {soil.resistivity} to {metres(lower.depth)} then {lower.resistivity}"
+}
 
 // The line of a design file that draws this conductor.
 pub fn conductor_text(conductor: Conductor) -> Text {

@@ -8,6 +8,7 @@ import ./plan { encloses_line }
 import ./planner
 import ./safety { share_of_limit }
 import ./trench { goes_little_deeper }
+import ./wenner
 
 pub data Outcome { drawn: Assessment, added: List<Conductor>, finished: Assessment }
 
@@ -77,6 +78,11 @@ pub fn solve(design: Design, may_add: Bool) -> Outcome {
         share_of_limit(reading, design.limits) <= share_of_limit(worst, design.limits)
       }
     }
+  }
+
+  // No verdict rests on a fitted soil that's far from its survey.
+  claim if succeeds and design.ground is :surveyed(survey) {
+    wenner.misfit(result.finished.design.soil(), survey.soundings) <= 15.0
   }
 
   claim if succeeds and (result.drawn.passes or not may_add) { result.added.is_empty() }

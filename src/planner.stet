@@ -119,7 +119,7 @@ fn Trial.adding(
 ) -> Trial? {
   var model = @model
   model.add(proposal, List.filled(proposal.size, grid)) catch _ { return none }
-  field = model.estimate(design.soil.resistivity, design.fault_current) catch _ { return none }
+  field = model.estimate(design.soil().resistivity, design.fault_current) catch _ { return none }
 
   // New copper makes steps of its own. They count against it where they're worse than before.
   var harm = @harm
@@ -159,7 +159,7 @@ fn add_round(edit additions: Additions, current: Assessment, limits: Limits) -> 
     for proposal in proposals.near(spot.probe, additions) { ideas.push_unique(proposal) }
   }
 
-  field = current.model.estimate(design.soil.resistivity, design.fault_current)
+  field = current.model.estimate(design.soil().resistivity, design.fault_current)
   watched = watch(over, spots, field, limits)
   start = Trial {
     model: current.model,

@@ -10,11 +10,13 @@ import ./plan { Spot }
 import ./safety { Probe, Reading, steps, touches, worst_spots }
 import ./sampling
 import ./soil { Soil }
+import ./survey { Survey }
 import ./text_map
+import ./wenner
 
 pub fn text(outcome: Outcome) -> Text {
   site = outcome.finished
-  [
+  var sections: List<Text> = [
     figures(outcome),
     section("Surface voltage", text_map.draw(site)),
     unbonded_metal(site),
@@ -23,7 +25,10 @@ pub fn text(outcome: Outcome) -> Text {
     materials_list(outcome),
     worst(site),
     verdict(site),
-  ].join("\n")
+  ]
+
+  if site.design.ground is :surveyed(fit) { sections.insert(1, surveyed_soil(fit)) }
+  sections.join("\n")
 }
 
 fn section(title: Str, body: Str) -> Text {
@@ -72,7 +77,7 @@ fn figures(outcome: Outcome) -> Text {
     body.add("Touch is sampled in and within {safety.reach} m of the yard {corners}\n")
   }
 
-  section("{design.fault_current} A into soil of {soil_in_words(design.soil)}", body)
+  section("{design.fault_current} A into soil of {soil_in_words(design.soil())}", body)
 }
 
 fn soil_in_words(soil: Soil) -> Text {
@@ -92,6 +97,30 @@ fn add_column(edit rows: [List<Text>], title: Str, site: Assessment) {
   ]
 
   for index, cell in cells { rows[index].push(cell) }
+}
+
+fn percent(value: F64) -> Text { "{(value.round_to(1) + 0.0).to_fixed(1)}%" }
+
+fn surveyed_soil(fit: Survey) -> Text {
+  values = wenner.fitted(fit.soil, fit.soundings)
+  var rows = List<List<Text>>()
+  for index, sounding in fit.soundings {
+    rows.push([
+      "{sounding.spacing} m",
+      "measured",
+      "{sounding.measured} Ω·m",
+      "fitted",
+      "{survey.rounded(values[index])} Ω·m",
+      "error",
+      percent(sounding.error(values[index])),
+    ])
+  }
+
+  readings = format_table(rows, List.filled(7, Align.right))
+  section(
+    "Soil from the survey",
+    "{notation.soil_text(fit.soil)}\n{readings}Misfit {percent(fit.misfit)}",
+  )
 }
 
 fn added_copper(outcome: Outcome) -> Text {
