@@ -31,13 +31,23 @@ pub fn Survey.new(soundings: [Sounding]) -> Survey {
   Survey { soundings, soil, misfit }
 }
 
+// The best depth can jump as the contrast changes, which makes narrow valleys. So the contrast is
+// scanned in steps of under 3%.
+const contrast_steps = 384
+const depth_steps = 48
+
 // The top layer's resistivity is solved for. The depth and the contrast are searched for, on
 // logarithmic scales.
 fn best_soil(soundings: [Sounding]) -> Soil {
   uniform = best_scale(soundings, List.filled(soundings.size, 1.0), 1.0)
   if uniform.misfit <= uniform_misfit { return Soil { resistivity: Quantity(rounded(uniform.at)) } }
 
-  ratio = least(1.0 / most_contrast, most_contrast, tried => best_depth(soundings, tried).misfit).at
+  ratio = least(
+    1.0 / most_contrast,
+    most_contrast,
+    contrast_steps,
+    tried => best_depth(soundings, tried).misfit,
+  ).at
   depth = Thickness(millimetres(best_depth(soundings, ratio).at) else panic("it's in range"))
   exact = best_top(soundings, Curve(ratio), ratio, metres(depth)).at
 
@@ -61,7 +71,7 @@ data Best { at: F64, misfit: F64 }
 
 fn best_depth(soundings: [Sounding], ratio: F64) -> Best {
   curve = Curve(ratio)
-  least(metres(least_thickness), metres(most_thickness), depth => {
+  least(metres(least_thickness), metres(most_thickness), depth_steps, depth => {
     best_top(soundings, curve, ratio, depth).misfit
   })
 }
@@ -80,19 +90,18 @@ fn best_scale(soundings: [Sounding], shape: [F64], ratio: F64) -> Best {
   Best { at: scale, misfit: 100.0 * mean_square.sqrt() }
 }
 
-// A range is scanned in this many steps, and the lowest few of its valleys are followed down.
-const scan_steps = 48
+// How many of a scan's valleys are followed down.
 const valleys = 3
 
-fn least(low: F64, high: F64, misfit_at: pure fn(F64) -> F64) -> Best {
-  scan = parallel.filled_by(scan_steps + 1, k => {
-    at = if k == scan_steps { high } else { low * (high / low).pow(F64(k) / scan_steps) }
+fn least(low: F64, high: F64, steps: Size, misfit_at: pure fn(F64) -> F64) -> Best {
+  scan = parallel.filled_by(steps + 1, k => {
+    at = if k == steps { high } else { low * (high / low).pow(F64(k) / F64(steps)) }
     Best { at, misfit: misfit_at(at) }
   })
 
   var found = List<(Best, F64, F64)>()
   for k, here in scan {
-    (before, after) = (scan[max(k - 1, 0)], scan[min(k + 1, scan_steps)])
+    (before, after) = (scan[max(k - 1, 0)], scan[min(k + 1, steps)])
     if here.misfit <= min(before.misfit, after.misfit) { found.push((here, before.at, after.at)) }
   }
 

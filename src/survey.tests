@@ -56,6 +56,17 @@ test "a survey is refused once its least misfit is over 15%" {
   }
 }
 
+// The best fit has a contrast of about 0.9, in a valley that a coarse scan steps over.
+test "a slight contrast isn't missed for a great one that's too deep to show" {
+  set_time_limit(120s)
+  wavy = at_spacings([0.11, 0.59, 2.01, 4.16, 8.98], [213.44, 180.37, 214.32, 216.57, 198.48])
+  expect Survey(wavy).misfit <= 6.65
+
+  spacings = [0.13, 0.14, 0.23, 1.53, 1.91, 7.9, 15.31, 20.62]
+  values = [222.42, 219.61, 200.15, 206.94, 198.67, 185.81, 221.52, 198.93]
+  expect Survey(at_spacings(spacings, values)).misfit <= 5.33
+}
+
 type Percent = Int where 0 <= it <= 100
 
 fn between(low: F64, high: F64, percent: Percent) -> F64 {
