@@ -4,6 +4,7 @@ import ./design { Design }
 import ./design_file
 import ./outcome
 import ./safety { Reading }
+import ./soil { Lower, Soil }
 
 type Across = Int where 0 <= it <= 9
 
@@ -94,6 +95,48 @@ test "the default settings find the worst step and touch that finer ones do" (si
   design = site.design()
   finer = assess(Design { ..design, segment_length: 0.25, sample_spacing: 0.25 })
   expect shares(assess(design), finer).all(share => share >= 0.98)
+}
+
+type Percent = Int where 0 <= it <= 100
+
+// The boundary is often at the depth of some metal, and the contrast is often the greatest.
+type Boundary = with_metal | with_deep_metal | between(Percent)
+type Contrast = lowest | highest | between(Percent)
+
+fn Site.in_layers(self, boundary: Boundary, contrast: Contrast) -> Design {
+  depth = match boundary {
+    :with_metal => 500
+    :with_deep_metal => 1500
+    :between(percent) => 500 + percent * 37
+  }
+
+  resistivity = match contrast {
+    :lowest => 1.0
+    :highest => 10_000.0
+    :between(percent) => 10.0.pow(F64(percent) / 25.0)
+  }
+
+  Design {
+    ..@design(),
+    ground: :entered(Soil { resistivity: 100.0, lower: Lower { depth, resistivity } }),
+  }
+}
+
+test "in layers too, the default settings find the worst step and touch that finer ones do" (
+  site: Site,
+  boundary: Boundary,
+  contrast: Contrast,
+) {
+  set_time_limit(300s)
+  design = site.in_layers(boundary, contrast)
+  finer = assess(Design { ..design, segment_length: 0.25, sample_spacing: 0.25 })
+  expect shares(assess(design), finer).all(share => share >= 0.98)
+}
+
+test "two equal layers give the uniform answer" (site: Site, boundary: Boundary) {
+  set_time_limit(120s)
+  (equal, uniform) = (assess(site.in_layers(boundary, :between(50))), assess(site.design()))
+  expect equal.readings == uniform.readings and equal.field.voltages == uniform.field.voltages
 }
 
 const square = "fault 100 at 0,0,0.5\nmesh 0,0 10,10 depth 0.5 wires 2 by 2 diameter 10\n"

@@ -105,3 +105,27 @@ test "voltages match a sum over point sources, near and far" {
   spot = vec2(target.axis.to.x, target.axis.to.y)
   expect (source.surface_voltage(spot) / from_points(source, Vec3.of(spot, 0.0))).is_near(1.0, 1e-5)
 }
+
+test "in layers, resistances match a sum over point sources and their images" {
+  set_time_limit(120s)
+  layers = layered(0.6, each(0.01, 100.0))
+  known = layers else panic("they differ")
+  pair = [
+    wire(0, 0, 2, 0, each(0.5, 0.6)),
+    each(wire(0, 0, 2, 0), wire(1, -1, 1, 1, 0.1), rod(2, 0, 0.6, 2), wire(20, 0, 22, 0)),
+  ]
+  [source, target] = pair.map(conductor => whole(Conductor { ..conductor, diameter: 50.0 }))
+    else panic("there are 2")
+  images = known.between(source.depth(), target.depth())
+  var total = 0.0
+  for k in 0..10_000 {
+    from = source.axis.at((F64(k / 100) + 0.5) / 100.0)
+    to = target.axis.at((F64(k % 100) + 0.5) / 100.0)
+    across = (from - to).xy().length().hypot(source.radius)
+    total += images.sum(to.z, depth => 1.0 / (across * across + (depth - from.z).powi(2)).sqrt())
+  }
+
+  mean = total / 10_000.0 / (4.0 * pi)
+  expect (source.mutual_resistance(target, layers) / mean).is_near(1.0, 0.003)
+  expect (target.mutual_resistance(source, layers) / mean).is_near(1.0, 0.003)
+}

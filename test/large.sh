@@ -22,3 +22,18 @@ END
 grep -q 'Resistance  *0\.39' out
 grep -q 'Segments  *3175  *3[0-9][0-9][0-9]$' out
 grep -q '^PASS' out
+
+# The same grid in layers of the greatest contrast, which may take ten times as long to check.
+# Processor time is compared, since other work on the machine hardly changes it.
+milliseconds_to_check() {
+  ("$PROGRAM" "$1" --check > out || [ $? = 1 ]; times > spent)
+  awk -F '[ms]' 'NR == 2 { printf "%d", ($1 * 60 + $2) * 1000 }' spent
+}
+
+uniform=$(milliseconds_to_check site)
+sed 's/^soil 150$/soil 150 to 3 then 15000/' site > layered
+layered=$(milliseconds_to_check layered)
+grep -q 'Segments  *3175$' out
+grep -q '^FAIL' out
+echo "uniform: $uniform ms, layered: $layered ms"
+[ "$layered" -le $((10 * uniform)) ]
