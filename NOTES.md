@@ -1,7 +1,13 @@
 # Notes
 
 ## Open questions about the spec
-None. One known miss of rule 8 is left: 1 of 15,000 random sites had a step 2.3% low (README.md).
+- What's "a uniform run of the same size", when the soil decides how much copper is added? It's taken
+  as one that does the same work. A layered soil that needs many more rounds can take over ten times
+  as long as the same drawing in uniform soil.
+- Does metal that only just touches the better layer, with a flat end or a corner, count as being in
+  it? It's taken not to, which raises its own resistance (README.md).
+
+One known miss of rule 8 is left: 1 of 15,000 random sites in uniform soil had a step 2.3% low.
 
 ## Rules that must always hold
 1. A design passes only when every sampled step and touch is within its limit.
@@ -41,6 +47,8 @@ None. One known miss of rule 8 is left: 1 of 15,000 random sites had a step 2.3%
 - The soil has one resistivity, or two level layers. Any allowance for crushed rock, for the fault's
   duration or for a margin belongs in the limits that the designer enters.
 - The boundary's depth is rounded to the millimetre, but has to be in range as it's written.
+- Two equal layers are solved as uniform soil. The leakage file then splits any segment that crosses
+  their boundary, so it can have more rows than the report has segments.
 - A fitted resistivity is rounded to four figures before anything is judged. The fitted values, the
   errors and the misfit are those of the rounded soil. The 3% and the 15% are compared with misfits
   that haven't been rounded to a tenth.

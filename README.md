@@ -1,9 +1,9 @@
 # earthgrid
 
 Solves how fault current leaves a substation's buried grid, maps the ground's voltage, and adds rods
-and wires where a step or a touch would be over its limit. It prints the map, any metal that isn't
-connected, any other metal that's bonded and the current that it carries, the added copper, a
-materials list, the worst remaining spots and a verdict.
+and wires where a step or a touch would be over its limit. It prints the soil that fits any survey,
+the map, any metal that isn't connected, any other metal that's bonded and the current that it
+carries, the added copper, a materials list, the worst remaining spots and a verdict.
 
     stet build -o tmp/earthgrid
     tmp/earthgrid examples/substation.grid
@@ -17,11 +17,14 @@ added copper.**
 
 ## The design file
 Each line is one statement, and `#` starts a comment. Positions, depths and lengths are in metres,
-and diameters in millimetres. A place is `X,Y,DEPTH`. The first five statements are required.
+and diameters in millimetres. A place is `X,Y,DEPTH`. A design needs its soil, in one of the first
+three forms, and the four statements after those.
 
 | Statement | Meaning |
 |-|-|
 | `soil 150` | Resistivity, in Ω·m |
+| `soil 500 to 3 then 50` | 500 Ω·m down to 3 m, and 50 Ω·m below. The depth is 0.5 to 100 m, and neither resistivity may be over 100 times the other |
+| `wenner 4 288` | One reading of a Wenner survey: the probes' spacing, from 0.1 to 1000 m, and the apparent resistivity. It's repeated for each reading |
 | `fault 2500 at 0,0,0.5` | The amperes that go into the soil, and a place on the grid where they enter |
 | `step-limit 900` | The most volts across a 1 m step |
 | `touch-limit 650` | The most volts from hand to feet |
@@ -38,10 +41,33 @@ and diameters in millimetres. A place is `X,Y,DEPTH`. The first five statements 
 Added copper is printed as statements, so you can paste it into the file. Keep the `yard` that the
 report names, or the default one will grow with the grid.
 
+## Soil from a survey
+`wenner` lines take the place of `soil`, and need at least four different spacings. The probes are
+taken as points on the surface. A reading's error is the fitted value less the measured one, as a
+percentage of the measured one, and the misfit is the root mean square of the errors.
+
+- If one resistivity has a misfit of 3% or less, the best one is used.
+- Otherwise the two layers with the least misfit are used.
+- If their misfit is over 15%, the design is refused. The message gives their `soil` line, which you
+  may still choose to enter.
+
+The report gives the soil as a `soil` line, with each reading's error. Pasted in place of the
+readings, that line gives the same results.
+
+**Other soils may fit equally well,** and could give other voltages. **A survey says little of
+ground deeper than its widest spacing,** though a large grid sends its current there.
+
 ## What it assumes
-The soil is uniform, the metal is bare, and joined metal is all at one voltage. Unconnected metal
-floats. The search for copper is greedy, so it may not find the cheapest design, and a failure
-doesn't show that none would pass.
+The soil is uniform or has two level layers, the metal is bare, and joined metal is all at one
+voltage. Unconnected metal floats. The search for copper is greedy, so it may not find the cheapest
+design, and a failure doesn't show that none would pass.
+
+Metal whose side is near the better-conducting layer, or partly in it, is taken to leak from there.
+At a contrast of 100, that put a level or sloping pipe's resistance within 4% of a cage of wires
+round its skin, or 8% if only a short stretch reached the better layer. But a flat end that stops on
+the boundary, or a corner that just dips past it, isn't counted as touching that layer. Such a
+pipe's own resistance came out over twice too high. If the contact matters, draw the metal into the
+layer.
 
 A pass leaves no margin. The default settings were measured against `segment 0.25` and `sample 0.25`:
 
@@ -50,12 +76,17 @@ A pass leaves no margin. The default settings were measured against `segment 0.2
 | 100 grids with pipes and rails, with any additions | 0.04% low | 0.04% low |
 | 3,000 sites with metal of any depth and thickness | 0.5% low | 0.2% low |
 | 12,000 small, crowded sites, many with metal at the surface | 2.3% low in one, and 1.8% in the rest | 0.4% low |
+| In two layers: 200 grids with pipes and rails, with any additions | 0.04% low | 0.01% low |
+| In two layers: 6,000 small, crowded sites | 0.8% low | 0.8% low |
 
 That one has a bare mesh on the surface, right over a buried wire's tip. The finer settings aren't
-exact either: above a buried rod, `segment 0.1` gives a step that's 1% higher.
+exact either: above a buried rod, `segment 0.1` gives a step that's 1% higher. Half of the layered
+sites had a contrast of 100, and their boundaries were 0.5 to 8 m down, often at some metal's depth.
 
 On four cores, a 70 m grid takes about 3 seconds, and one of 200 m by 150 m takes from 10 seconds to
 a minute. Checking 12,000 segments takes about 70 seconds. Time grows with the cube of the segments.
+The same work takes 2 to 5 times as long in two layers, whatever their contrast. A soil that needs
+more rounds of added copper takes longer again.
 
 ## What's proved
 These hold for every run that gets as far as a verdict. That a run gets there is only tested.
@@ -75,6 +106,12 @@ These hold for every run that gets as far as a verdict. That a run gets there is
   line begins with PASS or FAIL to match. That the report is given the right figures is only tested.
 - Rounding to a tenth for the report never lowers a voltage of up to 1e9 V. Writing out its digits
   is only tested.
+
+**The soil**
+- The field is solved with the design's own layers and resistivity. That the images which stand for
+  those layers are right is only tested.
+- A design with a survey only gets a verdict if the soil that it's judged in has a misfit of at most
+  15%, against all the readings that were read. Working out a misfit is only tested.
 
 **The added copper**
 - Every point of every addition's centre line is inside the property or on its boundary, whatever
@@ -105,8 +142,14 @@ proved that no run skips this. That the search itself does no harm is only teste
   point sources, and beside thick piles and pipes against separate solutions over their skins. In
   generated tangles of metal, current is conserved and the order of the lines hardly matters. The
   published figures in the tests weren't checked against their sources.
-- That the default settings come within 2% of the finer ones: on generated sites, and on grids with
-  added copper.
+- The voltages in layers: against the laws that they obey at the surface and the boundary, against
+  sums over point sources, against cages of wires, and on three sites against a separate solution by
+  images. Equal layers give the uniform answer, and no row of the CSV crosses the boundary.
+- The survey: its readings against the textbook's series, and that no other soil on a lattice fits
+  better by 0.2 of a point. The printed soil reads back as the one that was judged. In 2,778 random
+  surveys, measured once against a separate search, the misfit was at most 0.07 above the least.
+- That the default settings come within 2% of the finer ones: on generated sites, in one layer or
+  two, and on grids with added copper.
 - Which metal is joined: against the shape of the metal, for generated pipes and piles of any slope.
 - Where the samples fall: on generated yards, and on posts, rails and piers, they cover the ground
   that NOTES.md describes. On the test layouts, the worst step and touch are within 3% of a fine
