@@ -63,11 +63,11 @@ voltage. Unconnected metal floats. The search for copper is greedy, so it may no
 design, and a failure doesn't show that none would pass.
 
 Metal whose side is near the better-conducting layer, or partly in it, is taken to leak from there.
-At a contrast of 100, that put a level or sloping pipe's resistance within 4% of a cage of wires
-round its skin, or 8% if only a short stretch reached the better layer. But a flat end that stops on
-the boundary, or a corner that just dips past it, isn't counted as touching that layer. Such a
-pipe's own resistance came out over twice too high. If the contact matters, draw the metal into the
-layer.
+At a contrast of 100, that put a level or sloping pipe's resistance within about 4% of a cage of
+wires round its skin, or 8% if only a short stretch reached the better layer. But a flat end that
+stops on the boundary, or a corner that just dips past it, isn't counted as touching that layer.
+Such a pipe's own resistance came out over twice too high. If the contact matters, draw the metal
+into the layer.
 
 A pass leaves no margin. The default settings were measured against `segment 0.25` and `sample 0.25`:
 
@@ -85,7 +85,7 @@ sites had a contrast of 100, and their boundaries were 0.5 to 8 m down, often at
 
 On four cores, a 70 m grid takes about 3 seconds, and one of 200 m by 150 m takes from 10 seconds to
 a minute. Checking 12,000 segments takes about 70 seconds. Time grows with the cube of the segments.
-The same work takes 2 to 5 times as long in two layers, whatever their contrast. A soil that needs
+The same work usually takes 2 to 5 times as long in two layers, at any contrast. A soil that needs
 more rounds of added copper takes longer again.
 
 ## What's proved
