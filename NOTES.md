@@ -1,18 +1,17 @@
 # Notes
 
 ## Open questions about the spec
-- What's "a uniform run of the same size", when the soil decides how much copper is added? It's taken
-  as one that does the same work. A layered soil that needs many more rounds can take over ten times
-  as long as the same drawing in uniform soil.
-- Does metal that only just touches the better layer, with a flat end or a corner, count as being in
-  it? It's taken not to, which raises its own resistance (README.md).
+- Does a coupled rod take one rod from the stock, or one for each of its lengths? It's taken to use
+  one for each, since that's what the crew screws together. So a 9 m rod takes three from a stock of
+  3 m rods, and `Rods used from stock` counts all three.
 
 One known miss of rule 8 is left: 1 of 15,000 random sites in uniform soil had a step 2.3% low.
 
 ## Rules that must always hold
 1. A design passes only when every sampled step and touch is within its limit.
 2. Nothing is added outside the property, not even the middle of a wire whose ends are inside.
-3. No more rods are added than are in stock, and added wire never stands in for a rod.
+3. No more rods are used than are in stock, counting each length of a coupled rod, and added wire
+   never stands in for a rod.
 4. Metal that isn't connected to the grid is listed, and is never treated as bonded. Nothing that's
    added touches it.
 5. The voltages are those of the physics: all the fault current leaves through the grid, and
@@ -28,6 +27,9 @@ One known miss of rule 8 is left: 1 of 15,000 random sites in uniform soil had a
 10. The printed soil is exactly the soil that was judged. Pasted in place of a survey's readings,
     it's accepted, and gives the same voltages, copper and verdict.
 11. No design passes on a fitted soil whose misfit is over 15%.
+12. Every added rod is a whole number of the stock's lengths, and no longer than `coupled` allows.
+13. Pasted into the design with its yard, the added copper gives the same voltages and verdict.
+14. `coupled 1` gives just the same output as a `stock` line without it.
 
 ## Other rules
 - Bonded equipment may stand anywhere in the `yard`, and a person can reach it from 1 m away. With
@@ -69,6 +71,8 @@ One known miss of rule 8 is left: 1 of 15,000 random sites in uniform soil had a
   drawn. The one exception is the shortest tie down to bonded metal that lies deeper. A wire that
   drops more than 1.2 m, at over 45°, is only added to join more copper.
 - A new rod stands at least 1 m from any other rod.
+- A run with `coupled 3` may take two seconds, or three times as long as without it if that's more.
+- A run in layers may take ten times as long as a uniform one that does the same work.
 - If no additions pass, those that left the worst reading lowest are reported, and the design fails.
 - Where a conductor runs inside another, only the thicker one leaks, or the earlier if they're
   equally thick. Both are in the materials list.
