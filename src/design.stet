@@ -18,7 +18,11 @@ pub type Length = Mm where it > 0
 // The most volts that a person may meet.
 pub data Limits { step: Quantity, touch: Quantity }
 
-pub data Stock { rods: Size, length: Length, diameter: Diameter }
+// How many of the stock's rods are screwed end to end.
+pub type Coupled = Int where 1 <= it <= 10
+
+// `length` is that of one rod, and `coupled` is the most that may be driven as one.
+pub data Stock { rods: Size, length: Length, diameter: Diameter, coupled: Coupled = 1 }
 
 pub type Ground = entered(Soil) | surveyed(Survey)
 

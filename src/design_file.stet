@@ -95,6 +95,13 @@ fn Draft.read(edit self, words: [Str], line: Int) {
     (:property, [_, _, _, ..]) => @property = notation.outline(rest)
     (:yard, [_, _, _, ..]) => @yards.push(notation.outline(rest))
     (:stock, [count, "rods", "length", length, "diameter", mm]) => @stock = stock(count, length, mm)
+    (:stock, [count, "rods", "length", length, "diameter", mm, "coupled", most]) => @stock = Stock {
+      ..stock(count, length, mm),
+      coupled: notation.coupled(most),
+    }
+    (:stock, _) if rest.has("coupled") => fail Mistake {
+      message: "write this as: stock {keyword.form} coupled COUNT",
+    }
     (:mesh, [from, to, "depth", depth, "wires", columns, "by", rows, "diameter", mm]) => {
       corners = (notation.point(from), notation.point(to))
       counts = (wire_count(columns), wire_count(rows))

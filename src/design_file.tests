@@ -69,6 +69,28 @@ test "a mistake is named, with its line" {
     == "0: 500000 segments won't fit in memory; set a longer `segment`"
 }
 
+fn with_stock_ending(words: Str) -> Text {
+  everything.replace("diameter 14.2", "diameter 14.2 {words}")
+}
+
+test "a stock's rods may be coupled, from 1 to 10 at a time" {
+  most = each(1..=10)
+  expect parse(with_stock_ending("coupled {most}")).stock
+    == Stock { rods: 6, length: 2400, diameter: 14.2, coupled: most }
+  expect parse(with_stock_ending("coupled 1")).stock == parse(everything).stock
+}
+
+test "any other coupling is refused, with its line" {
+  for most in ["0", "11", "2.5", "-3", "three", "99999999999999999999"] {
+    expect mistake_in(with_stock_ending("coupled {most}"))
+      == "12: expected a whole number from 1 to 10, but found \"{most}\""
+  }
+
+  form = "12: write this as: stock COUNT rods length METRES diameter MM"
+  expect mistake_in(with_stock_ending(each("coupled", "coupled 2 3"))) == "{form} coupled COUNT"
+  expect mistake_in(with_stock_ending("3")) == form
+}
+
 fn with_soil(lines: Str) -> Text { everything.replace("soil 400", lines) }
 
 test "two layers are read, up to the ends of their ranges" {

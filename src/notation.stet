@@ -1,6 +1,6 @@
 // How a design file writes its numbers, places and conductors.
 import ./conductor { Conductor, Depth, Diameter, Kind, Place }
-import ./design { Length, Quantity, Resolution }
+import ./design { Coupled, Length, Quantity, Resolution }
 import ./plan { Mm, Outline, Point, metres, millimetres }
 import ./soil { Lower, Soil, Thickness, least_thickness, may_be_layered, most_thickness }
 import ./wenner { Spacing }
@@ -34,6 +34,11 @@ pub fn diameter(word: Str) -> Diameter {
 pub fn count(word: Str) -> Size {
   if word.to_int() is some(number) and Size.of(number) is some(found) { return found }
   fail expected("a count", word)
+}
+
+pub fn coupled(word: Str) -> Coupled {
+  if word.to_int() is some(number) and Coupled.of(number) is some(found) { return found }
+  fail expected("a whole number from 1 to 10", word)
 }
 
 fn distance(word: Str) -> Mm {
