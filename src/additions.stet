@@ -18,8 +18,16 @@ pub spec fn is_wire_or_stock_rod(added: Conductor, design: Design) -> Bool {
     or (added.kind == :rod
       and design.stock is some(stock)
       and added.to.point == added.from.point
-      and added.to.depth == added.from.depth + stock.length
-      and added.diameter == stock.diameter)
+      and added.diameter == stock.diameter
+      and any count in 1..=stock.coupled {
+        added.to.depth == added.from.depth + count * stock.length
+      })
+}
+
+// Laid end to end, the added rods are no longer than all those in stock.
+pub spec fn stock_is_enough(added: [Conductor], design: Design) -> Bool {
+  added.sum(each => if each.kind == :rod { each.to.depth - each.from.depth } else { 0 })
+    <= if design.stock is some(stock) { stock.rods * stock.length } else { 0 }
 }
 
 // Each added rod has a metre of soil between it and every rod that was drawn or added before it.
@@ -51,6 +59,7 @@ pub type Additions {
   }
   claim @conductors.count(added => added.kind == :rod) <= (@design.stock?.rods else 0)
   claim every added in @conductors { is_wire_or_stock_rod(added, @design) }
+  claim stock_is_enough(@conductors, @design)
   claim rods_stand_apart(@design.conductors, @conductors)
   claim wires_are_laid(@bonded, @conductors)
   claim every added in @conductors {
@@ -89,17 +98,16 @@ pub fn Additions.new(design: Design) -> Additions {
 // All the metal of the grid so far.
 pub fn Additions.grid(self) -> List<Conductor> { @bonded + @conductors }
 
-pub fn Additions.rods_used(self) -> Size { @conductors.count(added => added.kind == :rod) }
-
 fn Additions.can_supply(self, conductor: Conductor) -> Bool {
   match conductor.kind {
     :wire => trench.is_laid(conductor, @bonded, @conductors)
     :metal => false
     :rod => @design.stock is some(stock)
-      and @rods_used() < stock.rods
       and conductor.from.point == conductor.to.point
-      and conductor.to.depth - conductor.from.depth == stock.length
       and conductor.diameter == stock.diameter
+      and conductor.drop() % stock.length == 0
+      and 1 <= conductor.drop() / stock.length <= stock.coupled
+      and stock.rods_in(@conductors + [conductor]) <= stock.rods
   }
 }
 

@@ -4,14 +4,14 @@ import ./fixtures { place, rod, wire }
 import ./plan { Point }
 
 // An L, without the quarter where x and y are both above 10.
-fn site(more: Str = "") -> Additions {
+fn site(more: Str = "", stock: Str = "2 rods length 3 diameter 16") -> Additions {
   Additions.new(design_file.parse("""
     soil 100
     fault 200 at 0,0,0.5
     step-limit 600
     touch-limit 600
     property 0,0 20,0 20,10 10,10 10,20 0,20
-    stock 2 rods length 3 diameter 16
+    stock {stock}
     wire 0,20,0.5 0,0,0.5 20,0,0.5 diameter 10
     metal 5,4,0.5 5,6,0.5 diameter 10
     {more}
@@ -73,6 +73,27 @@ test "only wire and the stock's own rods can be added" {
   expect not additions.add(Conductor { ..rod(1, 0, 0.5, 3), diameter: 19.0 })
   expect not additions.add(Conductor { ..rod(1, 0, 0.5, 3), to: place(2, 0, 3.5) })
   expect not additions.add(Conductor { ..rod(1, 0, 0.5, 3), kind: :metal })
+}
+
+test "a coupled rod is a whole number of lengths, and no more than are allowed" {
+  most = each(1, 2, 3, 10)
+  for tenths in -4..=270 {
+    var additions = site(stock: "99 rods length 2.4 diameter 16 coupled {most}")
+    is_allowed = any count in 1..=most { tenths == count * 24 }
+    expect additions.add(rod(1, 0, 0.5, F64(tenths) / 10.0)) == is_allowed
+  }
+}
+
+test "each length of a coupled rod is taken from the stock" {
+  var additions = site(stock: "5 rods length 3 diameter 16 coupled 3")
+  expect additions.add(rod(1, 0, 0.5, 9))
+  expect not additions.add(rod(5, 0, 0.5, 9)) and additions.add(rod(5, 0, 0.5, 6))
+  expect not additions.add(rod(9, 0, 0.5, 3))
+}
+
+test "a coupled rod keeps clear of loose metal that a single one stops short of" {
+  var additions = site("metal 1,-3,7 1,3,7 diameter 100", "9 rods length 3 diameter 16 coupled 3")
+  expect not additions.add(rod(1, 0, 0.5, 9)) and additions.add(rod(1, 0, 0.5, 6))
 }
 
 test "new copper has to join the grid, and keep clear of loose metal" {

@@ -25,6 +25,9 @@ pub fn Conductor.ends(self) -> [Spot; 2] { [@from.point.spot(), @to.point.spot()
 
 pub fn Conductor.length(self) -> F64 { @axis().length() }
 
+// How much deeper its end is than its start, in millimetres.
+pub fn Conductor.drop(self) -> Int { @to.depth - @from.depth }
+
 // In metres.
 pub fn Conductor.radius(self) -> F64 { @diameter / 2000.0 }
 

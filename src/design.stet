@@ -24,6 +24,11 @@ pub type Coupled = Int where 1 <= it <= 10
 // `length` is that of one rod, and `coupled` is the most that may be driven as one.
 pub data Stock { rods: Size, length: Length, diameter: Diameter, coupled: Coupled = 1 }
 
+// How many of the stock's rods went into some added copper.
+pub fn Stock.rods_in(self, added: [Conductor]) -> Int {
+  added.sum(each => if each.kind == :rod { each.drop() / @length } else { 0 })
+}
+
 pub type Ground = entered(Soil) | surveyed(Survey)
 
 pub fn Ground.soil(self) -> Soil {

@@ -1,5 +1,7 @@
 // The whole job, from a design to the finished grid.
-import ./additions { Additions, is_wire_or_stock_rod, rods_stand_apart, wires_are_laid }
+import ./additions {
+  Additions, is_wire_or_stock_rod, rods_stand_apart, stock_is_enough, wires_are_laid,
+}
 import ./assessment { Assessment, assess }
 import ./bonding
 import ./conductor { Conductor }
@@ -37,6 +39,7 @@ pub fn solve(design: Design, may_add: Bool) -> Outcome {
     every added in result.added { is_wire_or_stock_rod(added, design) }
   }
 
+  claim if succeeds { stock_is_enough(result.added, design) }
   claim if succeeds { rods_stand_apart(design.conductors, result.added) }
   claim if succeeds { wires_are_laid(Additions.new(design).bonded, result.added) }
 

@@ -142,7 +142,7 @@ fn materials_list(outcome: Outcome) -> Text {
   (drawn, added) = (materials.mass(design.conductors), materials.mass(outcome.added))
   rows.push(["As solid copper"] + [drawn, added, drawn + added].map(kg => "{kg.to_fixed(0)} kg"))
 
-  used = outcome.added.count(conductor => conductor.kind == :rod)
+  used = design.stock?.rods_in(outcome.added) else 0
   stock = "Rods used from stock: {used} of {design.rods_in_stock()}"
   section("Materials", format_table(rows, [:left, :right, :right, :right]) + stock)
 }
