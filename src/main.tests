@@ -455,3 +455,113 @@ test "a survey of three layers is refused, but its best soil may still be entere
     expect run_command("site --check").exit_code == 0
   })
 }
+
+// The good soil begins 8 m down.
+fn dry_yard(stock: Str) -> Text {
+  """
+    soil 1000 to 8 then 20
+    fault 500 at 0,0,0.5
+    step-limit 600
+    touch-limit 900
+    property 0,0 6,0 6,4 0,4
+    yard 0,0 6,0 6,4 0,4
+    mesh 0,0 6,4 depth 0.5 wires 2 by 2 diameter 10
+    stock {stock}
+
+    """
+}
+
+const threaded = "500 rods length 3 diameter 16"
+
+fn added_lines(report: Str) -> List<Text> {
+  section = report.split_text("\n\n").first_where(each => each.starts_with("Added copper\n"))
+    else panic("there's no such section")
+  section.lines()[1..].map(line => "{line.trim()}")
+}
+
+// The lengths of the added rods, in metres.
+fn rod_lengths(report: Str) -> List<F64> {
+  added_lines(report)
+    .filter(line => line.starts_with("rod "))
+    .map(line => number_after("length", line))
+}
+
+test "coupled rods reach the good soil, and are listed by their lengths" with scenarios {
+  set_time_limit(120s)
+  with_design(dry_yard("{threaded} coupled 3"), () => {
+    result = run_command("site")
+    lengths = rod_lengths(result.stdout)
+    expect result.exit_code == 0 and lengths.has(9.0)
+    expect lengths.all(length => [3.0, 6.0, 9.0].has(length))
+
+    lines = result.stdout.lines().map(line => line.words().list().join(" "))
+    for length in [3.0, 6.0, 9.0] {
+      count = lengths.count(each => each == length)
+      expect lines.has("Rod, 16 mm × {length} m 0 {count} {count}") == (count > 0)
+    }
+
+    expect lines.has("Rods used from stock: {lengths.sum() / 3.0} of 500")
+  })
+}
+
+test "rods that can't be coupled far enough stop short, and the design fails" with scenarios {
+  set_time_limit(120s)
+  with_design(dry_yard("{threaded} coupled 2"), () => {
+    result = run_command("site")
+    expect result.exit_code == 1 and rod_lengths(result.stdout).max() == 6.0
+  })
+}
+
+test "without `coupled`, or with `coupled 1`, rods are driven singly" with scenarios {
+  set_time_limit(120s)
+  with_design(dry_yard(threaded), () => {
+    result = run_command("site")
+    expect result.exit_code == 1 and result.stdout.contains(" 9009.7 V  limit 900 V\n")
+
+    write_file("site", dry_yard("{threaded} coupled 1"))
+    expect run_command("site") == result
+  })
+}
+
+test "short rods are coupled in whole lengths, and can be pasted in" with scenarios {
+  set_time_limit(120s)
+  design = dry_yard("500 rods length 2.4 diameter 16 coupled 10")
+  with_design(design, () => {
+    result = run_command("site")
+    multiples = [2.4, 4.8, 7.2, 9.6, 12.0, 14.4, 16.8, 19.2, 21.6, 24.0]
+    expect result.exit_code == 0
+    expect rod_lengths(result.stdout).all(length => multiples.has(length))
+
+    write_file("site", design + added_lines(result.stdout).join("\n"))
+    pasted = run_command("site --check")
+    expect pasted.exit_code == 0
+    expect pasted.stdout.cut_text("Worst remaining").1
+      == result.stdout.cut_text("Worst remaining").1
+  })
+}
+
+test "a long rod at each corner gives the voltages that the owner worked out" with scenarios {
+  set_time_limit(120s)
+  (length, touch) = each((9.0, 696.0), (9.6, 539.0))
+  rods = ["0,0", "6,0", "6,4", "0,4"].map(top => "rod {top},0.5 length {length} diameter 16\n")
+  with_design(dry_yard(threaded) + rods.join(""), () => {
+    report = run_command("site --check").stdout
+    expect is_near("Worst touch", report, touch, 0.02)
+    expect length != 9.0 or is_near("Worst step", report, 306.0, 0.02)
+  })
+}
+
+test "`--check` adds no coupled rod" with scenarios {
+  with_design(dry_yard("{threaded} coupled 3"), () => {
+    result = run_command("site --check")
+    expect result.exit_code == 1 and added_lines(result.stdout) == ["none"]
+    expect is_near("Worst touch", result.stdout, 28_020.0, 0.02)
+  })
+}
+
+test "a coupling that isn't a whole number from 1 to 10 exits with 2" with scenarios {
+  with_design(dry_yard("{threaded} coupled {each("0", "11", "2.5")}"), () => {
+    result = run_command("site")
+    expect result.exit_code == 2 and result.stderr.starts_with("earthgrid: line 8: ")
+  })
+}

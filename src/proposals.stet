@@ -151,7 +151,8 @@ fn tie(place: Place, pattern: Pattern, grid: [Conductor]) -> Proposal {
   [pattern.wire(nearest_place(place.position(), grid), place)]
 }
 
-// A rod that stood proud of the ground would be one more thing to touch.
+// A rod of each length that the stock allows. One that stood proud of the ground would be one more
+// thing to touch.
 fn rod_at(place: Place, pattern: Pattern, additions: Additions) -> List<Proposal> {
   // Whatever is driven down counts against the stock.
   claim every proposal in result {
@@ -160,8 +161,13 @@ fn rod_at(place: Place, pattern: Pattern, additions: Additions) -> List<Proposal
 
   stock = additions.design.stock else return []
   top = Place { ..place, depth: max(place.depth, pattern.depth) }
-  bottom = Place { ..top, depth: Depth.of(top.depth + stock.length) else return [] }
-  [[Conductor { kind: :rod, from: top, to: bottom, diameter: stock.diameter }]]
+  var found = List<Proposal>()
+  for count in 1..=stock.coupled {
+    bottom = Place { ..top, depth: Depth.of(top.depth + count * stock.length) else break }
+    found.push([Conductor { kind: :rod, from: top, to: bottom, diameter: stock.diameter }])
+  }
+
+  found
 }
 
 // A short wire that spans one mesh, and a long one that runs across or alongside the whole grid.

@@ -60,6 +60,15 @@ test "no rod is proposed with none in stock, or beside another" {
   expect for_touch(5, 4, crowded).has([rod(3.5, 0, 0.5, 3)])
 }
 
+test "a rod is proposed at each length that may be coupled, and that's left in stock" {
+  (in_stock, longest) = each((9, 3), (3, 3), (2, 2), (1, 1))
+  found = for_touch(5, 4, site(roomy, "stock {in_stock} rods length 3 diameter 16 coupled 3"))
+  for count in 1..=4 {
+    expect found.has([rod(5, 0, 0.5, F64(3 * count))]) == (count <= longest)
+    expect found.has([wire(5, 0, 5, 4), rod(5, 4, 0.5, F64(3 * count))]) == (count <= longest)
+  }
+}
+
 fn drawing(conductors: Str) -> Additions {
   Additions.new(design_file.parse("""
     soil 100
