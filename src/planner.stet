@@ -33,6 +33,11 @@ fn patience(least_severity: F64) -> Int {
 // A round has helped if it leaves less than this share of the risk.
 const useful_share = 0.98
 
+// A rod that reaches good soil lowers every reading, so the next seems worth little even if dozens
+// are needed. The worth that's asked for falls with the risk, to this power, so that a round can
+// keep several. At 0 such a run takes about twice as long, and at 1 it adds 6% more copper.
+const easing = 0.75
+
 // Returns the additions that pass, or else those that left the worst reading lowest.
 pub fn plan(drawn: Assessment) -> Additions {
   claim if succeeds { identical(result.design, drawn.design) }
@@ -145,6 +150,10 @@ fn worth(proposal: Proposal, before: Trial, after: Trial) -> F64 {
   (before.risk - after.risk) / proposal.sum(conductor => conductor.length() + metres_per_joint)
 }
 
+fn is_coupled(proposal: Proposal, design: Design) -> Bool {
+  design.stock is some(stock) and stock.rods_in(proposal) > 1
+}
+
 // Returns the model with this round's copper in it, or none if nothing helps.
 fn add_round(edit additions: Additions, current: Assessment, limits: Limits) -> Model? {
   claim identical(additions.design, old additions.design)
@@ -177,17 +186,18 @@ fn add_round(edit additions: Additions, current: Assessment, limits: Limits) -> 
 
   // Each proposal is tried again on top of those that were kept, which may have done its job.
   (best_worth, _) = try ranked.first()
-  var trial = copy start, kept = 0
+  var trial = copy start, kept = 0, least_worth = best_worth / 2.0
   for (first_worth, proposal) in ranked {
     if first_worth <= max(best_worth / 2.0, 0.0) or kept == kept_per_round { break }
     if not proposals.is_sensible(proposal, additions) { continue }
     after = trial.adding(proposal, watched, design, limits) else continue
-    if worth(proposal, trial, after) <= best_worth / 2.0 { continue }
+    if worth(proposal, trial, after) <= least_worth { continue }
 
     for conductor in proposal {
       if not additions.add(conductor) { panic("a sensible proposal is accepted") }
     }
 
+    if is_coupled(proposal, design) { least_worth *= (after.risk / trial.risk).pow(easing) }
     trial = after
     kept += 1
   }
