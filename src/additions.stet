@@ -1,7 +1,7 @@
 // The copper that's added to a design. Whatever proposes it, it only gets in through `add`.
 import ./bonding
 import ./conductor { Conductor }
-import ./design { Design }
+import ./design { Design, Stock }
 import ./plan { encloses_line }
 import ./trench
 
@@ -19,15 +19,22 @@ pub spec fn is_wire_or_stock_rod(added: Conductor, design: Design) -> Bool {
       and design.stock is some(stock)
       and added.to.point == added.from.point
       and added.diameter == stock.diameter
-      and any count in 1..=stock.coupled {
-        added.to.depth == added.from.depth + count * stock.length
-      })
+      and (added.to.depth - added.from.depth) % stock.length == 0
+      and stock.length <= added.to.depth - added.from.depth <= stock.coupled * stock.length)
 }
 
 // Laid end to end, the added rods are no longer than all those in stock.
 pub spec fn stock_is_enough(added: [Conductor], design: Design) -> Bool {
+  driven(added) <= if design.stock is some(stock) { stock.rods * stock.length } else { 0 }
+}
+
+// In millimetres.
+spec fn driven(added: [Conductor]) -> Int {
   added.sum(each => if each.kind == :rod { each.to.depth - each.from.depth } else { 0 })
-    <= if design.stock is some(stock) { stock.rods * stock.length } else { 0 }
+}
+
+spec fn whole_lengths(added: [Conductor], stock: Stock) -> Int {
+  added.sum(each => if each.kind == :rod { each.drop() / stock.length } else { 0 })
 }
 
 // Each added rod has a metre of soil between it and every rod that was drawn or added before it.
@@ -56,6 +63,12 @@ pub type Additions {
   claim every added in @conductors { @design.property.covers(added.from.point, added.to.point) }
   claim every added in @conductors {
     encloses_line(@design.property.corners, added.from.point, added.to.point)
+  }
+  claim if @design.stock is some(stock) {
+    @conductors.count(added => added.kind == :rod)
+        <= whole_lengths(@conductors, stock)
+        <= stock.rods
+      and driven(@conductors) == whole_lengths(@conductors, stock) * stock.length
   }
   claim @conductors.count(added => added.kind == :rod) <= (@design.stock?.rods else 0)
   claim every added in @conductors { is_wire_or_stock_rod(added, @design) }
