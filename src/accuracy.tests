@@ -234,3 +234,20 @@ test "a design with added copper is judged as finely as a drawn one" {
   expect solved.finished.passes and not solved.added.is_empty()
   expect shares(solved.finished, finer).all(share => share.is_near(1.0, 0.02))
 }
+
+test "coupled rods that cross into good soil are judged as finely too" {
+  set_time_limit(120s)
+  design = design_file.parse("""
+    soil 1000 to 8 then 20
+    fault 500 at 0,0,0.5
+    step-limit 600
+    touch-limit 900
+    property 0,0 6,0 6,4 0,4
+    stock 500 rods {each("length 3 diameter 16 coupled 3", "length 2.4 diameter 16 coupled 10")}
+    mesh 0,0 6,4 depth 0.5 wires 2 by 2 diameter 10
+    """)
+  solved = outcome.solve(design, true)
+  finer = assess(Design { ..design, segment_length: 0.25, sample_spacing: 0.25 }, solved.added)
+  expect solved.finished.passes and solved.added.any(added => added.to.depth > 8000)
+  expect shares(solved.finished, finer).all(share => share.is_near(1.0, 0.02))
+}

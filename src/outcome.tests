@@ -1,5 +1,6 @@
 import ./design_file
 import ./fixtures { place, wire }
+import ./notation
 
 fn design(lines: Str) -> Design { design_file.parse("soil 100\nfault 200 at 0,0,0.5\n{lines}") }
 
@@ -128,4 +129,52 @@ test "whatever the site, the rules hold" {
   expect outcome.finished.unbonded() == if stranger == :nobody { [] } else { [6] }
   expect outcome.finished.severity() <= outcome.drawn.severity()
   expect outcome.finished.passes == (outcome.finished.severity() <= 1.0)
+}
+
+fn small_yard(soil: Str, touch_limit: Int, more: Str) -> Text {
+  """
+    soil {soil}
+    fault 200 at 0,0,0.5
+    step-limit 900
+    touch-limit {touch_limit}
+    property 0,0 6,0 6,4 0,4
+    yard 0,0 6,0 6,4 0,4
+    mesh 0,0 6,4 depth 0.5 wires 2 by 2 diameter 10
+    {more}
+
+    """
+}
+
+// In millimetres.
+fn rod_lengths(outcome: Outcome) -> List<Int> {
+  outcome.added.filter(added => added.kind == :rod).map(rod => rod.to.depth - rod.from.depth)
+}
+
+test "a rod is coupled as far as the good soil, and no farther" {
+  set_time_limit(120s)
+  (boundary, wanted) = each((1, 3000), (4, 6000), (7, 9000))
+  text =
+    small_yard("1000 to {boundary} then 10", 1500, "stock 99 rods length 3 diameter 16 coupled 10")
+  outcome = solve(design_file.parse(text), true)
+  expect outcome.finished.passes and rod_lengths(outcome) == [wanted]
+}
+
+// The loose pipe lies under one side, where only the shorter rods can clear it.
+test "whatever the stock, coupled rods keep to it, and give the same readings when pasted in" {
+  set_time_limit(120s)
+  (rods, coupled) = each((0, 3), (1, 3), (5, 2), (7, 3), (11, 10))
+  text = small_yard(each("100", "1000 to 5 then 20"), 100, """
+    stock {rods} rods length 2.4 diameter 16 coupled {coupled}
+    metal -2,0,5.5 8,0,5.5 diameter 100
+    """)
+  outcome = solve(design_file.parse(text), true)
+
+  lengths = rod_lengths(outcome)
+  expect lengths.all(length => length % 2400 == 0 and 2400 <= length <= coupled * 2400)
+  expect lengths.sum() <= rods * 2400 and lengths.any(length => length > 2400) == (rods > 1)
+  expect outcome.finished.unbonded() == [4]
+
+  added = outcome.added.map(added => notation.conductor_text(added)).join("\n")
+  pasted = solve(design_file.parse(text + added), false).finished
+  expect pasted.readings == outcome.finished.readings and pasted.passes == outcome.finished.passes
 }
