@@ -4,6 +4,8 @@
 - Does a coupled rod take one rod from the stock, or one for each of its lengths? It's taken to use
   one for each, since that's what the crew screws together. So a 9 m rod takes three from a stock of
   3 m rods, and `Rods used from stock` counts all three.
+- Does the time limit for `coupled 3` hold where single rods give up at once, and coupled ones go on
+  to a pass? The search isn't cut short to meet it, so such a run can take over three times as long.
 
 One known miss of rule 8 is left: 1 of 15,000 random sites in uniform soil had a step 2.3% low.
 

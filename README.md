@@ -31,6 +31,7 @@ three forms, and the four statements after those.
 | `property -4,-4 54,-4 54,24 -4,24` | The corners of the land where copper may be added |
 | `yard 0,0 50,0 50,20 0,20` | Where bonded equipment stands. It may be repeated. The default is the hull of the grid |
 | `stock 8 rods length 6 diameter 16` | The rods that may be added. The default is none |
+| `stock 500 rods length 3 diameter 16 coupled 3` | The same, but up to 3 may be screwed end to end. The number is from 1 to 10, and the default is 1 |
 | `mesh 0,0 50,20 depth 0.5 wires 5 by 3 diameter 10.5` | A rectangle, with 5 wires spaced along x and 3 along y |
 | `wire 0,20,0.5 0,40,0.5 25,40,0.5 diameter 10.5` | A wire through two or more places |
 | `rod 0,0,0.5 length 3 diameter 16` | A rod, down from its top |
@@ -40,6 +41,17 @@ three forms, and the four statements after those.
 
 Added copper is printed as statements, so you can paste it into the file. Keep the `yard` that the
 report names, or the default one will grow with the grid.
+
+## Coupled rods
+With `length 3` and `coupled 3`, an added rod may be 3, 6 or 9 m long. Each one's length is chosen
+like any other copper, for the good that it does per metre, so a design may have several lengths.
+A coupled rod is one upright conductor of the stock's diameter, and its couplings are ignored. It's
+printed with its whole length, as in `rod 0,0,0.5 length 9 diameter 16`, and the materials list has
+a row for each length.
+
+**Each length takes one rod from the stock,** so that 9 m rod counts as three in `Rods used from
+stock`. If the stock runs out and the design fails, try a lower `coupled` too. The search doesn't
+save rods for later, and over rock several short ones can do better than one long one.
 
 ## Soil from a survey
 `wenner` lines take the place of `soil`, and need at least four different spacings. The probes are
@@ -88,6 +100,10 @@ a minute. Checking 12,000 segments takes about 70 seconds. Time grows with the c
 The same work usually takes 2 to 5 times as long in two layers, at any contrast. A soil that needs
 more rounds of added copper takes longer again.
 
+With `coupled 3`, all but one of 224 measured sites took under two seconds or under three times as
+long as without it. That one took 4.3 times as long, since single rods didn't help and the search
+soon gave up, while 73 coupled ones made it pass. A larger site of that kind may be slower still.
+
 ## What's proved
 These hold for every run that gets as far as a verdict. That a run gets there is only tested.
 
@@ -116,8 +132,9 @@ These hold for every run that gets as far as a verdict. That a run gets there is
 **The added copper**
 - Every point of every addition's centre line is inside the property or on its boundary, whatever
   its shape. That copper which does fit is accepted is only tested.
-- Each addition is a wire, or an upright rod of the stock's length and diameter, and no more rods
-  are added than are in stock. Each new rod is at least 1 m from every other rod.
+- Each addition is a wire, or an upright rod of the stock's diameter. A rod is a whole number of the
+  stock's lengths, from one up to `coupled`, and together they take no more lengths than are in
+  stock. Each new rod is at least 1 m from every other rod.
 - No added wire goes below both 1.2 m and 0.7 m under the deepest metal that was drawn. Each one
   passes a check that it's laid and not driven down. What that check accepts is only tested.
 - Every addition is bonded, and is at least 0.3 m from all unconnected metal.
@@ -156,6 +173,8 @@ proved that no run skips this. That the search itself does no harm is only teste
   search's. Ground between the samples isn't checked.
 - Which outlines are accepted, and that no wire inside one is refused: against a second method, on
   generated outlines that slant and have notches.
-- That the search finds copper that passes, and the depth, size and spacing that it chooses.
+- That the search finds copper that passes, and the depth, size, length and spacing that it chooses.
+- That pasting in the added copper gives the same voltages and verdict, and that `coupled 1` changes
+  nothing.
 - Reading the file, the report's figures, the maps, the CSV, the materials list, and which code a
   failure exits with.
