@@ -105,29 +105,29 @@ long as without it. That one took 4.3 times as long, since single rods didn't he
 soon gave up, while 73 coupled ones made it pass. A larger site of that kind may be slower still.
 
 ## What's proved
-These hold for every run that gets as far as a verdict. That a run gets there is only tested.
+These hold for every run that gets as far as a verdict. That a run gets there is only tested, and so
+are reading the design file and printing the report. A reading is the voltage of one sampled step or
+touch. **No proof says that the voltages are right.** REVIEWS.md has cases where they aren't.
 
 **The verdict**
 - A design passes exactly when every reading is within its limit, and a reading that isn't a number
   never passes. There's always at least one step and one touch.
-- Every reading is measured in the field that's solved afresh for just the drawn and the added
-  metal. That the solver gets that field right is only tested.
-- There's a step from every point of a lattice whose spacing is `sample`, and a touch at each point
-  that's found to be in any yard. The lattice is laid over an area that reaches 5 m past the yards
-  and the bonded metal. Every side of every yard gets touches, every conductor gets steps, and metal
-  that comes up to the surface gets touches at its own voltage. Just where all those points fall is
-  only tested. So is the default yard's shape, and whether the rim of a sloping pipe shows when its
-  centre line is buried.
+- Every reading comes from a fresh solution for just the drawn and the added metal, and not from
+  the search's estimates.
+- The ground is sampled on a lattice whose spacing is `sample`, laid out to reach 5 m past the yards
+  and the bonded metal. Each point gets a step, and a touch if it's found to be in a yard.
+- Every side of every yard also gets touches, and every conductor gets steps. Metal that comes up to
+  the surface gets touches at its own voltage.
+- Just where those samples fall, and that a step is 1 m long, are only tested. So are the default
+  yard's shape, and whether the rim of a sloping pipe shows when its centre line is buried.
 - Once a design is judged, the exit code is 0 only if the finished grid passes, and the verdict's
-  line begins with PASS or FAIL to match. That the report is given the right figures is only tested.
-- Rounding to a tenth for the report never lowers a voltage of up to 1e9 V. Writing out its digits
-  is only tested.
+  line begins with PASS or FAIL to match.
+- Rounding to a tenth for the report never lowers a voltage of up to 1e9 V.
 
 **The soil**
-- The field is solved with the design's own layers and resistivity. That the images which stand for
-  those layers are right is only tested.
+- The solver is given the design's own soil. What it does with the layers is only tested.
 - A design with a survey only gets a verdict if the soil that it's judged in has a misfit of at most
-  15%, against all the readings that were read. Working out a misfit is only tested.
+  15%, against the whole survey. Working out a misfit is only tested.
 
 **The added copper**
 - Every point of every addition's centre line is inside the property or on its boundary, whatever
@@ -135,17 +135,17 @@ These hold for every run that gets as far as a verdict. That a run gets there is
 - Each addition is a wire, or an upright rod of the stock's diameter. A rod is a whole number of the
   stock's lengths, from one up to `coupled`, and together they take no more lengths than are in
   stock. Each new rod is at least 1 m from every other rod.
-- No added wire goes below both 1.2 m and 0.7 m under the deepest metal that was drawn. Each one
-  passes a check that it's laid and not driven down. What that check accepts is only tested.
-- Every addition is bonded, and is at least 0.3 m from all unconnected metal.
+- Added wire goes no deeper than 1.2 m, or 0.7 m below the deepest drawn metal if that's deeper.
+  That no wire is driven down in place of a rod is otherwise only tested.
+- Every addition touches bonded metal, and is at least 0.3 m from all unconnected metal. **Nothing
+  keeps it clear of a bonded pipe.** A rod may go right through one, and be joined to nothing else.
 - Nothing is added to a design that already passes, or with `--check`.
 
 **Unconnected metal**
-- The metal that's handed to the solver as bonded is just what a chain of touching metal joins to
-  the conductor where the fault enters. All other metal is in the list that the report prints from,
-  and adding copper never changes that list.
-- Each piece of `metal` is in exactly one of the two lists that the report prints from, as
-  unconnected or as bonded. Printing them, with their voltages and currents, is only tested.
+- The solver is told that metal is bonded exactly when a chain of touching metal joins it to the
+  conductor where the fault enters. All other metal is listed as unconnected, and adding copper
+  never changes that list.
+- Each piece of `metal` is in exactly one of the report's two lists, as unconnected or as bonded.
 - Which conductors touch, how far apart they are and which one the fault enters are only tested.
   These proofs, and the distances above, take them as given.
 
