@@ -33,7 +33,7 @@ The voltage rise is right within 3%, and that's the only figure whose error READ
 | The same, but 300 mm thick and 0.5 m deep, with the boundary at 0.6 m: step | 1222.3 V | 576 V |
 | That 600 mm pipe, from x = -5 to 11, tied to a 6 m by 4 m mesh above it: touch | 443.5 V | 470 V |
 
-The error shrinks with the contrast. With `then 100`, the first case's touch is at most 3% low.
+The error shrinks with the contrast. With `then 100`, the first case's touch is 2% to 3% low.
 
 ### 2. A rod is driven through a bonded pipe, and nothing else joins it to the grid
 This is the ticket's first case, with a water main that's bonded by one wire:
@@ -70,8 +70,8 @@ it aside would leave it unconnected.
 three times that. The open question in NOTES.md is only about coupled rods that go on to a pass.
 
 **Got:** FAIL after 80 s on four cores, and 11 times the processor time. A 70 m square with 11 by 11
-wires and `step-limit 150` took 58 s against 6.6 s. Six of the nine grids of 70 m
-and more that I tried first were over the limit too.
+wires and `step-limit 150` took 58 s against 6.6 s. Six of nine other designs of 70 m and more
+were over the limit too.
 
 ### 4. A step is more than the whole voltage rise
 Run with `--check`:
@@ -90,8 +90,8 @@ a step or a touch was over the rise by more than 1%. Where a thin wire came up t
 over by up to 27%.
 
 ### For the owner to decide
-- **Should `coupled` ever turn a pass into a failure?** It did on 6 of 333 random sites, each of which
-  used up its stock. README.md warns of it, but the report doesn't, and it needs no rock. Take
+- **Should `coupled` ever turn a pass into a failure?** It did on 6 of 333 random sites. Five of them
+  used up their stock. README.md warns of it, but the report doesn't, and it needs no rock. Take
   `soil 100`, 1000 A, a 10 m by 8 m property with 10 mm wire round its edge at 0.5 m, limits of 5000 V
   for a step and 1800 V for a touch, and `stock 4 rods length 3 diameter 16`. It passes with a touch
   of 1718.2 V, but with `coupled 3` it fails with 2116.1 V.
