@@ -102,3 +102,100 @@ over by up to 27%.
 - **A flat end on the boundary can hide a step.** You've settled that it isn't in the layer, but
   README.md only speaks of resistance. In `soil 1000 to 3 then 10`, an unconnected 600 mm pile 2 m
   from that mesh gives a worst step of 3597 V if it ends at 3 m, and 3885 V if it ends at 3.001 m.
+
+## 2027-01-09, at c959e3d: four more bugs
+I looked where the review above didn't. I compared piles and tanks beside a grid with a separate
+solver that covers their skins with panels. With no such metal, it agrees with this program within
+0.2%. Moving 1,200 random sites to a surveyor's coordinates, turning them, and shuffling or doubling
+their lines changed no worst reading by over 2%. Cutting their conductors into pieces did so on four,
+by up to 6%. I also compared 2,000 sites with nearly equal layers against uniform soil, added copper
+to 400 turned, round or sloping rings, and tried fences, long bonded wires, odd surveys, other
+encodings and pipes as files. Nothing panicked, and each fitted soil pasted back with the same touch.
+
+### 1. An unsafe design passes in uniform soil, beside a pile or a tank
+
+    soil 100
+    fault 1000 at 0,0,0.5
+    step-limit 450
+    touch-limit 1020
+    property -4,-4 24,-4 24,24 -4,24
+    mesh 0,0 20,20 depth 0.5 wires 5 by 5 diameter 10
+    metal 21.5,0,0.1 21.5,0,3 diameter 1200
+
+**Right:** it fails as drawn, on both limits (NOTES.md, rule 5). The separate solver gives a step of
+508 V and a touch of 1070 V, between the mesh's corner and the pile. Drawn as a cage of 24 wires, the
+pile gives 512 V and 1071 V in this program.
+
+**Got:** PASS with nothing added, a step of 424.9 V and a touch of 1000.4 V. The finer settings give
+the same. Unlike bug 1 above, it needs no layers, and README.md gives no such error for uniform soil.
+
+| In place of the last line | Step | Right | Touch | Right |
+|-|-|-|-|-|
+| `metal 21.5,0,0 21.5,0,3 diameter 1200` | 427.5 V | 533 V | 1002.9 V | 1078 V |
+| `metal 21.2,0,0 21.2,0,3 diameter 600` | 447.4 V | 510 V | 1016.9 V | 1039 V |
+| `metal 21.2,0,0 21.2,0,3 diameter 300` | 441.9 V | 470 V | 986.2 V | 1003 V |
+| `metal 21,0,1.8 29,0,1.8 diameter 2500`, a buried tank | 435.8 V | 506 V | 1064.8 V | 1163 V |
+
+Those are all unconnected. Beside a bonded pile of 600 or 1200 mm that comes up to the surface, at a
+mesh's corner, the step was 5% to 6% low.
+
+### 2. The search gives up on a site that doesn't face north
+This is a 40 m by 30 m property with wire along its boundary, turned by 30°:
+
+    soil 100
+    fault 500 at 0,0,0.5
+    step-limit 1000
+    touch-limit 280
+    property 0,0 34.641,20 19.641,45.981 -15,25.981
+    wire 0,0,0.5 34.641,20,0.5 19.641,45.981,0.5 -15,25.981,0.5 0,0,0.5 diameter 10
+
+**Right:** PASS. Square to the axes, the same site passes at 269.5 V with nine plain cross wires, and
+NOTES.md says that the boundary counts as inside.
+
+**Got:** FAIL at 325.9 V, after three wires. Turned in steps of 3°, it failed at 22 of 29 angles. With
+the property 1 cm wider all round, it passed at all 29. README.md says that a greedy search may miss a
+pass, but here the verdict hangs on which way north is, so I count it.
+
+### 3. A long bonded wire takes minutes if it runs diagonally
+
+    soil 150
+    fault 10000 at 0,0,0.5
+    step-limit 900
+    touch-limit 250
+    property -4,-4 44,-4 44,34 -4,34
+    yard 0,0 40,0 40,30 0,30
+    mesh 0,0 40,30 depth 0.5 wires 5 by 4 diameter 10
+    wire 0,0,0.5 -1414,-1414,0.5 diameter 10
+
+**Right:** about 18 s, or 1 s with `--check`. That's what it takes when the same 2 km of wire runs west,
+to `-2000,0,0.5`, with as many segments and the same worst readings within 0.5%.
+
+**Got:** PASS after 235 s on four cores, and `--check` took 16 s. A bonded pipe slows it too. At 6.5 km,
+the western wire is checked in 7 s, and the diagonal one is refused for its number of samples.
+
+### 4. A boundary just under a pile's top raises a step, though the layers hardly differ
+Run with `--check`:
+
+    soil 100 to 0.5 then 99.9
+    fault 1000 at 10,8,0.5
+    step-limit 1200
+    touch-limit 3000
+    property -3,-3 13,-3 13,11 -3,11
+    mesh 0,0 10,8 depth 0.5 wires 2 by 2 diameter 10
+    metal 0,0,0.45 0,0,3 diameter 600
+
+**Right:** PASS. With `then 100` the step is 1139.6 V, and the separate solver gives 1125 V. A change
+of 0.1% in the soil can't move it by 15%.
+
+**Got:** FAIL, with a step of 1306.0 V, and the finer settings agree. This errs on the safe side, by up
+to 28% for a 1200 mm pile. In `soil 1000 to 0.5 then 10`, a 600 mm pile whose top is at 0.4 m was 28%
+over its cage. On other sites, with thick metal near the boundary, nearly equal layers gave a step up
+to 7% *below* that of uniform soil.
+
+### For the owner to decide
+- **Should a poor fit at the widest spacing be refused, or marked?** That reading says most about a
+  large grid. Readings of 500, 430, 280, 120, 75 and 110 Ω·m at 1, 2, 4, 8, 16 and 32 m turn upward at
+  the end, as over rock. They're accepted with a misfit of 12%, in a soil that's 24% low at 32 m. Nor
+  does the report say when a fit has stopped at the greatest contrast that's allowed.
+- **Should the report warn of a long `segment`?** README.md gives errors only for the default. For
+  bug 1's mesh with no pile, `segment 20` puts the step 1.6% low, and `segment 100` 11% low.
