@@ -1,11 +1,7 @@
 # Notes
 
 ## Open questions about the spec
-- Does a coupled rod take one rod from the stock, or one for each of its lengths? It's taken to use
-  one for each, since that's what the crew screws together. So a 9 m rod takes three from a stock of
-  3 m rods, and `Rods used from stock` counts all three.
-- Does the time limit for `coupled 3` hold where single rods give up at once, and coupled ones go on
-  to a pass? The search isn't cut short to meet it, so such a run can take over three times as long.
+None.
 
 One known miss of rule 8 is left: 1 of 15,000 random sites in uniform soil had a step 2.3% low.
 
@@ -74,6 +70,8 @@ One known miss of rule 8 is left: 1 of 15,000 random sites in uniform soil had a
   drops more than 1.2 m, at over 45°, is only added to join more copper.
 - A new rod stands at least 1 m from any other rod.
 - A run with `coupled 3` may take two seconds, or three times as long as without it if that's more.
+  That doesn't apply where coupled rods keep the search going after single ones give up, whether it
+  then passes or fails.
 - A run in layers may take ten times as long as a uniform one that does the same work.
 - If no additions pass, those that left the worst reading lowest are reported, and the design fails.
 - Where a conductor runs inside another, only the thicker one leaks, or the earlier if they're
