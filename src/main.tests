@@ -565,3 +565,27 @@ test "a coupling that isn't a whole number from 1 to 10 exits with 2" with scena
     expect result.exit_code == 2 and result.stderr.starts_with("earthgrid: line 8: ")
   })
 }
+
+// It runs along y = 0, a metre under the wire there.
+const bonded_main = "metal -5,0,1.5 11,0,1.5 diameter 300\nwire 3,0,0.5 3,0,1.5 diameter 10\n"
+
+test "rods stand clear of a bonded water main" with scenarios {
+  set_time_limit(120s)
+  with_design(dry_yard("{threaded} coupled 3") + bonded_main, () => {
+    result = run_command("site")
+    rods = added_lines(result.stdout).filter(line => line.starts_with("rod "))
+    expect result.exit_code == 0 and rods.size > 0
+    expect rods.all(line => line.split(',').get(1)?.to_float() is some(y) and y >= 0.458)
+  })
+}
+
+test "a strip of land right over a main gets no rod, and fails" with scenarios {
+  set_time_limit(120s)
+  strip = dry_yard("{threaded} coupled 3")
+    .replace("0,0 6,0 6,4 0,4", "0,-0.1 6,-0.1 6,0.1 0,0.1")
+    .replace("mesh 0,0 6,4 depth 0.5 wires 2 by 2", "wire 0,0,0.5 6,0,0.5")
+  with_design(strip + bonded_main, () => {
+    result = run_command("site")
+    expect result.exit_code == 1 and rod_lengths(result.stdout).is_empty()
+  })
+}
