@@ -47,6 +47,22 @@ pub spec fn rods_stand_apart(drawn: [Conductor], added: [Conductor]) -> Bool {
   }
 }
 
+// No crew has to hole a pipe. A rod has 0.3 m of soil between it and all `metal`, bonded or not,
+// and a wire only touches that where it ends.
+pub spec fn spares_metal(drawn: [Conductor], added: [Conductor]) -> Bool {
+  every copper in added {
+    every metal in drawn {
+      if metal.kind == :metal and copper.kind == :rod {
+        copper.clearance(metal) >= 0.3
+      } else if metal.kind == :metal {
+        not copper.touches(metal) or copper.ends_on(metal)
+      } else {
+        true
+      }
+    }
+  }
+}
+
 // No added wire is driven down, as a rod is.
 pub spec fn wires_are_laid(bonded: [Conductor], added: [Conductor]) -> Bool {
   every k, wire in added {
@@ -74,6 +90,7 @@ pub type Additions {
   claim every added in @conductors { is_wire_or_stock_rod(added, @design) }
   claim stock_is_enough(@conductors, @design)
   claim rods_stand_apart(@design.conductors, @conductors)
+  claim spares_metal(@design.conductors, @conductors)
   claim wires_are_laid(@bonded, @conductors)
   claim every added in @conductors {
     added.kind == :rod or any metal in @bonded { trench.goes_little_deeper(added, metal) }

@@ -49,4 +49,15 @@ pub fn Conductor.touches(self, other: Conductor) -> Bool {
   @clearance(other) <= graze and @shape().meets(other.shape())
 }
 
+// Returns whether one end is in the other's metal, and all the rest is outside it. A bond is drawn
+// to the centre line, so the end may go in that far, even at a slant.
+pub fn Conductor.ends_on(self, other: Conductor) -> Bool {
+  tip = 1.5 * (@radius() + other.radius()) / @length()
+  tip < 1.0
+    and [(@from, @axis().part(tip, 1.0)), (@to, @axis().part(0.0, 1.0 - tip))].any(
+      ((end, rest)) => other.contains(end)
+        and not other.shape().meets(Cylinder { axis: rest, radius: @radius() })
+    )
+}
+
 pub fn Conductor.contains(self, place: Place) -> Bool { @shape().contains(place.position()) }

@@ -1,6 +1,6 @@
 // The whole job, from a design to the finished grid.
 import ./additions {
-  Additions, is_wire_or_stock_rod, rods_stand_apart, stock_is_enough, wires_are_laid,
+  Additions, is_wire_or_stock_rod, rods_stand_apart, spares_metal, stock_is_enough, wires_are_laid,
 }
 import ./assessment { Assessment, assess }
 import ./bonding
@@ -41,6 +41,7 @@ pub fn solve(design: Design, may_add: Bool) -> Outcome {
 
   claim if succeeds { stock_is_enough(result.added, design) }
   claim if succeeds { rods_stand_apart(design.conductors, result.added) }
+  claim if succeeds { spares_metal(design.conductors, result.added) }
   claim if succeeds { wires_are_laid(Additions.new(design).bonded, result.added) }
 
   // Only a rod from the stock reaches soil that's much deeper than the designer's own metal.

@@ -1,5 +1,6 @@
 import ./design_file
-import ./fixtures { rod, wire }
+import ./fixtures { place, rod, wire }
+import ./notation
 
 fn site(property: Str, more: Str = "") -> Additions {
   Additions.new(design_file.parse("""
@@ -123,6 +124,62 @@ test "no idea has wire deeper than a trench, however many rods are left" (
   for probe in [Probe.touch(spot, 0), :step(spot, spot + vec2(0.0, 1.0))] {
     for idea in ideas(probe, additions).flat_map(proposal => proposal) {
       expect idea.kind == :rod or max(idea.from.depth, idea.to.depth) <= 1200
+    }
+  }
+}
+
+type Near = Int where -4 <= it <= 8
+type Tenths = Int where 0 <= it <= 20
+
+table Bore | diameter: Diameter {
+  rail     | 20.0
+  main     | 300.0
+  tank     | 1200.0
+}
+
+// It begins under the mesh's corner, and is upright if it ends there too.
+data Pipe { x: Near, y: Near, depths: (Tenths, Tenths), bore: Bore }
+
+fn Pipe.conductor(self) -> Conductor {
+  is_stub = max(@x.abs(), @y.abs()) < 2
+  Conductor {
+    kind: :metal,
+    from: place(0, 0, F64(@depths.0) / 10.0),
+    to: place(F64(@x), F64(@y), F64(@depths.1) / 10.0 + if is_stub { 4.0 } else { 0.0 }),
+    diameter: @bore.diameter,
+  }
+}
+
+// How far a position is from a cylinder with flat ends, or 0 if it's inside.
+fn soil_between(metal: Conductor, position: Position) -> F64 {
+  (heading, offset) = (
+    (metal.to.position() - metal.from.position()) / metal.length(),
+    position - metal.from.position(),
+  )
+  along = offset.dot(heading)
+  aside = (offset - heading * along).length() - metal.radius()
+  max(aside, 0.0).hypot(max(max(-along, along - metal.length()), 0.0))
+}
+
+test "whatever is proposed, its rods miss a bonded pipe and join copper, and no wire goes through" (
+  pipe: Pipe,
+  spot: (Near, Near),
+) {
+  metal = pipe.conductor()
+  bond = "wire 0,0,0.5 -1,-1,0.5 {notation.place_text(metal.from)} diameter 10"
+  additions = site(roomy, "{stock}\n{bond}\n{notation.conductor_text(metal)}")
+  feet = vec2(F64(spot.0), F64(spot.1))
+  probe = each(Probe.touch(feet, 0), :step(feet, feet + vec2(0.0, 1.0)))
+  for proposal in near(probe, additions) {
+    for index, added in proposal {
+      gaps = List.filled_by(501, k => soil_between(metal, added.axis().at(F64(k) / 500.0)))
+      if added.kind == :rod {
+        copper = additions.bonded.filter(each => each.kind != :metal) + proposal[..index]
+        expect gaps.all(gap => gap >= 0.3) and copper.any(each => each.touches(added))
+      } else {
+        expect min(gaps[0], gaps[500]) < 1e-5 or gaps.all(gap => gap > 0.0)
+        expect max(gaps[0], gaps[500]) > 0.0
+      }
     }
   }
 }
