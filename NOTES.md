@@ -28,6 +28,8 @@ One known miss of rule 8 is left: 1 of 15,000 random sites in uniform soil had a
 12. Every added rod is a whole number of the stock's lengths, and no longer than `coupled` allows.
 13. Pasted into the design with its yard, the added copper gives the same voltages and verdict.
 14. `coupled 1` gives just the same output as a `stock` line without it.
+15. Added copper never passes through `metal`. Every added rod is 0.3 m clear of it, bonded or not,
+    and touches the grid's drawn or added copper.
 
 ## Other rules
 - Bonded equipment may stand anywhere in the `yard`, and a person can reach it from 1 m away. With
@@ -68,6 +70,8 @@ One known miss of rule 8 is left: 1 of 15,000 random sites in uniform soil had a
 - New wire that slopes ends no deeper than 1.2 m, or 0.7 m below the nearest level wire that was
   drawn. The one exception is the shortest tie down to bonded metal that lies deeper. A wire that
   drops more than 1.2 m, at over 45°, is only added to join more copper.
+- New wire only touches bonded `metal` at one of its ends. Like a drawn bond, that end may be given
+  as a place on the metal's centre line. Wire isn't laid resting on a pipe either.
 - A new rod stands at least 1 m from any other rod.
 - A run with `coupled 3` may take two seconds, or three times as long as without it if that's more.
   That doesn't apply where coupled rods keep the search going after single ones give up, whether it

@@ -137,8 +137,9 @@ touch. **No proof says that the voltages are right.** REVIEWS.md has cases where
   stock. Each new rod is at least 1 m from every other rod.
 - Added wire goes no deeper than 1.2 m, or 0.7 m below the deepest drawn metal if that's deeper.
   That no wire is driven down in place of a rod is otherwise only tested.
-- Every addition touches bonded metal, and is at least 0.3 m from all unconnected metal. **Nothing
-  keeps it clear of a bonded pipe.** A rod may go right through one, and be joined to nothing else.
+- Every addition touches bonded metal, and is at least 0.3 m from all unconnected metal.
+- Every added rod is at least 0.3 m from all `metal`, bonded or not. An added wire only touches
+  `metal` that it ends on. Telling that from passing through it is only tested.
 - Nothing is added to a design that already passes, or with `--check`.
 
 **Unconnected metal**

@@ -5,7 +5,8 @@ import ./design { Design, Stock }
 import ./plan { encloses_line }
 import ./trench
 
-// The soil that's left between new copper and unconnected metal, in metres.
+// The soil that's left between new copper and unconnected metal, or a new rod and any `metal`, in
+// metres.
 const keep_clear = 0.3
 
 // The soil that's left between rods, in metres, since close ones shield each other.
@@ -144,6 +145,13 @@ fn Additions.can_supply(self, conductor: Conductor) -> Bool {
 pub fn Additions.has_room_for(self, conductor: Conductor) -> Bool {
   @design.property.covers(conductor.from.point, conductor.to.point)
     and @loose.all(index => conductor.clearance(@design.conductors[index]) >= keep_clear)
+    and @design.conductors.all(drawn => drawn.kind != :metal or spares(conductor, drawn))
+}
+
+// A rod that's this clear of all `metal` can only be joined to the grid by copper.
+fn spares(copper: Conductor, metal: Conductor) -> Bool {
+  if copper.kind == :rod { return copper.clearance(metal) >= keep_clear }
+  not copper.touches(metal) or copper.ends_on(metal)
 }
 
 fn crowds(conductor: Conductor, other: Conductor) -> Bool {

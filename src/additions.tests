@@ -103,3 +103,21 @@ test "new copper has to join the grid, and keep clear of loose metal" {
   expect additions.add(wire(5, 0, 5, 3.68))
   expect additions.add(wire(5, 3, 8, 3)) and additions.add(rod(8, 3, 0.5, 3))
 }
+
+// It's 300 mm thick, and runs along x = 8.
+const bonded_main = "metal 8,-5,1 8,9,1 diameter 300\nwire 8,0,0.5 8,0,1 diameter 10"
+
+test "a rod is refused within 0.3 m of bonded metal, even if it touches copper" {
+  var additions = site(bonded_main)
+  expect not additions.add(rod(8, 5, 1, 3)) and not additions.add(rod(each(8.0, 8.457), 0, 0.5, 3))
+  expect additions.add(rod(8.459, 0, 0.5, 3))
+}
+
+test "a wire may end on bonded metal, but can't go through it, along it or rest on it" {
+  var additions = site(bonded_main)
+  expect not additions.add(wire(7, 8, each(8.15, 8.2, 12.0), 8, depth: 1))
+  expect not additions.add(wire(8, 2, 8, 10, depth: 1))
+  expect not additions.add(wire(7, 8, 12, 8, depth: 0.848))
+  expect additions.add(wire(7, 8, each(7.85, 8.0), 8, depth: 1))
+  expect additions.add(wire(8, 2, 12, 5, depth: 1))
+}
