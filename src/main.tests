@@ -589,3 +589,18 @@ test "a strip of land right over a main gets no rod, and fails" with scenarios {
     expect result.exit_code == 1 and rod_lengths(result.stdout).is_empty()
   })
 }
+
+// A 40 m by 30 m property with wire along its boundary, turned by 30°.
+const turned_site = """
+  soil 100
+  fault 500 at 0,0,0.5
+  step-limit 1000
+  touch-limit 280
+  property 0,0 34.641,20 19.641,45.981 -15,25.981
+  wire 0,0,0.5 34.641,20,0.5 19.641,45.981,0.5 -15,25.981,0.5 0,0,0.5 diameter 10
+  """
+
+test "a site that doesn't face north is mended too" with scenarios {
+  set_time_limit(120s)
+  with_design(turned_site, () => { expect run_command("site").exit_code == 0 })
+}
