@@ -70,13 +70,13 @@ test "a rod is proposed at each length that may be coupled, and that's left in s
   }
 }
 
-fn drawing(conductors: Str) -> Additions {
+fn drawing(conductors: Str, property: Str = roomy) -> Additions {
   Additions.new(design_file.parse("""
     soil 100
     fault 200 at 0,0,0.5
     step-limit 600
     touch-limit 600
-    property {roomy}
+    property {property}
     {stock}
     {conductors}
     """))
@@ -182,4 +182,29 @@ test "whatever is proposed, its rods miss a bonded pipe and join copper, and no 
       }
     }
   }
+}
+
+type Degrees = Int where 0 <= it <= 359
+type Inward = Int where 2 <= it <= 10
+
+test "however a site is turned, wire is proposed right across it, and rods on its boundary" (
+  degrees: Degrees,
+  spot: (Inward, Inward),
+) {
+  east = plan.toward(F64(degrees).to_radians())
+  north = plan.left_of(east)
+  feet = east * F64(spot.0) + north * F64(spot.1)
+  corners = [vec2(0.0, 0.0), east * 16.0, east * 16.0 + north * 12.0, north * 12.0]
+  points = corners.map(corner => notation.point_text(fixtures.point(corner.x, corner.y)))
+  ring = "wire {points.join(",0.5 ")},0.5 0,0,0.5 diameter {each(4, 10)}"
+  additions = drawing(ring, property: points.join(" "))
+
+  found = for_touch(feet.x, feet.y, additions).filter(proposal => proposal.size == 1)
+  added = found.flat_map(proposal => proposal)
+  for (first, second) in [(0, 2), (1, 3)] {
+    sides = [additions.bonded[first], additions.bonded[second]]
+    expect added.any(wire => sides.all(side => side.touches(wire)))
+  }
+
+  expect added.count(each => each.kind == :rod) >= 3
 }
