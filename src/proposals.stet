@@ -37,9 +37,9 @@ fn ideas(probe: Probe, additions: Additions) -> List<Proposal> {
     :step(_, to) => to
   }
 
-  grid = additions.grid()
+  (grid, property) = (additions.grid(), additions.design.property)
   pattern = pattern_near(spot, additions.bonded)
-  foot = nearest_place(Vec3.of(spot, plan.metres(pattern.depth)), grid)
+  foot = nearest_place(Vec3.of(spot, plan.metres(pattern.depth)), grid, property)
   away = pattern.compass().max_by(way => way.dot(spot - foot.point.spot())) else panic("it has 8")
   deeper = if probe is :step(_, _) { extra_depth } else { 0 }
   laid = Pattern { ..pattern, depth: Depth.of(pattern.depth + deeper) else return [] }
@@ -49,7 +49,7 @@ fn ideas(probe: Probe, additions: Additions) -> List<Proposal> {
     for along in rod_offsets {
       top = Place {
         ..foot,
-        point: Point.nearest_to(foot.point.spot() + heading * along) else continue,
+        point: rounded(foot.point.spot() + heading * along, property) else continue,
       }
 
       found.append(rod_at(top, pattern, additions))
@@ -61,7 +61,7 @@ fn ideas(probe: Probe, additions: Additions) -> List<Proposal> {
     exact = if out == 0.0 { spot } else { foot.point.spot() + away * out }
     aim = (exact / round_position).map(steps => steps.round()) * round_position
     anchor = farthest(foot, aim, laid, additions)
-    spur = tie(anchor, laid, grid)
+    spur = tie(anchor, laid, grid, property)
     if is_outside(anchor, additions.bonded) and not spur.any(wire => plunges(wire)) {
       found.push(spur)
     }
@@ -101,11 +101,23 @@ fn pattern_near(spot: Spot, drawn: [Conductor]) -> Pattern {
   }
 }
 
-fn nearest_place(position: Position, grid: [Conductor]) -> Place {
+// The nearest whole millimetre. From a boundary that slants, that's outside the property as often
+// as not, so one beside it is taken if that's inside.
+fn rounded(spot: Spot, property: Outline) -> Point? {
+  nearest = try Point.nearest_to(spot)
+  if property.covers(nearest, nearest) { return nearest }
+
+  beside =
+    usual_pattern.compass().filter_map(way => Point.nearest_to(nearest.spot() + way / 1000.0))
+  inside = beside.filter(point => property.covers(point, point))
+  inside.min_by(point => (point.spot() - spot).length()) else nearest
+}
+
+fn nearest_place(position: Position, grid: [Conductor], property: Outline) -> Place {
   metal = grid.min_by(each => each.axis().distance(position)) else panic("the grid has metal")
   nearest = metal.axis().nearest(position)
   Place {
-    point: Point.nearest_to(nearest.xy()) else panic("it's between two points"),
+    point: rounded(nearest.xy(), property) else panic("it's between two points"),
     depth: Depth(millimetres(nearest.z) else panic("it's between two depths")),
   }
 }
@@ -130,8 +142,8 @@ fn farthest(start: Place, aim: Spot, pattern: Pattern, additions: Additions) -> 
   steps = max(way.x.abs(), way.y.abs()) / round_position
   var reached = start, good = 0.0, bad = steps.ceil() + 1.0, tried = steps.ceil()
   while bad - good > 1.0 {
-    end = Point.nearest_to(if tried >= steps { aim } else { aim - way * (1.0 - tried / steps) })
-    if end is some(point)
+    end = if tried >= steps { aim } else { aim - way * (1.0 - tried / steps) }
+    if rounded(end, additions.design.property) is some(point)
         and additions.has_room_for(pattern.wire(start, Place { point, depth: pattern.depth })) {
       reached = Place { point, depth: pattern.depth }
       good = tried
@@ -146,9 +158,9 @@ fn farthest(start: Place, aim: Spot, pattern: Pattern, additions: Additions) -> 
 }
 
 // The shortest wire that joins a place to the grid, if it needs one.
-fn tie(place: Place, pattern: Pattern, grid: [Conductor]) -> Proposal {
+fn tie(place: Place, pattern: Pattern, grid: [Conductor], property: Outline) -> Proposal {
   if grid.any(metal => metal.contains(place)) { return [] }
-  [pattern.wire(nearest_place(place.position(), grid), place)]
+  [pattern.wire(nearest_place(place.position(), grid, property), place)]
 }
 
 // A rod of each length that the stock allows. One that stood proud of the ground would be one more
@@ -172,14 +184,15 @@ fn rod_at(place: Place, pattern: Pattern, additions: Additions) -> List<Proposal
 
 // A short wire that spans one mesh, and a long one that runs across or alongside the whole grid.
 fn wires_through(anchor: Place, pattern: Pattern, additions: Additions) -> List<Proposal> {
-  grid = additions.grid()
+  (grid, property) = (additions.grid(), additions.design.property)
   origin = anchor.point.spot()
   met = grid.filter_map(metal => crossing(anchor, pattern.heading, metal))
   behind = met.filter(distance => distance < -shortest_wire)
   ahead = met.filter(distance => distance > shortest_wire)
 
   // Running past the ends by as much as it stands off lets four such wires close into a ring.
-  stand_off = (nearest_place(anchor.position(), additions.bonded).point.spot() - origin).length()
+  foot = nearest_place(anchor.position(), additions.bonded, property)
+  stand_off = (foot.point.spot() - origin).length()
   extent = additions.bonded
     .flat_map(metal => metal.ends().map(end => end - origin))
     .map(end => end.dot(pattern.heading))
@@ -198,7 +211,7 @@ fn wires_through(anchor: Place, pattern: Pattern, additions: Additions) -> List<
     if grid.any(metal => metal.touches(wire)) {
       [wire]
     } else {
-      tie(anchor, pattern, grid) + [wire]
+      tie(anchor, pattern, grid, property) + [wire]
     }
   })
 }
