@@ -247,3 +247,32 @@ test "around a lone pile, the worst step is as bad as the worst touch" (
   (step, touch) = (most_volts(safety.steps(readings)), most_volts(safety.touches(readings)))
   expect (step / touch).is_near(1.0, 0.1)
 }
+
+// In steps of 14°.
+type Heading = Int where 0 <= it <= 25
+
+// The wire may bend halfway. Nearly all of a run's time goes on its readings.
+test "a long wire has steps for 5 m around it, and no more in one direction than another" (
+  headings: (Heading, Heading),
+) {
+  set_time_limit(120s)
+  length = each(10, 60)
+  [first, second] = [headings.0, headings.1].map(
+    heading => plan.toward(F64(heading * 14).to_radians()) * F64(length)
+  ) else panic("there are 2")
+  places =
+    [first, first + second].map(end => notation.place_text(fixtures.place(end.x, end.y, 0.5)))
+
+  yard = "yard 0,0 4,0 4,4 0,4"
+  found = site("{yard}\nwire 0,0,0.5 {places.join(" ")} diameter 10")
+  west = site("{yard}\nwire 0,0,0.5 {-length},0,0.5 {-2 * length},0,0.5 diameter 10")
+  expect found.readings.size <= 2 * west.readings.size
+
+  beside = List.filled_by(200, k => {
+    fraction = F64(k / 2) / 99.0
+    on_wire = if k % 2 == 0 { first * fraction } else { first + second * fraction }
+    on_wire + plan.toward(F64(k)) * F64(k % 5 + 1)
+  })
+
+  expect widest_gap(beside, found.step_spots()) <= 0.71
+}
