@@ -59,8 +59,10 @@ One known miss of rule 8 is left: 1 of 15,000 random sites in uniform soil had a
 - A touch is the whole difference between the metal's voltage and the ground's at the feet.
 - Metal under any depth of soil can't be touched. A person's 1 m of reach is from the side of metal
   that shows, however thick it is.
-- Steps are sampled over the grid and the yards, for 5 m around them, and beside all other metal,
-  whether or not that's on the property.
+- Steps are sampled over the yards and the bonded metal, for 5 m around them, and beside all other
+  metal, whether or not that's on the property. The rest of the rectangle that holds that ground is
+  sampled too, unless that would take over half as many points again.
+- A long wire or pipe takes at most twice as long in one direction as in another.
 - The property's boundary counts as inside, and a conductor is judged by its centre line. Drawn
   metal may lie outside.
 - Positions are rounded to the millimetre. The report's voltages are rounded up, to a tenth.

@@ -114,8 +114,9 @@ touch. **No proof says that the voltages are right.** REVIEWS.md has cases where
   never passes. There's always at least one step and one touch.
 - Every reading comes from a fresh solution for just the drawn and the added metal, and not from
   the search's estimates.
-- The ground is sampled on a lattice whose spacing is `sample`, laid out to reach 5 m past the yards
-  and the bonded metal. Each point gets a step, and a touch if it's found to be in a yard.
+- The ground is sampled on a lattice whose spacing is `sample`, laid out from all the yards and all
+  the bonded metal. Each point gets a step, and a touch if it's found to be in a yard. That the
+  lattice covers them, and reaches 5 m past them, is only tested.
 - Every side of every yard also gets touches, and every conductor gets steps. Metal that comes up to
   the surface gets touches at its own voltage.
 - Just where those samples fall, and that a step is 1 m long, are only tested. So are the default

@@ -39,6 +39,13 @@ pub fn Area.around(spots: [Spot], margin: F64) -> Area {
 
 pub fn Area.extent(self) -> Spot { @high - @low }
 
+// How many points a raster of this area has.
+pub fn Area.points(self, spacing: F64) -> F64 {
+  counts =
+    (@high / spacing).map(cells => cells.ceil()) - (@low / spacing).map(cells => cells.floor())
+  counts.x * counts.y
+}
+
 pub fn Area.has(self, spot: Spot) -> Bool {
   @low.x <= spot.x <= @high.x and @low.y <= spot.y <= @high.y
 }
@@ -111,7 +118,11 @@ pub fn Raster.at(self, column: Int, row: Int) -> F64 { @volts[row * @columns + c
 
 // The direction in which the voltage falls fastest, or east where it's flat.
 pub fn Raster.downhill(self, column: Int, row: Int) -> Spot {
-  east = @at(max(column - 1, 0), row) - @at(min(column + 1, @columns - 1), row)
-  north = @at(column, max(row - 1, 0)) - @at(column, min(row + 1, @rows - 1))
-  vec2(east, north).normalize() else vec2(1.0, 0.0)
+  (west, east) = (max(column - 1, 0), min(column + 1, @columns - 1))
+  (south, north) = (max(row - 1, 0), min(row + 1, @rows - 1))
+
+  // At an edge, the two points that are compared are half as far apart.
+  eastward = (@at(west, row) - @at(east, row)) * if east - west == 1 { 2.0 } else { 1.0 }
+  northward = (@at(column, south) - @at(column, north)) * if north - south == 1 { 2.0 } else { 1.0 }
+  vec2(eastward, northward).normalize() else vec2(1.0, 0.0)
 }

@@ -7,6 +7,7 @@ import ./bonding { grid }
 import ./climbing
 import ./conductor { Conductor }
 import ./footing { Footing, exposed_part, is_in }
+import ./lattice
 import ./plan { Outline, Point, Spot, left_of, metres, toward }
 import ./raster { Area, Raster }
 import ./ridges
@@ -63,8 +64,9 @@ pub fn readings(model: Model, field: Field, yards: [Outline], spacing: F64) -> L
 
 pub fn probes(model: Model, field: Field, yards: [Outline], spacing: F64) -> List<Probe> {
   claim if succeeds {
-    ground = Area.around(extremes(model, yards), 5.0)
-    includes(result, on_lattice(Raster.new(field, ground, spacing), yards))
+    every area in lattice.areas(shapes(model, yards), 5.0, spacing) {
+      includes(result, on_lattice(Raster.new(field, area, spacing), yards))
+    }
   }
 
   claim if succeeds {
@@ -85,12 +87,23 @@ pub fn probes(model: Model, field: Field, yards: [Outline], spacing: F64) -> Lis
     any probe in result { probe is :touch(_, 0) }
   }
 
-  area = Area.around(extremes(model, yards), margin)
+  // The lattice can't even be laid out if the ground beside one shape has too many points.
+  ground = shapes(model, yards)
   points_along_metal = model.conductors.sum(conductor => conductor.length()) / spacing
-  points_on_lattice = area.extent().x * area.extent().y / (spacing * spacing)
+  for shape in ground {
+    beside = Area.around(shape, 0.0).extent().y * 2.0 * margin / (spacing * spacing)
+    if points_along_metal + beside > max_points { fail TooManySamples {} }
+  }
+
+  areas = lattice.areas(ground, margin, spacing)
+  points_on_lattice = areas.sum(area => area.points(spacing))
   if points_along_metal + points_on_lattice > max_points { fail TooManySamples {} }
 
-  var found = on_lattice(Raster.new(field, area, spacing), yards)
+  var found = List<Probe>()
+  for area in areas {
+    found.append(on_lattice(Raster.new(field, area, spacing), yards))
+  }
+
   for yard in yards { found.append(around_yard(yard, spacing)) }
   for index, conductor in model.conductors {
     found.append(around_metal(conductor, model.groups[index], spacing))
@@ -99,29 +112,26 @@ pub fn probes(model: Model, field: Field, yards: [Outline], spacing: F64) -> Lis
   found
 }
 
-// The corners of the yards, and the ends of the bonded metal.
-fn extremes(model: Model, yards: [Outline]) -> List<Spot> {
-  claim every spot in result { spot.x.is_finite() and spot.y.is_finite() }
+// The corners of each yard, and the ends of each piece of bonded metal.
+fn shapes(model: Model, yards: [Outline]) -> List<List<Spot>> {
   claim every yard in yards {
-    every corner in yard.corners {
-      any spot in result { identical(spot, corner.spot()) }
-    }
+    any shape in result { identical(shape, yard.corners.map(corner => corner.spot())) }
   }
 
   claim every index, conductor in model.conductors {
     if model.groups[index] == grid {
-      (any spot in result { identical(spot, conductor.from.point.spot()) })
-        and any spot in result { identical(spot, conductor.to.point.spot()) }
+      any shape in result {
+        identical(shape, [conductor.from.point.spot(), conductor.to.point.spot()])
+      }
     }
   }
 
-  var found = List<Spot>()
-  for yard in yards {
-    for corner in yard.corners { found.push(corner.spot()) }
-  }
-
+  var found = List<List<Spot>>()
+  for yard in yards { found.push(yard.corners.map(corner => corner.spot())) }
   for index, conductor in model.conductors {
-    if model.groups[index] == grid { found.extend(conductor.ends()) }
+    if model.groups[index] == grid {
+      found.push([conductor.from.point.spot(), conductor.to.point.spot()])
+    }
   }
 
   found

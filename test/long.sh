@@ -31,7 +31,7 @@ grep -q 'Worst step  *31[67]\.' out
 grep -q '^FAIL' out
 
 expect_alike "$(milliseconds_to_run -6500,0 --check)" "$(milliseconds_to_run -4596,-4596 --check)"
-grep -q '^FAIL' out
+grep -q '^PASS' out
 
 expect_alike "$(milliseconds_to_run -2000,0)" "$(milliseconds_to_run -1414,-1414)"
 grep -q '^PASS' out
