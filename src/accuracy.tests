@@ -204,6 +204,25 @@ test "the default samples don't miss a narrow peak above shallow metal" {
   expect shares(assess(design), finer).all(share => share >= 0.98)
 }
 
+test "a step from a loose wire at the surface, just past a buried tip, is found" {
+  set_time_limit(120s)
+  design = design_file.parse("""
+    soil 100
+    fault 1000 at 0,1.4,0.5
+    step-limit 1000
+    touch-limit 1000
+    property -5,-5 15,-5 15,15 -5,15
+    metal 0,1.4,0.5 0,4.2,0.03 diameter 10
+    metal 5.6,1.4,0.5 5.6,1.4,3.6 diameter 150
+    mesh 0,0 6.3,4.9 depth 0 wires 3 by 2 diameter 10
+    mesh 0,0 6.3,4.9 depth 0.8 wires 3 by 2 diameter 10
+    """)
+  (site, finer) =
+    (assess(design), assess(Design { ..design, segment_length: 0.25, sample_spacing: 0.25 }))
+  expect not site.passes and not finer.passes
+  expect shares(site, finer).all(share => share.is_near(1.0, 0.02))
+}
+
 test "a loose wire at the surface feels how the current shifts in a pier that's metres away" {
   design = design_file.parse("""
     soil 100
