@@ -1,8 +1,11 @@
 // Holds the default settings against finer ones, on generated sites.
+import math
+import vectors { vec2 }
 import ./assessment { Assessment, assess }
 import ./design { Design }
 import ./design_file
 import ./outcome
+import ./plan { toward }
 import ./safety { Reading }
 import ./soil { Lower, Soil }
 
@@ -221,6 +224,31 @@ test "a step from a loose wire at the surface, just past a buried tip, is found"
     (assess(design), assess(Design { ..design, segment_length: 0.25, sample_spacing: 0.25 }))
   expect not site.passes and not finer.passes
   expect shares(site, finer).all(share => share.is_near(1.0, 0.02))
+}
+
+// A bonded wire that rises to within a few centimetres of a loose one, which lies along x = 0.
+data Tip { aside: Across, along: Across, depth: Across, rise: Across }
+
+// The finer settings can miss this peak too, so it's held against a search of its own.
+test "wherever a tip comes close under a loose wire, the worst step is found" (tip: Tip) {
+  set_time_limit(120s)
+  (y, depth) = (3.0 + F64(tip.along) * 0.11, 0.02 + F64(tip.depth) * 0.01)
+  start = "{F64(tip.aside) * 0.03},1,{depth + F64(tip.rise + 1) * 0.05}"
+  site = assess(design_file.parse("""
+    soil 100
+    fault 100 at {start}
+    step-limit 900
+    touch-limit 900
+    property 0,0 10,0 0,10
+    wire {start} 0,{y},{depth} diameter 10
+    wire 0,0,0 0,5,0 5,5,0 diameter 10
+    """))
+  searched = List.filled_by(60 * 100, k => {
+    foot = vec2(0.0, y + F64(k / 100 - 30) / 100.0)
+    safety.measure(site.field, :step(foot, foot + toward(F64(k % 100) * math.tau / 100.0)))
+  })
+
+  expect most_volts(safety.steps(site.readings)) >= 0.98 * most_volts(searched)
 }
 
 test "a loose wire at the surface feels how the current shifts in a pier that's metres away" {
