@@ -3,8 +3,6 @@
 ## Open questions about the spec
 None.
 
-One known miss of rule 8 is left: 1 of 15,000 random sites in uniform soil had a step 2.3% low.
-
 ## Rules that must always hold
 1. A design passes only when every sampled step and touch is within its limit.
 2. Nothing is added outside the property, not even the middle of a wire whose ends are inside.

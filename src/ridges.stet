@@ -1,10 +1,10 @@
 // Samples right above shallow metal. The ground's voltage has a ridge there, or a trough if the
 // metal is unconnected, that can be too narrow for any other sample to find.
-import math { tau }
+import math { pi, tau }
 import vectors { Vec3, vec2 }
 import ./conductor { Conductor }
 import ./footing { Footing }
-import ./line { Line }
+import ./line { Line, Position }
 import ./plan { Spot, left_of, toward }
 import ./safety { Probe, stride }
 import ./solver { Model }
@@ -28,6 +28,12 @@ const broad = 0.02
 
 // How many ways a person may face, near the end of a ridge.
 const headings = 8
+
+// Centre lines that come this close nearly meet. Feet are tried this far along from there, and
+// their steps veer from the metal by these many radians.
+const near_miss = 0.4
+const from_near_miss = [-0.24, -0.18, -0.12, -0.06, 0.0, 0.06, 0.12, 0.18, 0.24]
+const veers = [0.03, 0.08, 0.2]
 
 data Ridge { from: Spot, to: Spot, group: Size }
 
@@ -85,6 +91,45 @@ fn Ridge.landings(self, foot: Spot) -> List<Spot> {
   distances.map(distance => @from + along * distance)
 }
 
+// Where shallow metal all but touches another group's, a lot of current crosses. The trough there
+// is only centimetres long, and may lie right on the other's ridge. So a step from it does best if
+// it goes nearly along the metal.
+pub fn at_near_misses(model: Model, footing: Footing) -> List<Probe> {
+  var found = List<Probe>()
+  for index, conductor in model.conductors {
+    part = conductor.axis().down_to(shallow) else continue
+    along = (part.to - part.from).xy().normalize() else continue
+    ways = veers
+      .flat_map(veer => [veer, -veer, pi + veer, pi - veer])
+      .map(turn => toward(along.y.atan2(along.x) + turn))
+    for at, other in model.conductors {
+      if model.groups[at] == model.groups[index] { continue }
+      for foot in feet_at_near_misses(part, other.axis(), along) {
+        found.append(ways.map(way => Probe.step(foot, foot + way * stride)))
+        found.append(touches_on_others(foot, model.groups[index], footing))
+      }
+    }
+  }
+
+  found
+}
+
+// Metal that runs alongside has a near miss at each of its ends.
+fn feet_at_near_misses(line: Line, other: Line, along: Spot) -> List<Spot> {
+  var closest = List<Position>()
+  for position in [other.nearest_to_line(line), other.from, other.to] {
+    if line.distance(position) <= near_miss { closest.push_unique(line.nearest(position)) }
+  }
+
+  closest.flat_map(position => from_near_miss.map(distance => position.xy() + along * distance))
+}
+
+fn touches_on_others(foot: Spot, own: Size, footing: Footing) -> List<Probe> {
+  footing.close_to(foot)
+    .filter(((group, _)) => group != own)
+    .map(((group, feet)) => Probe.touch(feet, group))
+}
+
 pub fn probes(model: Model, footing: Footing) -> List<Probe> {
   var ridges = List<Ridge>(), targets = List<Ridge>(), found = List<Probe>()
   for index, conductor in model.conductors {
@@ -106,9 +151,7 @@ pub fn probes(model: Model, footing: Footing) -> List<Probe> {
         found.push(:step(foot, landing))
       }
 
-      for (group, feet) in footing.close_to(foot) {
-        if group != ridge.group { found.push(:touch(feet, group)) }
-      }
+      found.append(touches_on_others(foot, ridge.group, footing))
     }
   }
 

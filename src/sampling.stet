@@ -57,7 +57,14 @@ pub fn readings(model: Model, field: Field, yards: [Outline], spacing: F64) -> L
   sampled =
     parallel.map(probes(model, field, yards, spacing) + on_ridges, probe => measure(field, probe))
   is_rough = not on_ridges.is_empty() or model.groups.any(group => group != grid)
+
+  // These begin well below their peaks, so they don't have to compete with the rest for a climb.
+  at_near_misses =
+    parallel.map(ridges.at_near_misses(model, footing), probe => measure(field, probe))
   sampled
+    + at_near_misses
+    + climbing.peaks(field, steps(at_near_misses), footing, is_rough)
+    + climbing.peaks(field, touches(at_near_misses), footing, is_rough)
     + climbing.peaks(field, steps(sampled), footing, is_rough)
     + climbing.peaks(field, touches(sampled), footing, is_rough)
 }
