@@ -604,3 +604,43 @@ test "a site that doesn't face north is mended too" with scenarios {
   set_time_limit(120s)
   with_design(turned_site, () => { expect run_command("site").exit_code == 0 })
 }
+
+const close_mesh = """
+  soil 100
+  fault 1000 at 0,0,0.5
+  property -4,-4 24,-4 24,24 -4,24
+  mesh 0,0 20,20 depth 0.5 wires 5 by 5 diameter 10
+
+  """
+
+const beside_pile = close_mesh + "metal 21.5,0,0.1 21.5,0,3 diameter 1200"
+const beside_slim_pile = close_mesh + "metal 21.2,0,0 21.2,0,3 diameter 300"
+const beside_tank = close_mesh + "metal 21,0,1.8 29,0,1.8 diameter 2500"
+
+const dipping_pipe = """
+  soil 1000 to 2 then 10
+  fault 1000 at 0,0,1.6
+  property -3,-3 13,-3 13,3 -3,3
+  yard 0,-1 10,-1 10,1 0,1
+  metal 0,0,1.6 10,0,1.6 diameter 1000
+  """
+
+// The owner's figures, which were solved over the metal's whole skin.
+table Thick | design: Str      | step_limit: F64 | touch_limit: F64 | step: F64 | touch: F64 {
+  pile      | beside_pile      | 450.0           | 1020.0           | 508.0     | 1070.0
+  slim_pile | beside_slim_pile | 450.0           | 1020.0           | 470.0     | 1003.0
+  tank      | beside_tank      | 600.0           | 1120.0           | 507.0     | 1165.0
+  pipe      | dipping_pipe     | 2000.0          | 600.0            | 203.0     | 700.0
+}
+
+test "a design that's unsafe beside thick metal fails" with scenarios {
+  set_time_limit(120s)
+  thick = each(Thick.all)
+  limits = "step-limit {thick.step_limit}\ntouch-limit {thick.touch_limit}"
+  with_design("{thick.design}\n{limits}", () => {
+    result = run_command("site --check")
+    expect result.exit_code == 1
+    expect 0.97 <= number_after("Worst step", result.stdout) / thick.step <= 1.1
+    expect 0.97 <= number_after("Worst touch", result.stdout) / thick.touch <= 1.1
+  })
+}
