@@ -1,7 +1,12 @@
 # Notes
 
 ## Open questions about the spec
-None.
+- How thick is the thick metal of rule 16? It's taken to be any conductor of over 50 mm. Thinner
+  metal keeps the voltages that it had, as the ticket asks of other designs, though a 50 mm pipe at
+  the surface can miss that rule. README.md has the figures.
+- Does the exception in rule 16 mean that a flat end on the boundary must not count as touching the
+  better layer? It's taken only to excuse the error there. A thick end that stops exactly on the
+  boundary is solved as it's drawn, so it does touch. A thin one still doesn't.
 
 ## Rules that must always hold
 1. A design passes only when every sampled step and touch is within its limit.
@@ -28,6 +33,9 @@ None.
 14. `coupled 1` gives just the same output as a `stock` line without it.
 15. Added copper never passes through `metal`. Every added rod is 0.3 m clear of it, bonded or not,
     and touches the grid's drawn or added copper.
+16. Beside piles, pipes and tanks, bonded or not, in one layer or two, the worst step and touch are
+    at most 3% below, and 10% above, those of the metal's true shape. A flat end or a corner that
+    only just touches the better layer is excepted.
 
 ## Other rules
 - Bonded equipment may stand anywhere in the `yard`, and a person can reach it from 1 m away. With
@@ -76,6 +84,8 @@ None.
 - A run with `coupled 3` may take two seconds, or three times as long as without it if that's more.
   That doesn't apply where coupled rods keep the search going after single ones give up, whether it
   then passes or fails.
+- A design with thick metal may take a few seconds, or five times as long as it would with that
+  metal solved as lines, if that's more.
 - A run in layers may take ten times as long as a uniform one that does the same work.
 - If no additions pass, those that left the worst reading lowest are reported, and the design fails.
 - Where a conductor runs inside another, only the thicker one leaks, or the earlier if they're
@@ -84,6 +94,8 @@ None.
   and never much shorter than they're thick. Segments end where pieces do, so on metal thicker than
   0.25 m one may be a little longer than `segment`. Where metal meets at a narrow angle, each piece
   may be reported as a segment.
+- Thick metal is solved over its skin, but is still counted, and listed in the leakage file, as
+  segments along its centre line. Each has the current of all the skin around it.
 - A design is refused if it needs over 50,000 segments or 20 million sample points, since either
   takes about 10 GB. So is a bundle of conductors that lie too much inside one another to solve.
 - An output that names the design file is refused, and so are two outputs that are one file. If that

@@ -37,7 +37,7 @@ pub fn Conductor.crown(self) -> F64 {
   @radius() * (@to.point.spot() - @from.point.spot()).length() / @length()
 }
 
-fn Conductor.shape(self) -> Cylinder { Cylinder { axis: @axis(), radius: @radius() } }
+pub fn Conductor.shape(self) -> Cylinder { Cylinder { axis: @axis(), radius: @radius() } }
 
 // There's at least this much soil between two conductors. Past an end there may be more, since this
 // takes the ends to be rounded.

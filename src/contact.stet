@@ -2,7 +2,8 @@
 //
 // Current is taken to leave from a conductor's axis. But it crowds to the side that faces the
 // better layer, and where the skin reaches that layer, nearly all of it leaves there. So the axis
-// is moved toward the boundary, until a long cylinder would have its true resistance.
+// is moved toward the boundary, until a long cylinder would have its true resistance. For thick
+// metal that only gives an estimate, since it's then solved over its skin.
 import math { pi }
 import ./conductor { Conductor }
 import ./layers { Layers }

@@ -18,9 +18,12 @@ fn Cylinder.nearest(self, position: Position) -> Position {
   @axis.nearest(position) + across * (@radius / max(across.length(), @radius))
 }
 
-pub fn Cylinder.contains(self, position: Position) -> Bool {
-  (position - @nearest(position)).length() <= graze
+// It's 0 inside.
+pub fn Cylinder.distance(self, position: Position) -> F64 {
+  (position - @nearest(position)).length()
 }
+
+pub fn Cylinder.contains(self, position: Position) -> Bool { @distance(position) <= graze }
 
 fn Cylinder.seen_from(self, origin: Position) -> Cylinder {
   Cylinder { ..self, axis: Line { from: @axis.from - origin, to: @axis.to - origin } }

@@ -23,6 +23,16 @@ pub inline fn Images.sharp(self) -> Images { Images { batches: @batches[..1] } }
 
 pub inline fn Images.smooth(self) -> Images { Images { batches: @batches[1..] } }
 
+// The images of a place up to the last batch with one that's near, and then the rest.
+pub inline fn Images.split(self, depth: F64, is_near: fn(F64) -> Bool) -> (Images, Images) {
+  near = @batches.find_last_where(batch => {
+    [0, 1, 2, 3].any(k => is_near(batch.signs[k] * depth + batch.shifts[k]))
+  })
+
+  count = near.map(last => last + 1) else 0
+  (Images { batches: @batches[..count] }, Images { batches: @batches[count..] })
+}
+
 // The ladders' first rungs come first, in the order that they're given.
 fn batched(take images: List<Image>) -> List<Batch> {
   images.sort_by(image => image.trips)
@@ -123,4 +133,9 @@ pub inline fn Layers.between(self, source_depth: F64, place_depth: F64) -> Image
 // On the surface the images fall together in pairs, so there are half as many.
 pub inline fn Layers.at_surface(self, source_depth: F64) -> Images {
   Images { batches: @views_of(source_depth).surface }
+}
+
+// Whichever of those two suits the place.
+pub inline fn Layers.seen_at(self, source_depth: F64, place_depth: F64) -> Images {
+  if place_depth == 0.0 { @at_surface(source_depth) } else { @between(source_depth, place_depth) }
 }

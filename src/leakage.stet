@@ -21,7 +21,7 @@ pub fn csv(site: Assessment) -> Text {
       amperes = if parts.size == 1 {
         site.field.leakage[index]
       } else {
-        site.field.sources[index].current_along(part)
+        site.field.leakage_along(index, part)
       }
 
       text.add("{line},{group == grid},{positions},{volts},{amperes.to_fixed(6)}\n")

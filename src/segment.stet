@@ -8,6 +8,7 @@ import ./conductor { Conductor }
 import ./contact
 import ./layers { Images, Layers }
 import ./line { Line, Position }
+import ./moments { Moments }
 import ./plan { Spot }
 
 pub data Segment {
@@ -172,6 +173,26 @@ pub inline fn Segment.surface_blur(self, off_axis_squared: F64) -> F64 {
   max(@radius * @radius - off_axis_squared, @sag * @sag)
 }
 
+// The voltage that it raises at a position that's outside it.
+pub fn Segment.voltage(self, position: Position, layers: Layers?) -> F64 {
+  blur = @radius * @radius / 2.0
+  felt = if layers is some(known) {
+    @felt_through(known.between(@depth(), position.z), position, blur)
+  } else {
+    mean_inverse_distance(@axis, @length, position, blur)
+      + mean_inverse_distance(@axis.mirrored(), @length, position, blur)
+  }
+
+  felt / (4.0 * pi)
+}
+
+// For 1 A, about its middle.
+pub fn Segment.moments(self) -> Moments {
+  var found = Moments { centre: @axis.at(0.5) }
+  for fraction in [gauss_low, gauss_high] { found.add_point(@axis.at(fraction), 0.5) }
+  found
+}
+
 // With this blur the matrix is positive definite, whatever the mix of radii.
 pub inline fn Segment.blur_with(self, other: Segment) -> F64 {
   (@radius * @radius + other.radius * other.radius) / 2.0
@@ -203,8 +224,8 @@ inline fn Segment.uniform_mean_along(self, line: Line, length: F64, blur: F64) -
 }
 
 // Gauss's two points, as fractions of a line.
-const gauss_low = 0.21132486540518713
-const gauss_high = 0.7886751345948129
+pub const gauss_low = 0.21132486540518713
+pub const gauss_high = 0.7886751345948129
 
 // The field is smooth along a line that's this many of its lengths from the source.
 const clear_lengths = 3.0

@@ -7,15 +7,25 @@
 // That's an estimate, since it has each segment leak evenly. Sharing the current among a segment's
 // pieces adds offsets b to the voltages, so that R q + b = E v, and the two are solved by turns.
 //
+// A site with thick metal is solved over panels on that metal's skin, by `solve_over_skins`.
+//
 // In layered soil, `resistivity` is always the top layer's.
 import math
+import parallel
 import ./bonding { grid }
 import ./cholesky { Factor, subtract_scaled }
 import ./conductor { Conductor }
+import ./contact
+import ./element { Element }
+import ./influence { Influence }
+import ./krylov
 import ./layers { Layers }
+import ./panelling { is_thick }
+import ./line { Line }
 import ./plan { Spot }
 import ./segment { Segment, cut, hides }
 import ./sharing { Sharing }
+import ./skin { Skin }
 import ./source { Source }
 
 // Conductors lie so much inside one another that their currents can't be told apart.
@@ -106,7 +116,9 @@ pub data Field {
   voltages: List<F64>,
   resistivity: F64,
   layers: Layers?,
-  sources: List<Source>,  // the segments, with how their current is spread along them
+  // the segments that are lines, with how their current is spread along them
+  sources: List<Source>,
+  skins: List<Skin> = [],  // the others, with how it's spread over them
 }
 
 // Eᵀ R⁻¹ E gives the groups' currents from their voltages.
@@ -159,6 +171,10 @@ const second_look = 2
 pub fn Model.solve(self, resistivity: F64, fault_current: F64) -> Field {
   conductance = @conductance()
   var field = @balance(conductance, List.filled(@segments.size, 0.0), resistivity, fault_current)
+  if @conductors.any(conductor => is_thick(conductor)) {
+    return @solve_over_skins(conductance, field)
+  }
+
   pieces = @segments.map(each => each.split(@conductors[each.conductor], @segment_length))
   if pieces.all(own => own.size == 1) { return field }
 
@@ -187,6 +203,74 @@ pub fn Model.solve(self, resistivity: F64, fault_current: F64) -> Field {
   finer.solve(resistivity, fault_current)
 }
 
+fn Model.elements_of(self, segment: Segment, leaking: [Conductor]) -> List<Element> {
+  conductor = @conductors[segment.conductor]
+  if not is_thick(conductor) {
+    return segment.split(conductor, @segment_length).map(piece => Element.piece(piece))
+  }
+
+  part = contact.as_drawn(segment.axis, conductor)
+  panelling.panels(conductor, part, leaking, @layers).map(panel => Element.panel(panel))
+}
+
+// Most sites settle in four, and thick pipes that cut through one another in a few dozen.
+const max_skin_turns = 200
+
+// The current doesn't leave thick metal evenly all round, so no line along its middle can stand for
+// it. But the lines' estimate is near enough to start from, and to correct the segments' totals by.
+fn Model.solve_over_skins(self, conductance: Factor, estimate: Field) -> Field {
+  var leaking = @segments.map(segment => @conductors[segment.conductor])
+  leaking.dedup()
+  split = parallel.map(@segments, segment => @elements_of(segment, leaking))
+  var owners = List<Size>()
+  for index, own in split { owners.grow_by(own.size, @segments[index].conductor) }
+
+  (influence, groups) = (Influence.new(split, @layers), owners.map(index => @groups[index]))
+  var currents = influence.shared(estimate.leakage)
+  allowed = settled * estimate.grid_voltage() / estimate.resistivity
+  errors = krylov.refine(
+    edit currents,
+    allowed,
+    max_skin_turns,
+    tried => unevenness(influence.voltages(tried), groups),
+    volts => @correction(conductance, influence, volts),
+  )
+
+  if errors.find_where(error => not (error.abs() <= allowed)) is some(unsettled) {
+    fail Crowded { conductor: owners[unsettled] }
+  }
+
+  voltages =
+    group_means(influence.voltages(currents), groups).map(volts => volts * estimate.resistivity)
+  (sources, skins) = influence.sources(@segments, currents)
+  Field { ..estimate, leakage: influence.leakage(currents), voltages, sources, skins }
+}
+
+// Currents that roughly undo these voltages of the elements. Each group's add up to nothing.
+fn Model.correction(self, conductance: Factor, influence: Influence, volts: [F64]) -> List<F64> {
+  (within_segments, left_at) = influence.level(volts)
+  var offsets = copy left_at
+  @factor.forward(edit offsets)
+  var currents = influence.shared(@balance(conductance, offsets, 1.0, 0.0).leakage)
+  subtract_scaled(edit currents, within_segments, -1.0)
+  currents
+}
+
+// How far each voltage is above the mean of its group.
+fn unevenness(volts: [F64], groups: [Size]) -> List<F64> {
+  means = group_means(volts, groups)
+  List.filled_by(volts.size, k => volts[k] - means[groups[k]])
+}
+
+fn group_means(volts: [F64], groups: [Size]) -> List<F64> {
+  var totals = List.filled((groups.max() else grid) + 1, (0.0, 0.0))
+  for k, group in groups {
+    totals[group] = (totals[group].0 + volts[k], totals[group].1 + 1.0)
+  }
+
+  totals.map(((total, count)) => total / count)
+}
+
 pub fn Field.grid_voltage(self) -> F64 { @voltages[grid] }
 
 // The amperes that go into the soil from the conductor at `index`.
@@ -199,6 +283,16 @@ pub fn Field.leakage_of(self, index: Size) -> F64 {
   total
 }
 
+// The amperes that go into the soil from a part of the segment at `index`.
+pub fn Field.leakage_along(self, index: Size, part: Line) -> F64 {
+  if @skins.first_where(each => each.segment == index) is some(own) {
+    return own.current_along(part, @segments[index].axis)
+  }
+
+  @sources[index - @skins.count(each => each.segment < index)].current_along(part)
+}
+
 pub fn Field.surface_voltage(self, spot: Spot) -> F64 {
-  source.surface_voltage(@sources, spot, @layers) * @resistivity
+  (source.surface_voltage(@sources, spot, @layers) + skin.surface_voltage(@skins, spot, @layers))
+    * @resistivity
 }

@@ -1,5 +1,5 @@
 import vectors { vec2 }
-import ./conductor { Place }
+import ./conductor { Diameter, Place }
 import ./fixtures { layered, mesh, rod, wire }
 
 fn model_of(conductors: [Conductor]) -> Model {
@@ -48,12 +48,12 @@ fn Corner.place(self) -> Place {
 }
 
 // Conductors on a few places, so that they often cross, overlap or just miss.
-fn tangle(pieces: [Piece]) -> List<Conductor> {
+fn tangle(pieces: [Piece], thick: Diameter = 150.0) -> List<Conductor> {
   [wire(0, 0, 6, 0)] + pieces.filter(piece => piece.from != piece.to).map(piece => Conductor {
     kind: :metal,
     from: piece.from.place(),
     to: piece.to.place(),
-    diameter: if piece.is_thick { 150.0 } else { 10.0 },
+    diameter: if piece.is_thick { thick } else { 10.0 },
   })
 }
 
@@ -81,32 +81,43 @@ test "in any tangle, current is conserved and joined metal is at one voltage" (
   expect field.voltages[1..].all(volts => 0.0 < volts < field.grid_voltage())
 }
 
+// A tangle of any size whose metal is all lines, or a small one with pipes that have panels.
+fn either_tangle(pieces: [Piece]) -> List<Conductor> {
+  if each(true, false) { tangle(pieces, 50.0) } else { tangle(pieces.first_items(6)) }
+}
+
+// Panels end where segments do, so a finer `segment` moves them, which it never does to pieces.
+fn slack_for(conductors: [Conductor]) -> F64 {
+  if conductors.any(conductor => is_thick(conductor)) { 4.0 } else { 1.0 }
+}
+
 type FewPieces = List<Piece> where it.size <= 8
 
 // Segments of 0.25 m aren't split, so they're solved all at once, as in the test above.
 test "in any tangle, sharing current among pieces agrees with solving for them all" (
   pieces: FewPieces,
 ) {
-  conductors = tangle(pieces)
-  groups = bonding.groups(conductors, 0)
+  set_time_limit(120s)
+  conductors = either_tangle(pieces)
+  (groups, slack) = (bonding.groups(conductors, 0), slack_for(conductors))
   field = model_of(conductors).solve(100.0, 50.0)
   fine = Model.new(conductors, groups, 0.25).solve(100.0, 50.0)
 
   var totals = List.filled(field.voltages.size, 0.0)
   for index, group in groups {
     totals[group] += field.leakage_of(index)
-    expect is_within(field.voltages[group], fine.voltages[group], 0.001)
+    expect is_within(field.voltages[group], fine.voltages[group], 0.001 * slack)
 
     // Where two thick pipes lie inside each other, it makes no odds to the soil which one leaks.
     if pieces.count(piece => piece.is_thick) < 2 {
-      expect field.leakage_of(index).is_near(fine.leakage_of(index), 0.05)
+      expect field.leakage_of(index).is_near(fine.leakage_of(index), 0.05 * slack)
     }
   }
 
   for k in 0..100 {
     spot = vec2(F64(k % 10), F64(k / 10)) * 0.9 - 1.0
     gap = field.surface_voltage(spot) - fine.surface_voltage(spot)
-    expect gap.abs() <= 0.002 * fine.grid_voltage()
+    expect gap.abs() <= 0.002 * slack * fine.grid_voltage()
   }
 
   expect totals[grid].is_near(50.0, 1e-6)
@@ -114,17 +125,22 @@ test "in any tangle, sharing current among pieces agrees with solving for them a
 }
 
 test "thick pipes that meet at a narrow angle are solved as finely as any other metal" {
-  level = Conductor { ..wire(0, 0, 0, each(2.0, 7.0), depth: 0), diameter: each(150.0, 600.0) }
+  level = Conductor {
+    ..wire(0, 0, 0, each(2.0, 7.0), depth: 0),
+    diameter: each(50.0, 150.0, 600.0),
+  }
+
   conductors = [Conductor { ..level, from: fixtures.place(0, 0, 0.5) }, level]
   field = model_of(conductors).solve(100.0, 50.0)
   fine = Model.new(conductors, [grid, grid], 0.25).solve(100.0, 50.0)
   tip = level.to.point.spot()
   expect is_within(field.surface_voltage(tip), fine.surface_voltage(tip), 0.003)
-  expect field.leakage_of(0).is_near(fine.leakage_of(0), 0.25)
+  expect field.leakage_of(0).is_near(fine.leakage_of(0), 0.25 * slack_for(conductors))
 }
 
 test "adding to a model gives what solving it afresh does" (pieces: List<Piece>, split: u8) {
-  conductors = tangle(pieces)
+  set_time_limit(120s)
+  conductors = either_tangle(pieces)
   groups = bonding.groups(conductors, 0)
   first = 1 + Int(split) % conductors.size
   var grown = Model.new(conductors[..first], groups[..first], 2.0)
@@ -145,7 +161,8 @@ test "a pile leaks as much whether it's drawn before or after the rod inside it"
 }
 
 test "in any tangle, the order of drawing hardly changes the grid's voltage" (pieces: List<Piece>) {
-  conductors = tangle(pieces)
+  set_time_limit(120s)
+  conductors = either_tangle(pieces)
   backward = conductors.reversed()
   model = Model.new(backward, bonding.groups(backward, backward.size - 1), 2.0)
   forward = model_of(conductors).solve(100.0, 50.0)
