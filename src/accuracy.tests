@@ -298,3 +298,18 @@ test "coupled rods that cross into good soil are judged as finely too" {
   expect solved.finished.passes and solved.added.any(added => added.to.depth > 8000)
   expect shares(solved.finished, finer).all(share => share.is_near(1.0, 0.02))
 }
+
+test "layers that hardly differ give the uniform steps and touches beside a pile" {
+  [layered, uniform] = ["100 to 0.5 then 99.9", "100"].map(soil => assess(design_file.parse("""
+    soil {soil}
+    fault 1000 at 10,8,0.5
+    step-limit 1200
+    touch-limit 3000
+    property 0,0 10,0 0,10
+    mesh 0,0 10,8 depth 0.5 wires 2 by 2 diameter 10
+    metal 0,0,0.45 0,0,3 diameter 600
+    """)))
+    else panic("there are 2")
+
+  expect shares(layered, uniform).all(share => share.is_near(1.0, 0.005))
+}

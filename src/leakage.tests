@@ -60,3 +60,15 @@ test "metal that acts from nearer the boundary is listed where it's drawn" {
     """))
   expect csv(site).lines()[1].starts_with("6,true,1.000,2.000,0.500,2.000,2.000,0.500,")
 }
+
+test "between equal layers, a pile's current is split as it is between layers that hardly differ" {
+  [equal, close] = ["100", "100.001"].map(lower => {
+    rows = rows_in(
+      "100 to 2.9 then {lower}\nmetal 0,0,0.2 0,0,3.6 diameter 600\nrod 9,9,0 length 4 diameter 16"
+    )
+    expect rows.sum(row => row[2]).is_near(200.0, 1e-3)
+    rows.filter(row => row[0] + row[1] > 5.8).sum(row => row[2])
+  }) else panic("there are 2")
+
+  expect (equal / close).is_near(1.0, 0.01)
+}

@@ -644,3 +644,21 @@ test "a design that's unsafe beside thick metal fails" with scenarios {
     expect 0.97 <= number_after("Worst touch", result.stdout) / thick.touch <= 1.1
   })
 }
+
+// Far finer panels give these. Panels that cut into the thin gap under the pipe give 8% less.
+test "a pipe whose underside just rests on the better layer isn't put low" with scenarios {
+  set_time_limit(120s)
+  resting = """
+    soil 100 to 0.5 then 1
+    fault 10000 at 0,0,0
+    step-limit 900
+    touch-limit 900
+    property 0,0 4,0 0,4
+    metal 0,0,0 20,0,0 diameter 1000
+    """
+  with_design(resting, () => {
+    report = run_command("site --check").stdout
+    expect is_near("Voltage rise", report, 1077.0, 0.02)
+      and is_near("Worst step", report, 808.0, 0.02)
+  })
+}
