@@ -184,7 +184,14 @@ const post_at_the_end_of_reach = """
   mesh 0,0 6.3,4.9 depth 0.5 wires 3 by 2 diameter 10
   """
 
+const trough_a_stride_from_a_tip = """
+  fault 100 at 0,2,0.5
+  metal 0,2,0.5 0,3.1,0.05 diameter 10
+  mesh 0,0 6.3,4.9 depth 0 wires 3 by 2 diameter 10
+  """
+
 const narrow_peaks: List<Text> = [
+  trough_a_stride_from_a_tip,
   surfacing_wire,
   thick_rim,
   loose_pile_in_reach,

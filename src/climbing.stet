@@ -42,20 +42,13 @@ pub fn peaks(field: Field, readings: [Reading], footing: Footing, is_rough: Bool
 }
 
 // In any two of those that are returned, at least one foot is `gap` metres apart.
-fn worst_apart(readings: [Reading], count: Size, gap: F64) -> List<Reading> {
+pub fn worst_apart(readings: [Reading], count: Size, gap: F64) -> List<Reading> {
   worst_distinct(
     readings,
     count,
     reading => reading.volts,
-    (a, b) => { [0, 1].any(k => (feet(a)[k] - feet(b)[k]).length() >= gap) },
+    (a, b) => { [0, 1].any(k => (a.feet()[k] - b.feet()[k]).length() >= gap) },
   )
-}
-
-fn feet(probe: Probe) -> [Spot; 2] {
-  match probe {
-    :touch(both, _) => [both, both]
-    :step(from, to) => [from, to]
-  }
 }
 
 // Metal that's nearer than this, in metres, gives each of its pieces a peak of its own.
@@ -111,7 +104,7 @@ data Ridge { heading: Spot, width: F64 }
 
 // The narrowest that either foot is on.
 fn ridge_under(field: Field, probe: Probe) -> Ridge {
-  [a, b] = feet(probe)
+  [a, b] = probe.feet()
   widths = field.segments.map(each => {
     min(each.axis.distance(Vec3.of(a, 0.0)), each.axis.distance(Vec3.of(b, 0.0))) + each.radius
   })

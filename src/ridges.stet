@@ -2,6 +2,7 @@
 // metal is unconnected, that can be too narrow for any other sample to find.
 import math { pi, tau }
 import vectors { Vec3, vec2 }
+import ./bonding { grid }
 import ./conductor { Conductor }
 import ./footing { Footing }
 import ./line { Line, Position }
@@ -122,6 +123,22 @@ fn feet_at_near_misses(line: Line, other: Line, along: Spot) -> List<Spot> {
   }
 
   closest.flat_map(position => from_near_miss.map(distance => position.xy() + along * distance))
+}
+
+// Keeps each foot of these steps where it is, and swings the other into any trough that's in reach.
+// No climb gets there, since the ground on the way is higher.
+pub fn into_troughs(model: Model, steps: [Probe]) -> List<Probe> {
+  var found = List<Probe>()
+  for index, conductor in model.conductors {
+    if model.groups[index] == grid { continue }
+    for trough in ridges_over(conductor, model.groups[index], shallow) {
+      for foot in steps.flat_map(step => step.feet()) {
+        found.append(trough.landings(foot).map(landing => Probe.step(foot, landing)))
+      }
+    }
+  }
+
+  found
 }
 
 fn touches_on_others(foot: Spot, own: Size, footing: Footing) -> List<Probe> {

@@ -19,6 +19,13 @@ pub fn Probe.spot(self) -> Spot {
   }
 }
 
+pub fn Probe.feet(self) -> [Spot; 2] {
+  match self {
+    :touch(both, _) => [both, both]
+    :step(from, to) => [from, to]
+  }
+}
+
 // A reading is the whole difference in the field's voltage from hand to feet, or from foot to foot.
 pub spec fn is_measured_in(field: Field, reading: Reading) -> Bool {
   match reading.probe {

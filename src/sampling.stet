@@ -61,12 +61,28 @@ pub fn readings(model: Model, field: Field, yards: [Outline], spacing: F64) -> L
   // These begin well below their peaks, so they don't have to compete with the rest for a climb.
   at_near_misses =
     parallel.map(ridges.at_near_misses(model, footing), probe => measure(field, probe))
+  worst_steps = climbing.peaks(field, steps(at_near_misses), footing, is_rough)
+    + climbing.peaks(field, steps(sampled), footing, is_rough)
   sampled
     + at_near_misses
-    + climbing.peaks(field, steps(at_near_misses), footing, is_rough)
+    + worst_steps
+    + swung(model, field, worst_steps, footing)
     + climbing.peaks(field, touches(at_near_misses), footing, is_rough)
-    + climbing.peaks(field, steps(sampled), footing, is_rough)
     + climbing.peaks(field, touches(sampled), footing, is_rough)
+}
+
+// How many of the worst steps have a foot swung, and how many of those swings then climb.
+const swings = 4
+
+fn swung(model: Model, field: Field, worst_steps: [Reading], footing: Footing) -> List<Reading> {
+  claim every reading in result { is_measured_in(field, reading) }
+
+  from = climbing.worst_apart(worst_steps, swings, 0.2).map(reading => reading.probe)
+  landed = ridges.into_troughs(model, from).map(probe => measure(field, probe))
+  parallel.map(
+    climbing.worst_apart(landed, swings, 0.2),
+    start => climbing.climb(field, start, footing),
+  )
 }
 
 pub fn probes(model: Model, field: Field, yards: [Outline], spacing: F64) -> List<Probe> {
