@@ -2,8 +2,8 @@
 
 ## Open questions about the spec
 - How thick is the thick metal of rule 16? It's taken to be any conductor of over 50 mm. Thinner
-  metal keeps the voltages that it had, as the ticket asks of other designs, though a 50 mm pipe at
-  the surface can miss that rule. README.md has the figures.
+  metal keeps the voltages that it had, as the ticket asks of other designs, though a pipe of 50 mm
+  or less can miss that rule, above all at the surface. README.md has the figures.
 - Does the exception in rule 16 mean that a flat end on the boundary must not count as touching the
   better layer? It's taken only to excuse the error there. A thick end that stops exactly on the
   boundary is solved as it's drawn, so it does touch. A thin one still doesn't.
@@ -78,8 +78,8 @@
 - New wire that slopes ends no deeper than 1.2 m, or 0.7 m below the nearest level wire that was
   drawn. The one exception is the shortest tie down to bonded metal that lies deeper. A wire that
   drops more than 1.2 m, at over 45°, is only added to join more copper.
-- New wire only touches bonded `metal` at one of its ends. Like a drawn bond, that end may be given
-  as a place on the metal's centre line. Wire isn't laid resting on a pipe either.
+- New wire only touches bonded `metal` at one of its ends. It isn't laid resting on a pipe, or
+  ended on one at much under 45°.
 - A new rod stands at least 1 m from any other rod.
 - A run with `coupled 3` may take two seconds, or three times as long as without it if that's more.
   That doesn't apply where coupled rods keep the search going after single ones give up, whether it
@@ -90,10 +90,10 @@
 - If no additions pass, those that left the worst reading lowest are reported, and the design fails.
 - Where a conductor runs inside another, only the thicker one leaks, or the earlier if they're
   equally thick. Both are in the materials list.
-- A segment's current is shared among up to 8 pieces, which are 0.25 m long at the default `segment`
-  and never much shorter than they're thick. Segments end where pieces do, so on metal thicker than
-  0.25 m one may be a little longer than `segment`. Where metal meets at a narrow angle, each piece
-  may be reported as a segment.
+- A thin segment's current is shared among up to 8 pieces, which are 0.25 m long at the default
+  `segment`. No segment is cut much shorter than it's thick, so on metal thicker than 0.25 m one may
+  be longer than `segment`. On a site with no thick metal, each piece may be reported as a segment
+  where conductors meet at a narrow angle.
 - Thick metal is solved over its skin, but is still counted, and listed in the leakage file, as
   segments along its centre line. Each has the current of all the skin around it.
 - A design is refused if it needs over 50,000 segments or 20 million sample points, since either

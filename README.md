@@ -42,6 +42,10 @@ three forms, and the four statements after those.
 Added copper is printed as statements, so you can paste it into the file. Keep the `yard` that the
 report names, or the default one will grow with the grid.
 
+An added rod stands at least 0.3 m clear of all `metal`, bonded or not, and is joined to copper. An
+added wire may end on bonded `metal`, but never passes through it. Such an end may be printed on the
+metal's centre line, as a drawn bond is, but it's welded to the outside.
+
 ## Coupled rods
 With `length 3` and `coupled 3`, an added rod may be 3, 6 or 9 m long. Each one's length is chosen
 like any other copper, for the good that it does per metre, so a design may have several lengths.
@@ -51,7 +55,8 @@ a row for each length.
 
 **Each length takes one rod from the stock,** so that 9 m rod counts as three in `Rods used from
 stock`. If the stock runs out and the design fails, try a lower `coupled` too. The search doesn't
-save rods for later, and over rock several short ones can do better than one long one.
+save rods for later, and over rock several short ones can do better than one long one. So `coupled`
+turned a pass into a failure on 6 of 333 random sites, and the report doesn't warn of it.
 
 ## Soil from a survey
 `wenner` lines take the place of `soil`, and need at least four different spacings. The probes are
@@ -67,47 +72,79 @@ The report gives the soil as a `soil` line, with each reading's error. Pasted in
 readings, that line gives the same results.
 
 **Other soils may fit equally well,** and could give other voltages. **A survey says little of
-ground deeper than its widest spacing,** though a large grid sends its current there.
+ground deeper than its widest spacing,** though a large grid sends its current there. The report
+doesn't warn of a survey that's narrow beside the grid, or of a fit that has stopped at the greatest
+contrast. Only the whole misfit is judged, so look at each reading's error too: one fit was accepted
+though it was 24% low at the widest spacing.
 
 ## What it assumes
 The soil is uniform or has two level layers, the metal is bare, and joined metal is all at one
 voltage. Unconnected metal floats. The search for copper is greedy, so it may not find the cheapest
 design, and a failure doesn't show that none would pass.
 
-Metal whose side is near the better-conducting layer, or partly in it, is taken to leak from there.
-At a contrast of 100, that put a level or sloping pipe's resistance within about 4% of a cage of
-wires round its skin, or 8% if only a short stretch reached the better layer. But a flat end that
-stops on the boundary, or a corner that just dips past it, isn't counted as touching that layer.
-Such a pipe's own resistance came out over twice too high. If the contact matters, draw the metal
-into the layer.
+### Thick metal
+A conductor that's over 50 mm thick is solved over its whole skin, with its flat ends. These are the
+errors that were measured beside piles, pipes and tanks, bonded or not:
 
+| Measured against | Worst step | Worst touch |
+|-|-|-|
+| A separate solver, for five piles and a tank beside a mesh | 0.3% low to 1% high | within 0.2% |
+| Separate figures of about 203 V and 700 V, for a pipe that dips into the better layer | 1.3% low | 2.2% low |
+| Panels of under half the size, on 1,600 random sites with metal of 60 to 2500 mm | 2.2% low to 3.9% high | 0.3% low to 4.2% high |
+| The same on 1,200 sites in two layers, often with the skin at the boundary | 1.8% low to 3.8% high | 0.4% low to 3.8% high |
+
+The last row leaves out one touch that was 12% high. It was only 0.03% of the voltage rise, which is
+about as closely as any voltage is solved.
+
+**The exception is a flat end that stops on the boundary, or a corner that just dips past it.** No
+error is promised for metal that only just touches the better layer in that way. A thick end there is
+counted as touching, and a thin one isn't. Much hangs on it: a lone 600 mm pile that stopped 1 cm
+short had over three times the step and touch of one that reached. If the contact matters, draw the
+metal into the layer, or clear of it.
+
+### Thin metal
+A conductor of 50 mm or less is solved as a line. If its side is near the better layer, or partly in
+it, it's taken to leak from there. Beside pipes and posts of 20 to 50 mm that were at least 0.3 m
+deep, the worst step was up to 4% under that of their true shape, and the worst touch up to 3%.
+Nearer the surface, a step was from 9% low to 19% high in uniform soil, and farther out in layers,
+above all where an end stopped on the boundary. Where a thin wire comes up to the surface, a step can
+even be given as up to 27% more than the whole voltage rise.
+
+### Settings and times
 A pass leaves no margin. The default settings were measured against `segment 0.25` and `sample 0.25`:
 
 | Random designs | Worst step, at most | Worst touch, at most |
 |-|-|-|
-| 100 grids with pipes and rails, with any additions | 0.04% low | 0.04% low |
-| 3,000 sites with metal of any depth and thickness | 0.5% low | 0.2% low |
-| 12,000 small, crowded sites, many with metal at the surface | 2.3% low in one, and 1.8% in the rest | 0.4% low |
-| In two layers: 200 grids with pipes and rails, with any additions | 0.04% low | 0.01% low |
-| In two layers: 6,000 small, crowded sites | 0.8% low | 0.8% low |
+| 200 sites with thick metal and any additions, in one layer or two | 0.7% low | 0.2% low |
+| 1,500 small, crowded sites with metal of any depth and thickness | 0.9% low | 0.4% low |
+| 600 such sites in two layers | 0.9% low | 0.4% low |
+| 2,000 such sites with only thin metal | 0.3% low | 0.1% low |
+| 5,500 sites with a buried tip right under a loose wire at the surface | 1.4% low | 0.1% low |
 
-That one has a bare mesh on the surface, right over a buried wire's tip. The finer settings aren't
-exact either: above a buried rod, `segment 0.1` gives a step that's 1% higher. Half of the layered
-sites had a contrast of 100, and their boundaries were 0.5 to 8 m down, often at some metal's depth.
+The finer settings aren't exact either: above a buried rod, `segment 0.1` gives a step that's 1%
+higher. Two thirds of the layered sites had a contrast of 100, and their boundaries were 0.5 to 4 m
+down, often at some metal's depth. **A longer `segment` gets no warning.** On one mesh, `segment 20`
+put the step 1.6% low, and `segment 100` 11% low.
 
 On four cores, a 70 m grid takes about 3 seconds, and one of 200 m by 150 m takes from 10 seconds to
 a minute. Checking 12,000 segments takes about 70 seconds. Time grows with the cube of the segments.
 The same work usually takes 2 to 5 times as long in two layers, at any contrast. A soil that needs
-more rounds of added copper takes longer again.
+more rounds of added copper takes longer again. A 2 km bonded wire is checked in under a second, in
+any direction.
+
+With thick metal, a check took under 2 seconds for 49 piles, a packed group of 64, or 4 km of
+pipeline. A search took up to about 4 times as long as it would with that metal as lines. But a
+tangle of 30 to 60 thick pipes that cut through one another, in a 6 m square, took up to half a
+minute to check.
 
 With `coupled 3`, all but one of 224 measured sites took under two seconds or under three times as
-long as without it. That one took 4.3 times as long, since single rods didn't help and the search
-soon gave up, while 73 coupled ones made it pass. A larger site of that kind may be slower still.
+long as without it. That doesn't hold where single rods soon give up and coupled ones keep the search
+going, whether it then passes or fails. Such runs have taken ten times as long.
 
 ## What's proved
 These hold for every run that gets as far as a verdict. That a run gets there is only tested, and so
 are reading the design file and printing the report. A reading is the voltage of one sampled step or
-touch. **No proof says that the voltages are right.** REVIEWS.md has cases where they aren't.
+touch. **No proof says that the voltages are right.** "What it assumes" gives their errors.
 
 **The verdict**
 - A design passes exactly when every reading is within its limit, and a reading that isn't a number
@@ -161,6 +198,8 @@ proved that no run skips this. That the search itself does no harm is only teste
   point sources, and beside thick piles and pipes against separate solutions over their skins. In
   generated tangles of metal, current is conserved and the order of the lines hardly matters. The
   published figures in the tests weren't checked against their sources.
+- Thick metal: against the owner's figures, and against cages of thin wires in the shape of generated
+  piles and pipes, in one layer or two. Its panels are held against sums over point sources.
 - The voltages in layers: against the laws that they obey at the surface and the boundary, against
   sums over point sources, against cages of wires, and on three sites against a separate solution by
   images. Equal layers give the uniform answer, and no row of the CSV crosses the boundary.
@@ -172,10 +211,12 @@ proved that no run skips this. That the search itself does no harm is only teste
 - Which metal is joined: against the shape of the metal, for generated pipes and piles of any slope.
 - Where the samples fall: on generated yards, and on posts, rails and piers, they cover the ground
   that NOTES.md describes. On the test layouts, the worst step and touch are within 3% of a fine
-  search's. Ground between the samples isn't checked.
+  search's. Ground between the samples isn't checked. A long wire has steps for 5 m around it, and
+  takes at most twice as long in one direction as in another.
 - Which outlines are accepted, and that no wire inside one is refused: against a second method, on
   generated outlines that slant and have notches.
 - That the search finds copper that passes, and the depth, size, length and spacing that it chooses.
+  That it does so however the site is turned, and that each added rod is joined to copper.
 - That pasting in the added copper gives the same voltages and verdict, and that `coupled 1` changes
   nothing.
 - Reading the file, the report's figures, the maps, the CSV, the materials list, and which code a
