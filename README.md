@@ -122,7 +122,7 @@ A pass leaves no margin. The default settings were measured against `segment 0.2
 | 5,500 sites with a buried tip right under a loose wire at the surface | 1.4% low | 0.1% low |
 
 The finer settings aren't exact either: above a buried rod, `segment 0.1` gives a step that's 1%
-higher. Two thirds of the layered sites had a contrast of 100, and their boundaries were 0.5 to 4 m
+higher. Most of the layered sites had a contrast of 100, and their boundaries were 0.5 to 4 m
 down, often at some metal's depth. **A longer `segment` gets no warning.** On one mesh, `segment 20`
 put the step 1.6% low, and `segment 100` 11% low.
 

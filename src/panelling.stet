@@ -1,6 +1,5 @@
 // Covers thick metal with panels. They're small where its current changes quickly: at its rims,
 // near other metal and near the boundary between layers.
-import arrays
 import math { tau }
 import vectors { vec3 }
 import ./conductor { Conductor }
@@ -46,7 +45,7 @@ pub fn panels(conductor: Conductor, part: Line, site: [Conductor], layers: Layer
 
   var faces: List<Face> = [Face { axis: part, inner: radius, outer: radius }]
   for end in [axis.from, axis.to] {
-    if part.distance(end) < 1e-6 {
+    if part.distance(end) < 1e-4 {
       faces.push(Face { axis: Line { from: end, to: end }, inner: 0.0, outer: radius })
     }
   }
@@ -93,8 +92,8 @@ fn Body.corners(self, face: Face, tile: Tile) -> List<Position> {
 fn Body.tiles(self, face: Face, tile: Tile) -> List<Tile> {
   (fraction, angle) = ((tile.start + tile.end) / 2.0, (tile.left + tile.right) / 2.0)
   middle = @at(face, fraction, angle)
-  along = @unevenness([@at(face, tile.start, angle), middle, @at(face, tile.end, angle)])
-  around = @unevenness([@at(face, fraction, tile.left), middle, @at(face, fraction, tile.right)])
+  along = @unevenness(@at(face, tile.start, angle), middle, @at(face, tile.end, angle))
+  around = @unevenness(@at(face, fraction, tile.left), middle, @at(face, fraction, tile.right))
 
   // A tile is often just as long as is allowed, and rounding mustn't decide then.
   if max(along, around) <= 1.001 { return [tile] }
@@ -108,13 +107,13 @@ fn Body.tiles(self, face: Face, tile: Tile) -> List<Tile> {
 
 // The most that the distance to any feature changes across three positions, as a share of the
 // change that's allowed.
-fn Body.unevenness(self, positions: [Position; 3]) -> F64 {
+fn Body.unevenness(self, start: Position, middle: Position, end: Position) -> F64 {
   var most = 0.0
   for feature in @features {
-    [a, b, c] = arrays.map(positions, position => @distance(feature, position))
+    (a, b, c) = (@distance(feature, start), @distance(feature, middle), @distance(feature, end))
     (nearest, farthest) = (min(min(a, b), c), max(max(a, b), c))
     gap = max(max(nearest, -farthest), 0.0)
-    most = max(most, (farthest - nearest) / @allowed(feature, gap, max(positions[1].z, 0.0)))
+    most = max(most, (farthest - nearest) / @allowed(feature, gap, max(middle.z, 0.0)))
 
     // Where a round side grazes the boundary, a flat panel mustn't cut much into the thin gap.
     if feature is :boundary(layers) {

@@ -51,6 +51,9 @@ pub fn readings(model: Model, field: Field, yards: [Outline], spacing: F64) -> L
   }
 
   claim if succeeds { measures_all(result, probes(model, field, yards, spacing)) }
+  claim if succeeds and any yard in yards { yard.corners.size > 0 } {
+    any reading in result { reading.probe is :touch(_, 0) }
+  }
 
   footing = Footing.new(model, yards)
   on_ridges = ridges.probes(model, footing)

@@ -20,8 +20,8 @@ import ./element { Element }
 import ./influence { Influence }
 import ./krylov
 import ./layers { Layers }
-import ./panelling { is_thick }
 import ./line { Line }
+import ./panelling { is_thick }
 import ./plan { Spot }
 import ./segment { Segment, cut, hides }
 import ./sharing { Sharing }
@@ -116,9 +116,8 @@ pub data Field {
   voltages: List<F64>,
   resistivity: F64,
   layers: Layers?,
-  // the segments that are lines, with how their current is spread along them
-  sources: List<Source>,
-  skins: List<Skin> = [],  // the others, with how it's spread over them
+  sources: List<Source>,   // the thin segments, with how their current is spread along them
+  skins: List<Skin> = [],  // the thick ones, which in an estimate are sources too
 }
 
 // Eᵀ R⁻¹ E gives the groups' currents from their voltages.
@@ -205,12 +204,15 @@ pub fn Model.solve(self, resistivity: F64, fault_current: F64) -> Field {
 
 fn Model.elements_of(self, segment: Segment, leaking: [Conductor]) -> List<Element> {
   conductor = @conductors[segment.conductor]
-  if not is_thick(conductor) {
-    return segment.split(conductor, @segment_length).map(piece => Element.piece(piece))
+  if is_thick(conductor) {
+    panels =
+      panelling.panels(conductor, contact.as_drawn(segment.axis, conductor), leaking, @layers)
+
+    // Rounding can leave a sliver past the boundary that's too short to have any.
+    if not panels.is_empty() { return panels.map(panel => Element.panel(panel)) }
   }
 
-  part = contact.as_drawn(segment.axis, conductor)
-  panelling.panels(conductor, part, leaking, @layers).map(panel => Element.panel(panel))
+  segment.split(conductor, @segment_length).map(piece => Element.piece(piece))
 }
 
 // Most sites settle in four, and thick pipes that cut through one another in a few dozen.
