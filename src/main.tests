@@ -13,7 +13,7 @@ const site = """
 
 const pipe = "metal 5,-9,1 5,3,1 diameter 100\n"
 
-fn with_design(design: Str, scene: fn()) {
+pub fn with_design(design: Str, scene: fn()) {
   scenarios.run(main, autostart: false, files: [("site", design)], scene)
 }
 
