@@ -1,5 +1,6 @@
 // Solves symmetric positive definite systems, which can grow a few rows at a time.
 import math
+import ./linear { subtract_scaled }
 
 // A row adds nothing that the earlier ones didn't say.
 pub data Singular { row: Size }
@@ -80,10 +81,4 @@ pub fn Factor.solve(self, take values: List<F64>) -> List<F64> {
   @forward(edit values)
   @backward(edit values)
   values
-}
-
-pub simd fn subtract_scaled(edit values: [F64], other: [F64], scale: F64) {
-  require values.size == other.size
-
-  for i in 0..values.size { values[i] -= other[i] * scale }
 }

@@ -3,10 +3,10 @@
 // layers whose top one has that. A list of currents or voltages has one for each element.
 import math
 import parallel
-import ./cholesky { subtract_scaled }
 import ./cluster { Cluster, Surroundings }
 import ./element { Element }
 import ./layers { Layers }
+import ./linear { subtract_scaled }
 import ./lu { Lu }
 import ./moments { Moments }
 import ./segment { Segment }

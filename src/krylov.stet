@@ -1,6 +1,6 @@
 // Solves a large system from rough corrections, by the generalized conjugate residual method.
 import math
-import ./cholesky { subtract_scaled }
+import ./linear { subtract_scaled }
 
 // A change to the values, and what it does to the errors. That has a length of 1.
 data Direction { change: List<F64>, effect: List<F64> }

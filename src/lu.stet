@@ -1,6 +1,6 @@
 // Solves a small system that needn't be symmetric.
 import math
-import ./cholesky { subtract_scaled }
+import ./linear { subtract_scaled }
 
 // Both triangles of P A = L U. L's diagonal is all ones, and isn't kept. `order` stands for P.
 pub type Lu { rows: List<List<F64>>, order: List<Int> }

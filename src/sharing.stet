@@ -6,8 +6,9 @@
 // for soil of 1 Ω·m, or for layers whose top one has that.
 import math
 import parallel
-import ./cholesky { Factor, subtract_scaled }
+import ./cholesky { Factor }
 import ./layers { Layers }
+import ./linear { subtract_scaled }
 import ./segment { Segment }
 import ./source { Source, layered_far_voltage }
 

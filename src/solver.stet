@@ -13,7 +13,7 @@
 import math
 import parallel
 import ./bonding { grid }
-import ./cholesky { Factor, subtract_scaled }
+import ./cholesky { Factor }
 import ./conductor { Conductor }
 import ./contact
 import ./element { Element }
@@ -21,6 +21,7 @@ import ./influence { Influence }
 import ./krylov
 import ./layers { Layers }
 import ./line { Line }
+import ./linear { subtract_scaled }
 import ./panelling { is_thick }
 import ./plan { Spot }
 import ./segment { Segment, cut, hides }
