@@ -3,84 +3,53 @@
 // layers whose top one has that. A list of currents or voltages has one for each element.
 import math
 import parallel
-import ./cluster { Cluster, Surroundings }
+import ./cluster { Cluster }
 import ./element { Element }
 import ./layers { Layers }
-import ./linear { subtract_scaled }
-import ./lu { Lu }
 import ./moments { Moments }
+import ./neighbourhood { Neighbourhood, gather, spans_of }
 import ./segment { Segment }
 import ./skin { Skin }
 import ./source { Source }
 
-// What a segment's elements feel.
-data Setting {
-  around: Surroundings,
-  ohms: List<List<F64>>,  // a row for each element, and a column for each of a near segment
-  own: Lu,                // of the elements' resistances to one another
-  shares: List<F64>,      // how they would share 1 A if they were alone
-}
+// What a segment's elements feel: the near segments one by one, and the clusters at `far`.
+data Felt { near: Neighbourhood, far: List<Size> }
 
 pub type Influence {
   layers: Layers?,
   elements: List<Element>,
   units: List<Moments>,     // each element's, for 1 A
   clusters: List<Cluster>,  // beginning with one for each segment
-  settings: List<Setting>,
+  felt: List<Felt>,         // by each segment
 }
 
 // Takes the elements of each segment.
 pub fn Influence.new(split: [List<Element>], layers: Layers?) -> Influence {
-  var elements = List<Element>(), segments = List<Cluster>()
-  for own in split {
-    corners = own.flat_map(element => element.corners())
-    segments.push(Cluster.around(corners, elements.size, elements.size + own.size))
-    elements.extend(own)
-  }
+  (elements, spans) = (split.flat_map(own => own), spans_of(split))
+  clusters = cluster.joined_up(List.filled_by(split.size, index => {
+    corners = split[index].flat_map(element => element.corners())
+    Cluster.around(corners, spans[index].start, spans[index].end)
+  }))
 
-  clusters = cluster.joined_up(segments)
-  settings = parallel.map(segments, segment => Setting.new(segment, clusters, elements, layers))
+  felt = parallel.filled_by(split.size, index => {
+    around = clusters[index].surroundings(clusters)
+    near = around.near.map(neighbour => spans[neighbour])
+    nearby = gather(elements, near)
+    ohms = parallel.map(split[index], each => each.resistances(nearby, layers))
+    Felt { near: Neighbourhood.of_elements(spans[index], near, ohms), far: around.far }
+  })
+
   units = elements.map(element => element.moments())
-  Influence { layers, elements, units, clusters, settings }
-}
-
-fn Setting.new(
-  segment: Cluster,
-  clusters: [Cluster],
-  elements: [Element],
-  layers: Layers?,
-) -> Setting {
-  around = segment.surroundings(clusters)
-  var felt = List<Element>(), first_own = 0
-  for index in around.near {
-    if clusters[index].start == segment.start { first_own = felt.size }
-    felt.extend(elements[clusters[index].start..clusters[index].end])
-  }
-
-  ohms = parallel.map(elements[segment.start..segment.end], each => each.resistances(felt, layers))
-  own = Lu.new(ohms.map(row => copy row[first_own..first_own + ohms.size]))
-  at_one_volt = own.solve(List.filled(ohms.size, 1.0))
-  total = at_one_volt.sum()
-  Setting { around, ohms, own, shares: at_one_volt.map(amperes => amperes / total) }
-}
-
-// The voltage that the segments near it raise at each of a segment's elements.
-fn Influence.from_nearby(self, currents: [F64], setting: Setting) -> List<F64> {
-  var felt = List<F64>()
-  for index in setting.around.near {
-    felt.extend(currents[@clusters[index].start..@clusters[index].end])
-  }
-
-  setting.ohms.map(row => math.dot(row, felt))
+  Influence { layers, elements, units, clusters, felt }
 }
 
 pub fn Influence.voltages(self, currents: [F64]) -> List<F64> {
   from_afar = parallel.map(@clusters, each => each.moments(@units, currents, @layers))
-  by_segment = parallel.filled_by(@settings.size, index => {
-    var far = List<Moments>(), volts = @from_nearby(currents, @settings[index])
-    for other in @settings[index].around.far { far.extend(from_afar[other]) }
+  by_segment = parallel.map(@felt, felt => {
+    var far = List<Moments>(), volts = felt.near.voltages(currents)
+    for other in felt.far { far.extend(from_afar[other]) }
     for k, edit each in volts {
-      each += moments.voltage(far, @units[@clusters[index].start + k].centre, @layers)
+      each += moments.voltage(far, @units[felt.near.own.start + k].centre, @layers)
     }
 
     volts
@@ -92,32 +61,25 @@ pub fn Influence.voltages(self, currents: [F64]) -> List<F64> {
 // The currents when the segments leak this much, and each shares it as if it were alone.
 pub fn Influence.shared(self, leakage: [F64]) -> List<F64> {
   var currents = List<F64>()
-  for index, setting in @settings {
-    currents.append(setting.shares.map(share => share * leakage[index]))
+  for index, felt in @felt {
+    currents.append(felt.near.alone.map(share => share * leakage[index]))
   }
 
   currents
 }
 
-// Moves current about on each segment in turn, to bring its elements from `volts` to one voltage.
-// Returns what each element gains, and roughly the voltage that each segment is left at.
-pub fn Influence.level(self, volts: [F64]) -> (List<F64>, List<F64>) {
+// Levels each segment in turn, starting from `volts`. Returns what each element gains, and roughly
+// the voltage that each segment is left at.
+pub fn Influence.sweep(self, volts: [F64]) -> (List<F64>, List<F64>) {
   var moved = List.filled(volts.size, 0.0)
-  for index, setting in @settings {
-    (start, end) = (@clusters[index].start, @clusters[index].end)
-    var uneven = @from_nearby(moved, setting)
-    subtract_scaled(edit uneven, volts[start..end], -1.0)
-
-    // Take away the currents that would raise these voltages, and put as much back at one voltage.
-    var excess = setting.own.solve(uneven)
-    subtract_scaled(edit excess, setting.shares, excess.sum())
-    subtract_scaled(edit moved[start..end], excess, 1.0)
+  for felt in @felt {
+    own = felt.near.own
+    _ = felt.near.level(edit moved, volts[own.start..own.end])
   }
 
-  left_at = parallel.filled_by(@settings.size, index => {
-    (segment, setting) = (@clusters[index], @settings[index])
-    math.dot(setting.shares, volts[segment.start..segment.end])
-      + math.dot(setting.shares, @from_nearby(moved, setting))
+  left_at = parallel.map(@felt, felt => {
+    (own, shares) = (felt.near.own, felt.near.alone)
+    math.dot(shares, volts[own.start..own.end]) + math.dot(shares, felt.near.voltages(moved))
   })
 
   (moved, left_at)
@@ -125,7 +87,7 @@ pub fn Influence.level(self, volts: [F64]) -> (List<F64>, List<F64>) {
 
 // Each segment's whole current.
 pub fn Influence.leakage(self, currents: [F64]) -> List<F64> {
-  @clusters[..@settings.size].map(segment => currents[segment.start..segment.end].sum())
+  @felt.map(felt => currents[felt.near.own.start..felt.near.own.end].sum())
 }
 
 // The thin segments and the thick ones, each in order and with how its current is spread.

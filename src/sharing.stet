@@ -4,30 +4,25 @@
 // Solving for all the pieces at once would take hundreds of times as long. But moving current along
 // a segment hardly shows from far away, so only neighbours are matched piece by piece. Voltages are
 // for soil of 1 Ω·m, or for layers whose top one has that.
-import math
 import parallel
-import ./cholesky { Factor }
 import ./layers { Layers }
 import ./linear { subtract_scaled }
+import ./neighbourhood { Neighbourhood, gather, spans_of }
 import ./segment { Segment }
 import ./source { Source, layered_far_voltage }
 
-// A segment and its pieces. In a list of all the pieces' currents, theirs are from `start` to
-// `end`.
-data Split { segment: Segment, pieces: List<Segment>, start: Size, end: Size }
-
-// What a segment's pieces feel.
-data Setting {
-  neighbours: List<Size>,  // the segments that are near, in order and with this one among them
-  ohms: List<List<F64>>,   // a row for each piece, and a column for each piece of a neighbour
-  own: Factor,             // of the pieces' resistances to one another
-  at_one_volt: List<F64>,  // what the pieces would leak if they were alone
+// A segment and its pieces. `neighbours` has the segments that are near, in order and with this one
+// among them.
+data Split {
+  segment: Segment,
+  pieces: List<Segment>,
+  neighbours: List<Size>,
+  around: Neighbourhood,
 }
 
 pub type Sharing {
   layers: Layers?,
   splits: List<Split>,
-  settings: List<Setting>,
   extra: List<F64>,  // what each piece leaks beyond an even share, so a segment's add up to nothing
   far_voltages: List<List<F64>> = [],  // what all but a segment's neighbours raise at its pieces
 }
@@ -38,14 +33,17 @@ pub fn Sharing.new(
   leakage: [F64],
   layers: Layers?,
 ) -> Sharing {
-  var splits = List<Split>(), start = 0
-  for index, own in pieces {
-    splits.push(Split { segment: segments[index], pieces: own, start, end: start + own.size })
-    start += own.size
-  }
+  (all, spans) = (pieces.flat_map(own => own), spans_of(pieces))
+  splits = parallel.filled_by(segments.size, index => {
+    neighbours = neighbours_of(segments[index], segments)
+    near = neighbours.map(neighbour => spans[neighbour])
+    felt = gather(all, near)
+    ohms = pieces[index].map(piece => felt.map(other => piece.mutual_resistance(other, layers)))
+    around = Neighbourhood.of_pieces(spans[index], near, ohms)
+    Split { segment: segments[index], pieces: pieces[index], neighbours, around }
+  })
 
-  settings = parallel.map(splits, split => Setting.new(split, splits, layers))
-  var sharing = Sharing { layers, splits, settings, extra: List.filled(start, 0.0) }
+  var sharing = Sharing { layers, splits, extra: List.filled(all.size, 0.0) }
   sharing.update_far_voltages(leakage)
   sharing
 }
@@ -63,28 +61,19 @@ fn are_neighbours(a: Segment, b: Segment) -> Bool {
   (a.axis.at(0.5) - b.axis.at(0.5)).length_squared() < reach * reach
 }
 
-fn Setting.new(split: Split, splits: [Split], layers: Layers?) -> Setting {
-  var neighbours = List<Size>(), felt = List<Segment>(), first_own = 0
-  for index, other in splits {
-    if not are_neighbours(split.segment, other.segment) { continue }
-    if other.start == split.start { first_own = felt.size }
-    neighbours.push(index)
-    felt.extend(other.pieces)
+fn neighbours_of(segment: Segment, segments: [Segment]) -> List<Size> {
+  var found = List<Size>()
+  for index, other in segments {
+    if are_neighbours(segment, other) { found.push(index) }
   }
 
-  ohms = split.pieces.map(piece => felt.map(other => piece.mutual_resistance(other, layers)))
-  var own = Factor.new()
-  own.grow_to(ohms.size, (row, column) => ohms[row][first_own + column]) catch _ {
-    panic("pieces that lie end to end can be told apart")
-  }
-
-  Setting { at_one_volt: own.solve(List.filled(ohms.size, 1.0)), neighbours, ohms, own }
+  found
 }
 
 // The voltage that all but its neighbours raise at the segment at `index`, or at each of its
 // pieces. Inlined, and with the branch outside the loop, it works on the pieces side by side.
 inline fn Sharing.from_afar(self, sources: [Source], index: Size, targets: [Segment]) -> List<F64> {
-  neighbours = @settings[index].neighbours
+  neighbours = @splits[index].neighbours
   if @layers is some(layers) {
     targets.map(
       target => all_but(neighbours, sources, run => layered_far_voltage(run, target, layers))
@@ -107,21 +96,12 @@ inline fn all_but(neighbours: [Size], sources: [Source], voltage: fn([Source]) -
   volts + voltage(sources[first..])
 }
 
-// The voltage that its neighbours raise at each of a segment's pieces.
-fn Sharing.from_nearby(self, currents: [F64], index: Size) -> List<F64> {
-  var felt = List<F64>()
-  for neighbour in @settings[index].neighbours {
-    felt.extend(currents[@splits[neighbour].start..@splits[neighbour].end])
-  }
-
-  @settings[index].ohms.map(row => math.dot(row, felt))
-}
-
 // Each piece's current, when the segments leak this much.
 fn Sharing.currents(self, leakage: [F64]) -> List<F64> {
   var currents = @extra
   for index, split in @splits {
-    for k in split.start..split.end { currents[k] += leakage[index] / F64(split.pieces.size) }
+    own = split.around.own
+    for k in own.start..own.end { currents[k] += leakage[index] / F64(split.pieces.size) }
   }
 
   currents
@@ -129,25 +109,21 @@ fn Sharing.currents(self, leakage: [F64]) -> List<F64> {
 
 pub fn Sharing.sources(self, leakage: [F64]) -> List<Source> {
   currents = @currents(leakage)
-  @splits.map(split => Source.new(split.segment, split.pieces, currents[split.start..split.end]))
+  @splits.map(split => {
+    own = split.around.own
+    Source.new(split.segment, split.pieces, currents[own.start..own.end])
+  })
 }
 
-// Moves current along each segment in turn, to bring its pieces to one voltage. That upsets its
-// neighbours a little, so it takes a few calls. Returns how far apart each one's pieces were.
-pub fn Sharing.level(edit self, leakage: [F64]) -> List<F64> {
+// Levels each segment in turn. That upsets its neighbours a little, so it takes a few sweeps.
+// Returns how far apart the voltages of each one's pieces were.
+pub fn Sharing.sweep(edit self, leakage: [F64]) -> List<F64> {
   var currents = @currents(leakage), ranges = List<F64>()
-  for index, setting in @settings {
-    var volts = @from_nearby(currents, index)
-    for k, far in @far_voltages[index] { volts[k] += far }
-    sorted = volts.sorted_by(each => each)
+  for index, split in @splits {
+    (own, levelled) = (split.around.own, split.around.level(edit currents, @far_voltages[index]))
+    subtract_scaled(edit @extra[own.start..own.end], levelled.excess, 1.0)
+    sorted = levelled.volts.sorted_by(each => each)
     ranges.push(sorted[sorted.size - 1] - sorted[0])
-
-    // Take away the currents that would raise these voltages, and put as much back at one voltage.
-    var excess = setting.own.solve(volts)
-    subtract_scaled(edit excess, setting.at_one_volt, excess.sum() / setting.at_one_volt.sum())
-    (start, end) = (@splits[index].start, @splits[index].end)
-    subtract_scaled(edit currents[start..end], excess, 1.0)
-    subtract_scaled(edit @extra[start..end], excess, 1.0)
   }
 
   ranges
@@ -157,7 +133,7 @@ pub fn Sharing.level(edit self, leakage: [F64]) -> List<F64> {
 pub fn Sharing.offsets(self) -> List<F64> {
   moved = @sources(List.filled(@splits.size, 0.0))
   parallel.filled_by(@splits.size, index => {
-    near = @from_nearby(@extra, index)
+    near = @splits[index].around.voltages(@extra)
     near.sum() / F64(near.size) + @from_afar(moved, index, [@splits[index].segment])[0]
   })
 }

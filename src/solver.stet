@@ -182,7 +182,7 @@ pub fn Model.solve(self, resistivity: F64, fault_current: F64) -> Field {
   allowed = settled * field.grid_voltage() / resistivity
   for turn in 0..max_turns {
     if turn == second_look { sharing.update_far_voltages(field.leakage) }
-    is_uneven = sharing.level(field.leakage).map(range => range > allowed)
+    is_uneven = sharing.sweep(field.leakage).map(range => range > allowed)
     var offsets = sharing.offsets()
     @factor.forward(edit offsets)
     field = @balance(conductance, offsets, resistivity, fault_current)
@@ -251,7 +251,7 @@ fn Model.solve_over_skins(self, conductance: Factor, estimate: Field) -> Field {
 
 // Currents that roughly undo these voltages of the elements. Each group's add up to nothing.
 fn Model.correction(self, conductance: Factor, influence: Influence, volts: [F64]) -> List<F64> {
-  (within_segments, left_at) = influence.level(volts)
+  (within_segments, left_at) = influence.sweep(volts)
   var offsets = copy left_at
   @factor.forward(edit offsets)
   var currents = influence.shared(@balance(conductance, offsets, 1.0, 0.0).leakage)
