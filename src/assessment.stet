@@ -2,12 +2,13 @@
 import ./bonding { grid }
 import ./conductor { Conductor }
 import ./design { Design }
+import ./field { Field }
 import ./layers { Layers }
 import ./plan { Outline, Point }
 import ./raster { Area }
 import ./safety { Reading, all_within, is_measured_in, share_of_limit }
 import ./sampling
-import ./solver { Field, Model }
+import ./solver { Model }
 
 // How far a map may go past the yards and the bonded copper, in metres.
 const map_reach = 20.0

@@ -1,10 +1,10 @@
 // Follows the worst readings to the peaks near them.
 import parallel
 import vectors { Vec3, vec2 }
+import ./field { Field }
 import ./footing { Footing }
 import ./plan { Spot, left_of, toward }
 import ./safety { Probe, Reading, is_measured_in, measure, stride, worst_distinct, worst_spots }
-import ./solver { Field }
 
 // How many spots are climbed from.
 const climbs = 16

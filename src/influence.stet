@@ -11,6 +11,7 @@ import ./neighbourhood { Neighbourhood, gather, spans_of }
 import ./segment { Segment }
 import ./skin { Skin }
 import ./source { Source }
+import ./spreads { Spreads }
 
 // What a segment's elements feel: the near segments one by one, and the clusters at `far`.
 data Felt { near: Neighbourhood, far: List<Size> }
@@ -90,20 +91,18 @@ pub fn Influence.leakage(self, currents: [F64]) -> List<F64> {
   @felt.map(felt => currents[felt.near.own.start..felt.near.own.end].sum())
 }
 
-// The thin segments and the thick ones, each in order and with how its current is spread.
-pub fn Influence.sources(self, segments: [Segment], currents: [F64]) -> (List<Source>, List<Skin>) {
-  var sources = List<Source>(), skins = List<Skin>()
+pub fn Influence.spreads(self, segments: [Segment], currents: [F64]) -> Spreads {
+  var spreads = Spreads.new()
   for index, segment in segments {
     whole = @clusters[index]
     (elements, own) = (@elements[whole.start..whole.end], currents[whole.start..whole.end])
     pieces = elements.filter_map(each => if each is :piece(piece) { piece } else { none })
     panels = elements.filter_map(each => if each is :panel(panel) { panel } else { none })
     if panels.is_empty() {
-      sources.push(Source.new(segment, pieces, own))
+      spreads.push_source(Source.new(segment, pieces, own))
     } else {
       moments = whole.moments(@units, currents, @layers)
-      skins.push(Skin {
-        segment: index,
+      spreads.push_skin(Skin {
         panels,
         currents: own,
         middle: whole.middle,
@@ -113,5 +112,5 @@ pub fn Influence.sources(self, segments: [Segment], currents: [F64]) -> (List<So
     }
   }
 
-  (sources, skins)
+  spreads
 }

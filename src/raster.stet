@@ -1,8 +1,8 @@
 // The ground's voltage on a square lattice.
 import parallel
 import vectors { vec2 }
+import ./field { Field }
 import ./plan { Spot }
-import ./solver { Field }
 
 pub data Area { low: Spot, high: Spot }
 

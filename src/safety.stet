@@ -1,7 +1,7 @@
 // Judges the voltages that a person could meet.
 import ./design { Limits }
+import ./field { Field }
 import ./plan { Spot }
-import ./solver { Field }
 
 // These are in metres, and are those of IEEE Std 80.
 pub const stride = 1.0

@@ -9,7 +9,6 @@ import ./panel { Panel }
 import ./plan { Spot }
 
 pub data Skin {
-  segment: Size,  // its index
   panels: List<Panel>,
   currents: List<F64>,
   middle: Position,

@@ -17,17 +17,16 @@ import ./cholesky { Factor }
 import ./conductor { Conductor }
 import ./contact
 import ./element { Element }
+import ./field { Field }
 import ./influence { Influence }
 import ./krylov
 import ./layers { Layers }
-import ./line { Line }
 import ./linear { subtract_scaled }
 import ./panelling { is_thick }
-import ./plan { Spot }
 import ./segment { Segment, cut, hides }
 import ./sharing { Sharing }
-import ./skin { Skin }
 import ./source { Source }
+import ./spreads { Spreads }
 
 // Conductors lie so much inside one another that their currents can't be told apart.
 pub data Crowded { conductor: Size }
@@ -109,18 +108,6 @@ fn Model.add_segments(edit self, added: [Segment]) {
   }
 }
 
-// What the fault does. `leakage` has each segment's current into the soil, in amperes, and
-// `voltages` has each group's rise above remote earth.
-pub data Field {
-  segments: List<Segment>,
-  leakage: List<F64>,
-  voltages: List<F64>,
-  resistivity: F64,
-  layers: Layers?,
-  sources: List<Source>,   // the thin segments, with how their current is spread along them
-  skins: List<Skin> = [],  // the thick ones, which in an estimate are sources too
-}
-
 // Eᵀ R⁻¹ E gives the groups' currents from their voltages.
 fn Model.conductance(self) -> Factor {
   reduced = @reduced
@@ -149,9 +136,10 @@ fn Model.balance(
   @factor.backward(edit leakage)
 
   voltages = unit_voltages.map(volts => volts * resistivity)
-  sources =
+  spreads = Spreads(
     List.filled_by(leakage.size, i => Source.new(@segments[i], [@segments[i]], [leakage[i]]))
-  Field { segments: @segments, leakage, voltages, resistivity, layers: @layers, sources }
+  )
+  Field { segments: @segments, leakage, voltages, resistivity, layers: @layers, spreads }
 }
 
 // This is quick, but can put a step a sixth too low. No verdict may rest on it.
@@ -187,7 +175,7 @@ pub fn Model.solve(self, resistivity: F64, fault_current: F64) -> Field {
     @factor.forward(edit offsets)
     field = @balance(conductance, offsets, resistivity, fault_current)
     if turn >= second_look and not is_uneven.has(true) {
-      return Field { ..field, sources: sharing.sources(field.leakage) }
+      return Field { ..field, spreads: Spreads(sharing.sources(field.leakage)) }
     }
   }
 
@@ -245,8 +233,8 @@ fn Model.solve_over_skins(self, conductance: Factor, estimate: Field) -> Field {
 
   voltages =
     group_means(influence.voltages(currents), groups).map(volts => volts * estimate.resistivity)
-  (sources, skins) = influence.sources(@segments, currents)
-  Field { ..estimate, leakage: influence.leakage(currents), voltages, sources, skins }
+  spreads = influence.spreads(@segments, currents)
+  Field { ..estimate, leakage: influence.leakage(currents), voltages, spreads }
 }
 
 // Currents that roughly undo these voltages of the elements. Each group's add up to nothing.
@@ -272,30 +260,4 @@ fn group_means(volts: [F64], groups: [Size]) -> List<F64> {
   }
 
   totals.map(((total, count)) => total / count)
-}
-
-pub fn Field.grid_voltage(self) -> F64 { @voltages[grid] }
-
-// The amperes that go into the soil from the conductor at `index`.
-pub fn Field.leakage_of(self, index: Size) -> F64 {
-  var total = 0.0
-  for at, segment in @segments {
-    if segment.conductor == index { total += @leakage[at] }
-  }
-
-  total
-}
-
-// The amperes that go into the soil from a part of the segment at `index`.
-pub fn Field.leakage_along(self, index: Size, part: Line) -> F64 {
-  if @skins.first_where(each => each.segment == index) is some(own) {
-    return own.current_along(part, @segments[index].axis)
-  }
-
-  @sources[index - @skins.count(each => each.segment < index)].current_along(part)
-}
-
-pub fn Field.surface_voltage(self, spot: Spot) -> F64 {
-  (source.surface_voltage(@sources, spot, @layers) + skin.surface_voltage(@skins, spot, @layers))
-    * @resistivity
 }

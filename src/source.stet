@@ -9,26 +9,26 @@ import ./segment { Segment }
 
 // All that shows of a straight line's current from far away. These are the sums of the current
 // times its distance along from the middle, to the power of 0, 1 and 2.
-data Moments { total: F64, dipole: F64, quadrupole: F64 }
+data LineMoments { total: F64, dipole: F64, quadrupole: F64 }
 
 // From this many lengths away, the moments that are left out come to less than a thousandth.
 const far_lengths = 3.0
 
 // The sum of the current over its distance from a place that's `along` the line from its middle.
-inline fn Moments.over_distance(self, along: F64, distance_squared: F64) -> F64 {
+inline fn LineMoments.over_distance(self, along: F64, distance_squared: F64) -> F64 {
   inverse = 1.0 / distance_squared
   bend = 1.5 * along * along * inverse - 0.5
   (@total + (@dipole * along + @quadrupole * bend) * inverse) * inverse.sqrt()
 }
 
 // `along` is from the whole segment's middle to the piece's.
-data Piece { segment: Segment, along: F64, moments: Moments }
+data Piece { segment: Segment, along: F64, moments: LineMoments }
 
 pub type Source {
   segment: Segment,
   middle: Position,
   heading: Position,
-  moments: Moments,
+  moments: LineMoments,
   pieces: List<Piece>,
 }
 
@@ -36,10 +36,10 @@ pub type Source {
 pub fn Source.new(segment: Segment, pieces: [Segment], currents: [F64]) -> Source {
   require pieces.size == currents.size
 
-  var moments = Moments { total: 0.0, dipole: 0.0, quadrupole: 0.0 }, parts = List<Piece>()
+  var moments = LineMoments { total: 0.0, dipole: 0.0, quadrupole: 0.0 }, parts = List<Piece>()
   for k, piece in pieces {
     along = (F64(k) + 0.5) * piece.length - segment.length / 2.0
-    own = Moments {
+    own = LineMoments {
       total: currents[k],
       dipole: 0.0,
       quadrupole: currents[k] * piece.length * piece.length / 12.0,
@@ -86,7 +86,7 @@ inline fn Source.far_voltage_in(self, layers: Layers, target: Segment) -> F64 {
 inline fn Source.through(
   self,
   images: Images,
-  moments: Moments,
+  moments: LineMoments,
   centre: Position,
   place: Position,
   blur: F64,
@@ -149,7 +149,7 @@ inline fn is_far(segment: Segment, distance_squared: F64) -> Bool {
 // The voltage at a spot on the surface, or none if it's too near for the moments to give that.
 inline fn seen_from_afar(
   segment: Segment,
-  moments: Moments,
+  moments: LineMoments,
   along: F64,
   off_axis_squared: F64,
 ) -> F64? {
