@@ -4,11 +4,12 @@ import ./conductor { Conductor }
 import ./design { Design }
 import ./field { Field }
 import ./layers { Layers }
+import ./model { Model }
 import ./plan { Outline, Point }
 import ./raster { Area }
 import ./safety { Reading, all_within, is_measured_in, share_of_limit }
 import ./sampling
-import ./solver { Model }
+import ./solver
 
 // How far a map may go past the yards and the bonded copper, in metres.
 const map_reach = 20.0
@@ -44,7 +45,7 @@ pub type Assessment {
   pub readonly passes: Bool,
 }
   claim @passes == all_within(@readings, @design.limits)
-  claim @model.solve(@design.soil().resistivity, @design.fault_current) returns solved
+  claim solver.solve(@model, @design.soil().resistivity, @design.fault_current) returns solved
     and identical(@field, solved)
   claim every reading in @readings { is_measured_in(@field, reading) }
   claim sampling.probes(@model, @field, yards(@design), @design.sample_spacing) returns wanted
@@ -83,7 +84,7 @@ pub fn assess(design: Design, added: [Conductor] = []) -> Assessment {
 pub fn survey(design: Design, take model: Model) -> Assessment {
   require model.conductors.size > 0
 
-  field = model.solve(design.soil().resistivity, design.fault_current)
+  field = solver.solve(model, design.soil().resistivity, design.fault_current)
   readings = sampling.readings(model, field, yards(design), design.sample_spacing)
   Assessment { design, model, field, passes: safety.passes(readings, design.limits), readings }
 }

@@ -1,6 +1,6 @@
 import ./fixtures { layered, place, wire }
+import ./model { Model }
 import ./segment { cut }
-import ./solver { Model }
 
 fn resistance(conductors: [Conductor], layers: Layers?) -> F64 {
   Model.new(conductors, List.filled(conductors.size, 0), 1.0, layers)

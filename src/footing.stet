@@ -3,9 +3,9 @@ import vectors { Vec3 }
 import ./bonding { grid }
 import ./conductor { Conductor }
 import ./line { Line }
+import ./model { Model }
 import ./plan { Outline, Point, Spot, metres }
 import ./safety { reach }
-import ./solver { Model }
 
 // The part of a conductor that shows above the ground.
 pub fn exposed_part(conductor: Conductor) -> Line? {

@@ -8,11 +8,11 @@ import system
 import ./design { Design }
 import ./design_file { Invalid }
 import ./leakage
+import ./model { Crowded }
 import ./outcome { Outcome }
 import ./picture
 import ./report
 import ./sampling { TooManySamples }
-import ./solver { Crowded }
 
 // Solves a buried grid, and adds copper where step or touch voltages are too high.
 data Options {

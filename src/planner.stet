@@ -7,10 +7,10 @@ import ./bonding { grid }
 import ./climbing
 import ./design { Design, Limits, Quantity }
 import ./field { Field }
+import ./model { Model }
 import ./proposals { Proposal }
 import ./safety { Reading, measure, steps, touches, worst_spots }
 import ./sampling
-import ./solver { Model }
 
 // A round looks at this many spots of each kind, and keeps at most this many proposals.
 const spots_per_round = 6

@@ -1,8 +1,9 @@
 import ./fixtures { rod }
-import ./solver { Model }
+import ./model { Model }
+import ./solver
 
 test "downhill from a lone rod is straight away from it" {
-  field = Model.new([rod(0, 0, 0.5, 3)], [0], 2.0).solve(100.0, 100.0)
+  field = solver.solve(Model.new([rod(0, 0, 0.5, 3)], [0], 2.0), 100.0, 100.0)
   raster = Raster.new(field, Area.around([vec2(0.0, 0.0)], 6.0), 0.5)
   for row in 1..raster.rows - 1 {
     for column in 1..raster.columns - 1 {

@@ -6,9 +6,9 @@ import ./bonding { grid }
 import ./conductor { Conductor }
 import ./footing { Footing }
 import ./line { Line, Position }
+import ./model { Model }
 import ./plan { Spot, left_of, toward }
 import ./safety { Probe, stride }
-import ./solver { Model }
 
 // These are in metres. Metal is shallow if its centre line is no deeper than this plus its
 // diameter.

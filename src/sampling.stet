@@ -9,11 +9,11 @@ import ./conductor { Conductor }
 import ./field { Field }
 import ./footing { Footing, exposed_part, is_in }
 import ./lattice
+import ./model { Model }
 import ./plan { Outline, Point, Spot, left_of, metres, toward }
 import ./raster { Area, Raster }
 import ./ridges
 import ./safety { Probe, Reading, is_measured_in, measure, reach, steps, stride, touches }
-import ./solver { Model }
 
 // In metres.
 pub const margin = 5.0

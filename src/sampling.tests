@@ -2,12 +2,13 @@ import math { pi }
 import vectors { vec2 }
 import ./conductor { Diameter }
 import ./fixtures { mesh, place, point, rod, wire }
+import ./solver
 
 data Sampled { field: Field, probes: List<Probe> }
 
 fn sampled(conductors: [Conductor], yard: [Point]) -> Sampled {
   model = Model.new(conductors, bonding.groups(conductors, 0), 2.0)
-  field = model.solve(100.0, 100.0)
+  field = solver.solve(model, 100.0, 100.0)
   found = readings(model, field, [Outline { corners: copy yard }], 1.0)
   Sampled { probes: found.map(reading => reading.probe), field }
 }
@@ -114,7 +115,7 @@ expect sampled(mesh(6, 2), square(0, 9000)) fails TooManySamples {}
 test "the steps beside a thick pipe are within 3% of the worst across it" {
   (depth, diameter) = each((0.0, 3000.0), (1.0, 1500.0), (0.5, 10.0))
   pipe = Conductor { ..wire(0, 0, 60, 0, depth), diameter }
-  field = Model.new([pipe], [grid], 2.0).solve(100.0, 100.0)
+  field = solver.solve(Model.new([pipe], [grid], 2.0), 100.0, 100.0)
   across = List.filled_by(100, k => vec2(30.0, F64(k) / 20.0))
   searched = across.map(from => Probe.step(from, from + vec2(0.0, 1.0)))
   beside = steps_beside(pipe, 1.0).filter(probe => probe.spot().x.is_near(30.0, 0.01))
@@ -136,7 +137,7 @@ table Pipe   | depth: F64 | diameter: Diameter | step: F64 {
 test "the worst step across a pipe is at most 2% under the true one, and 10% over" {
   pipe = each(Pipe.all)
   metal = Conductor { ..wire(0, 0, 200, 0, pipe.depth), diameter: pipe.diameter }
-  field = Model.new([metal], [grid], 2.0).solve(pi, 100.0)
+  field = solver.solve(Model.new([metal], [grid], 2.0), pi, 100.0)
   middle = field.segments.size / 2
   per_metre = field.leakage[middle] / field.segments[middle].length
   beside = steps_beside(metal, 1.0).filter(probe => probe.spot().x.is_near(100.0, 0.01))

@@ -1,6 +1,9 @@
+import math
 import vectors { vec2 }
-import ./conductor { Diameter, Place }
+import ./bonding { grid }
+import ./conductor { Conductor, Diameter, Place }
 import ./fixtures { layered, mesh, rod, wire }
+import ./layers { Layers }
 
 fn model_of(conductors: [Conductor]) -> Model {
   Model.new(conductors, bonding.groups(conductors, 0), 2.0)
@@ -11,14 +14,14 @@ fn is_within(found: F64, wanted: F64, share: F64) -> Bool {
 }
 
 test "a buried wire's resistance is Sunde's" {
-  field = model_of([wire(0, 0, 100, 0)]).solve(200.0, 1.0)
+  field = solve(model_of([wire(0, 0, 100, 0)]), 200.0, 1.0)
   sunde = 200.0 / (math.pi * 100.0) * ((2.0 * 100.0 / (2.0 * 0.005 * 0.5).sqrt()).ln() - 1.0)
   expect is_within(field.grid_voltage(), sunde, 0.01)
 }
 
 // IEEE Std 80's first worked example, whose computed answers are 2.67 Ω and a touch of 984 V.
 test "a 70 m grid agrees with the standard's example" {
-  field = model_of(mesh(70, 11)).solve(400.0, 1908.0)
+  field = solve(model_of(mesh(70, 11)), 400.0, 1908.0)
   expect is_within(field.grid_voltage() / 1908.0, 2.67, 0.015)
 
   diagonal = List.filled_by(70, k => field.surface_voltage(vec2(F64(k), F64(k)) / 10.0))
@@ -26,14 +29,14 @@ test "a 70 m grid agrees with the standard's example" {
 }
 
 test "from far away a grid is a point, and a loose rod takes the soil's voltage" {
-  field = model_of(mesh(10, 3) + [rod(5, 505, 0, 3)]).solve(100.0, 50.0)
+  field = solve(model_of(mesh(10, 3) + [rod(5, 505, 0, 3)]), 100.0, 50.0)
   point_source = 100.0 * 50.0 / (2.0 * math.pi * 500.0)
   expect is_within(field.surface_voltage(vec2(505.0, 5.0)), point_source, 0.001)
   expect is_within(field.voltages[1], point_source, 0.001)
 }
 
 test "a loose pipe picks up current near the grid, and gives it back far away" {
-  field = model_of(mesh(10, 3) + [wire(5, 5, 65, 5, depth: 1)]).solve(100.0, 50.0)
+  field = solve(model_of(mesh(10, 3) + [wire(5, 5, 65, 5, depth: 1)]), 100.0, 50.0)
   expect 0.0 < field.voltages[1] < field.grid_voltage() / 2.0
   expect field.leakage[field.leakage.size - 30] < 0.0 < field.leakage[field.leakage.size - 1]
 }
@@ -100,8 +103,8 @@ test "in any tangle, sharing current among pieces agrees with solving for them a
   set_time_limit(120s)
   conductors = either_tangle(pieces)
   (groups, slack) = (bonding.groups(conductors, 0), slack_for(conductors))
-  field = model_of(conductors).solve(100.0, 50.0)
-  fine = Model.new(conductors, groups, 0.25).solve(100.0, 50.0)
+  field = solve(model_of(conductors), 100.0, 50.0)
+  fine = solve(Model.new(conductors, groups, 0.25), 100.0, 50.0)
 
   var totals = List.filled(field.voltages.size, 0.0)
   for index, group in groups {
@@ -131,8 +134,8 @@ test "thick pipes that meet at a narrow angle are solved as finely as any other 
   }
 
   conductors = [Conductor { ..level, from: fixtures.place(0, 0, 0.5) }, level]
-  field = model_of(conductors).solve(100.0, 50.0)
-  fine = Model.new(conductors, [grid, grid], 0.25).solve(100.0, 50.0)
+  field = solve(model_of(conductors), 100.0, 50.0)
+  fine = solve(Model.new(conductors, [grid, grid], 0.25), 100.0, 50.0)
   tip = level.to.point.spot()
   expect is_within(field.surface_voltage(tip), fine.surface_voltage(tip), 0.003)
   expect field.leakage_of(0).is_near(fine.leakage_of(0), 0.25 * slack_for(conductors))
@@ -146,8 +149,8 @@ test "adding to a model gives what solving it afresh does" (pieces: List<Piece>,
   var grown = Model.new(conductors[..first], groups[..first], 2.0)
   grown.add(conductors[first..], groups[first..])
 
-  afresh = model_of(conductors).solve(100.0, 50.0)
-  for i, amperes in grown.solve(100.0, 50.0).leakage {
+  afresh = solve(model_of(conductors), 100.0, 50.0)
+  for i, amperes in solve(grown, 100.0, 50.0).leakage {
     expect amperes.is_near(afresh.leakage[i], 1e-6)
   }
 }
@@ -155,8 +158,8 @@ test "adding to a model gives what solving it afresh does" (pieces: List<Piece>,
 test "a pile leaks as much whether it's drawn before or after the rod inside it" {
   pile = Conductor { ..rod(10, 10, 0.5, 7.5), kind: :metal, diameter: 1000.0 }
   inside = rod(each(10.0, 10.2), 10, 0.5, 7.5)
-  alone = model_of(mesh(10, 3) + [pile]).solve(100.0, 50.0)
-  both = model_of(mesh(10, 3) + each([pile, inside], [inside, pile])).solve(100.0, 50.0)
+  alone = solve(model_of(mesh(10, 3) + [pile]), 100.0, 50.0)
+  both = solve(model_of(mesh(10, 3) + each([pile, inside], [inside, pile])), 100.0, 50.0)
   expect is_within(both.grid_voltage(), alone.grid_voltage(), 1e-9)
 }
 
@@ -165,19 +168,19 @@ test "in any tangle, the order of drawing hardly changes the grid's voltage" (pi
   conductors = either_tangle(pieces)
   backward = conductors.reversed()
   model = Model.new(backward, bonding.groups(backward, backward.size - 1), 2.0)
-  forward = model_of(conductors).solve(100.0, 50.0)
+  forward = solve(model_of(conductors), 100.0, 50.0)
 
   // Overlapping wires are cut in other places.
-  expect is_within(model.solve(100.0, 50.0).grid_voltage(), forward.grid_voltage(), 0.01)
+  expect is_within(solve(model, 100.0, 50.0).grid_voltage(), forward.grid_voltage(), 0.01)
 }
 
 fn in_layers(conductors: [Conductor], layers: Layers?, segment_length: F64 = 2.0) -> Field {
-  Model.new(conductors, bonding.groups(conductors, 0), segment_length, layers).solve(100.0, 50.0)
+  solve(Model.new(conductors, bonding.groups(conductors, 0), segment_length, layers), 100.0, 50.0)
 }
 
 test "layers that hardly differ give the uniform answer, for metal in either and across both" {
   conductors = mesh(10, 3) + [rod(0, 0, 0.5, 6), wire(5, -5, 5, 15, depth: 4)]
-  uniform = model_of(conductors).solve(100.0, 50.0)
+  uniform = solve(model_of(conductors), 100.0, 50.0)
   field = in_layers(conductors, layered(each(0.5, 1.37, 4.0, 100.0), each(0.9999, 1.0001)))
   for group, volts in field.voltages { expect is_within(volts, uniform.voltages[group], 0.001) }
   for spot in [vec2(0.0, 0.0), vec2(2.5, 2.5), vec2(5.0, 14.0), vec2(40.0, 0.0)] {
@@ -187,7 +190,7 @@ test "layers that hardly differ give the uniform answer, for metal in either and
 
 test "far below the surface, a wire on the boundary sees the two conductivities side by side" {
   (deep, ratio) = ([wire(0, 0, 1, 0, depth: 100)], each(0.01, 0.5, 10.0))
-  uniform = model_of(deep).solve(100.0, 50.0).grid_voltage()
+  uniform = solve(model_of(deep), 100.0, 50.0).grid_voltage()
   expect is_within(
     in_layers(deep, layered(100, ratio)).grid_voltage(),
     uniform * 2.0 * ratio / (1.0 + ratio),
