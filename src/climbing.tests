@@ -1,5 +1,4 @@
 import ./fixtures { place, point, rod, wire }
-import ./model { Model }
 import ./plan { Outline }
 import ./solver
 

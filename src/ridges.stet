@@ -38,8 +38,15 @@ const veers = [0.03, 0.08, 0.2]
 
 data Ridge { from: Spot, to: Spot, group: Size }
 
+// The part of a conductor whose centre line is no deeper than `depth` plus its diameter.
+fn part_above(conductor: Conductor, depth: F64) -> Line? {
+  conductor.axis().down_to(depth + 2.0 * conductor.radius())
+}
+
+pub fn is_shallow(conductor: Conductor) -> Bool { part_above(conductor, shallow) is not none }
+
 fn ridges_over(conductor: Conductor, group: Size, depth: F64) -> List<Ridge> {
-  part = conductor.axis().down_to(depth + 2.0 * conductor.radius()) else return []
+  part = part_above(conductor, depth) else return []
   (from, to) = (part.from.xy(), part.to.xy())
   centre = Ridge { from, to, group }
   if conductor.radius() < broad { return [centre] }

@@ -13,7 +13,7 @@ import ./model { Model }
 import ./plan { Outline, Point, Spot, left_of, metres, toward }
 import ./raster { Area, Raster }
 import ./ridges
-import ./safety { Probe, Reading, is_measured_in, measure, reach, steps, stride, touches }
+import ./safety { Probe, Reading, is_measured_in, measure, reach, stride }
 
 // In metres.
 pub const margin = 5.0
@@ -57,36 +57,18 @@ pub fn readings(model: Model, field: Field, yards: [Outline], spacing: F64) -> L
   }
 
   footing = Footing.new(model, yards)
-  on_ridges = ridges.probes(model, footing)
-  sampled =
-    parallel.map(probes(model, field, yards, spacing) + on_ridges, probe => measure(field, probe))
-  is_rough = not on_ridges.is_empty() or model.groups.any(group => group != grid)
+  sampled = measure_all(field, probes(model, field, yards, spacing) + ridges.probes(model, footing))
 
   // These begin well below their peaks, so they don't have to compete with the rest for a climb.
-  at_near_misses =
-    parallel.map(ridges.at_near_misses(model, footing), probe => measure(field, probe))
-  worst_steps = climbing.peaks(field, steps(at_near_misses), footing, is_rough)
-    + climbing.peaks(field, steps(sampled), footing, is_rough)
-  sampled
-    + at_near_misses
-    + worst_steps
-    + swung(model, field, worst_steps, footing)
-    + climbing.peaks(field, touches(at_near_misses), footing, is_rough)
-    + climbing.peaks(field, touches(sampled), footing, is_rough)
+  at_near_misses = measure_all(field, ridges.at_near_misses(model, footing))
+  peaks = climbing.peaks(model, field, footing, pools: [at_near_misses[..], sampled[..]])
+  sampled + at_near_misses + peaks
 }
 
-// How many of the worst steps have a foot swung, and how many of those swings then climb.
-const swings = 4
+fn measure_all(field: Field, wanted: [Probe]) -> List<Reading> {
+  claim measures_all(result, wanted) and every reading in result { is_measured_in(field, reading) }
 
-fn swung(model: Model, field: Field, worst_steps: [Reading], footing: Footing) -> List<Reading> {
-  claim every reading in result { is_measured_in(field, reading) }
-
-  from = climbing.worst_apart(worst_steps, swings, 0.2).map(reading => reading.probe)
-  landed = ridges.into_troughs(model, from).map(probe => measure(field, probe))
-  parallel.map(
-    climbing.worst_apart(landed, swings, 0.2),
-    start => climbing.climb(field, start, footing),
-  )
+  parallel.map(wanted, probe => measure(field, probe))
 }
 
 pub fn probes(model: Model, field: Field, yards: [Outline], spacing: F64) -> List<Probe> {
