@@ -29,6 +29,11 @@ pub fn areas(shapes: [List<Spot>], margin: F64, spacing: F64) -> List<Area> {
   if whole.points(spacing) <= wasteful * needed { [whole] } else { merged }
 }
 
+// The points within `margin` to the east and west of a shape, which any areas around it have.
+pub fn least_points(shape: [Spot], margin: F64, spacing: F64) -> F64 {
+  Area.around(shape, 0.0).extent().y * 2.0 * margin / (spacing * spacing)
+}
+
 // Each band has two rows of the lattice, which is enough to tell which way is downhill.
 fn bands(shape: [Spot], margin: F64, spacing: F64) -> List<Area> {
   (around, height) = (Area.around(shape, margin), 2.0 * spacing)

@@ -61,7 +61,7 @@ pub fn readings(model: Model, field: Field, yards: [Outline], spacing: F64) -> L
 
   // These begin well below their peaks, so they don't have to compete with the rest for a climb.
   at_near_misses = measure_all(field, ridges.at_near_misses(model, footing))
-  peaks = climbing.peaks(model, field, footing, pools: [at_near_misses[..], sampled[..]])
+  peaks = climbing.peaks(model, field, footing, pools: [at_near_misses, sampled])
   sampled + at_near_misses + peaks
 }
 
@@ -96,20 +96,8 @@ pub fn probes(model: Model, field: Field, yards: [Outline], spacing: F64) -> Lis
     any probe in result { probe is :touch(_, 0) }
   }
 
-  // The lattice can't even be laid out if the ground beside one shape has too many points.
-  ground = shapes(model, yards)
-  points_along_metal = model.conductors.sum(conductor => conductor.length()) / spacing
-  for shape in ground {
-    beside = Area.around(shape, 0.0).extent().y * 2.0 * margin / (spacing * spacing)
-    if points_along_metal + beside > max_points { fail TooManySamples {} }
-  }
-
-  areas = lattice.areas(ground, margin, spacing)
-  points_on_lattice = areas.sum(area => area.points(spacing))
-  if points_along_metal + points_on_lattice > max_points { fail TooManySamples {} }
-
   var found = List<Probe>()
-  for area in areas {
+  for area in sampled_ground(model, yards, spacing) {
     found.append(on_lattice(Raster.new(field, area, spacing), yards))
   }
 
@@ -119,6 +107,25 @@ pub fn probes(model: Model, field: Field, yards: [Outline], spacing: F64) -> Lis
   }
 
   found
+}
+
+// The areas that the lattice covers. Fails if the samples wouldn't fit in memory.
+fn sampled_ground(model: Model, yards: [Outline], spacing: F64) -> List<Area> {
+  ground = shapes(model, yards)
+  along_metal = model.conductors.sum(conductor => conductor.length()) / spacing
+
+  // The areas can't even be listed if the ground beside one shape has too many points.
+  for shape in ground {
+    check_count(along_metal + lattice.least_points(shape, margin, spacing))
+  }
+
+  areas = lattice.areas(ground, margin, spacing)
+  check_count(along_metal + areas.sum(area => area.points(spacing)))
+  areas
+}
+
+fn check_count(points: F64) {
+  if points > max_points { fail TooManySamples {} }
 }
 
 // The corners of each yard, and the ends of each piece of bonded metal.
