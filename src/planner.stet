@@ -34,11 +34,6 @@ fn patience(least_severity: F64) -> Int {
 // A round has helped if it leaves less than this share of the risk.
 const useful_share = 0.98
 
-// A rod that reaches good soil lowers every reading, so the next seems worth little even if dozens
-// are needed. The worth that's asked for falls with the risk, to this power, so that a round can
-// keep several. At 0 such a run takes about twice as long, and at 1 it adds 6% more copper.
-const easing = 0.75
-
 // Returns the additions that pass, or else those that left the worst reading lowest.
 pub fn plan(drawn: Assessment) -> Additions {
   claim if succeeds { identical(result.design, drawn.design) }
@@ -115,14 +110,23 @@ fn watch(over: [Reading], spots: [Reading], estimate: Field, limits: Limits) -> 
 // that this round has done.
 data Trial { model: Model, field: Field, risk: F64, harm: F64 = 0.0 }
 
+// What a round judges its proposals by. `limits` are those that it aims at.
+data Round { design: read Design, limits: Limits, watched: List<Watched>, start: Trial }
+
+// `over` has the readings that are over `limits`, and `spots` has the worst of them.
+fn Round.new(current: Assessment, over: [Reading], spots: [Reading], limits: Limits) -> Round {
+  from current
+
+  design = current.design
+  field = current.model.estimate(design.soil().resistivity, design.fault_current)
+  watched = watch(over, spots, field, limits)
+  left = watched.sum(each => each.weight * risk(each.reading, limits))
+  Round { design, limits, watched, start: Trial { model: current.model, field, risk: left } }
+}
+
 // Returns none if the site can't be solved with the proposal in it.
-fn Trial.adding(
-  self,
-  proposal: Proposal,
-  watched: [Watched],
-  design: Design,
-  limits: Limits,
-) -> Trial? {
+fn Trial.adding(self, proposal: Proposal, round: Round) -> Trial? {
+  (design, limits) = (round.design, round.limits)
   var model = @model
   model.add(proposal, List.filled(proposal.size, grid)) catch _ { return none }
   field = model.estimate(design.soil().resistivity, design.fault_current) catch _ { return none }
@@ -142,7 +146,7 @@ fn Trial.adding(
     }
   }
 
-  left = watched.sum(each => each.risk_in(field, limits))
+  left = round.watched.sum(each => each.risk_in(field, limits))
   Trial { model, field, risk: left + harm, harm }
 }
 
@@ -151,57 +155,79 @@ fn worth(proposal: Proposal, before: Trial, after: Trial) -> F64 {
   (before.risk - after.risk) / proposal.sum(conductor => conductor.length() + metres_per_joint)
 }
 
-fn is_coupled(proposal: Proposal, design: Design) -> Bool {
-  design.stock is some(stock) and stock.rods_in(proposal) > 1
-}
-
 // Returns the model with this round's copper in it, or none if nothing helps.
 fn add_round(edit additions: Additions, current: Assessment, limits: Limits) -> Model? {
   claim identical(additions.design, old additions.design)
   claim identical(additions.bonded, old additions.bonded)
 
-  design = current.design
   over = current.readings.filter(reading => not reading.is_within(limits))
-  spots = worst_spots(touches(over), spots_per_round, reading => reading.volts)
+  spots = spots_to_mend(over)
+  round = Round.new(current, over, spots, limits)
+  round.keep_best(round.rank(proposals_for(spots, additions)), edit additions)
+}
+
+fn spots_to_mend(over: [Reading]) -> List<Reading> {
+  worst_spots(touches(over), spots_per_round, reading => reading.volts)
     + worst_spots(steps(over), spots_per_round, reading => reading.volts)
-  var ideas = List<Proposal>()
+}
+
+fn proposals_for(spots: [Reading], additions: Additions) -> List<Proposal> {
+  var found = List<Proposal>()
   for spot in spots {
-    for proposal in proposals.near(spot.probe, additions) { ideas.push_unique(proposal) }
+    for proposal in proposals.near(spot.probe, additions) { found.push_unique(proposal) }
   }
 
-  field = current.model.estimate(design.soil().resistivity, design.fault_current)
-  watched = watch(over, spots, field, limits)
-  start = Trial {
-    model: current.model,
-    field,
-    risk: watched.sum(each => each.weight * risk(each.reading, limits)),
-  }
+  found
+}
 
-  ranked = parallel
-    .map(ideas, proposal => {
-      start.adding(proposal, watched, design, limits)
-        .map(after => (worth(proposal, start, after), proposal))
-    })
-    .filter_map(tried => tried)
-    .sorted_by(((value, _)) => -value)
+// A proposal, and its worth if nothing else is added.
+data Ranked { proposal: Proposal, worth: F64 }
 
-  // Each proposal is tried again on top of those that were kept, which may have done its job.
-  (best_worth, _) = try ranked.first()
-  var trial = copy start, kept = 0, least_worth = best_worth / 2.0
-  for (first_worth, proposal) in ranked {
-    if first_worth <= max(best_worth / 2.0, 0.0) or kept == kept_per_round { break }
+// The best comes first. Any that can't be solved is left out.
+fn Round.rank(self, ideas: [Proposal]) -> List<Ranked> {
+  tried = parallel.map(ideas, proposal => {
+    @start.adding(proposal, self)
+      .map(after => Ranked { proposal, worth: worth(proposal, @start, after) })
+  })
+
+  tried.filter_map(each => each).sorted_by(each => -each.worth)
+}
+
+// Adds the proposals that are worth over half as much as the best. Each is tried again on top of
+// those that were kept, which may have done its job. Returns the model with them in it, if any.
+fn Round.keep_best(self, ranked: [Ranked], edit additions: Additions) -> Model? {
+  claim identical(additions.design, old additions.design)
+  claim identical(additions.bonded, old additions.bonded)
+
+  half_of_best = (try ranked.first()).worth / 2.0
+  var trial = copy @start, kept = 0, least_worth = half_of_best
+  for candidate in ranked {
+    if candidate.worth <= max(half_of_best, 0.0) or kept == kept_per_round { break }
+
+    proposal = candidate.proposal
     if not proposals.is_sensible(proposal, additions) { continue }
-    after = trial.adding(proposal, watched, design, limits) else continue
+    after = trial.adding(proposal, self) else continue
     if worth(proposal, trial, after) <= least_worth { continue }
 
     for conductor in proposal {
       if not additions.add(conductor) { panic("a sensible proposal is accepted") }
     }
 
-    if is_coupled(proposal, design) { least_worth *= (after.risk / trial.risk).pow(easing) }
+    least_worth *= @easing(proposal, trial, after)
     trial = after
     kept += 1
   }
 
   if kept == 0 { none } else { trial.model }
+}
+
+// At 0 a run with coupled rods takes about twice as long, and at 1 it adds 6% more copper.
+const easing_power = 0.75
+
+// The share of the worth that's still asked for once a proposal is kept. A coupled rod that reaches
+// good soil lowers every reading, so the next seems worth little even if dozens are needed. So
+// after one, the worth that's asked for falls with the risk, and a round can keep several.
+fn Round.easing(self, kept: Proposal, before: Trial, after: Trial) -> F64 {
+  is_coupled = @design.stock is some(stock) and stock.rods_in(kept) > 1
+  if is_coupled { (after.risk / before.risk).pow(easing_power) } else { 1.0 }
 }
