@@ -28,6 +28,12 @@ pub fn Point.nearest_to(spot: Spot) -> Point? {
   Point { x: try millimetres(spot.x), y: try millimetres(spot.y) }
 }
 
+// The points that are a millimetre away along x, y or both, if they're in range.
+pub fn Point.neighbours(self) -> List<Point> {
+  ways = [(1, 0), (-1, 0), (0, 1), (0, -1), (1, 1), (-1, -1), (1, -1), (-1, 1)]
+  ways.filter_map(((east, north)) => Point { x: try Mm.of(@x + east), y: try Mm.of(@y + north) })
+}
+
 // The point at x / scale and y / scale, which may be anywhere between the millimetres.
 pub spec data ExactPoint { x: Int, y: Int, scale: Int }
 

@@ -150,3 +150,10 @@ test "a wire is inside a slanting, notched outline just when all of it is" (seed
 fn enlarge(point: Point) -> Point {
   at(point.x * 3_999_999_999 - 10_000_000_000, point.y * 3_000_000_001 - 5_000_000_005)
 }
+
+test "a point has eight neighbours, less those that are out of range" {
+  around = Point { x: 5, y: -7 }.neighbours()
+  expect around.size == 8 and Set.of(around).size == 8
+  expect around.all(point => max((point.x - 5).abs(), (point.y + 7).abs()) == 1)
+  expect Point { x: 10_000_000_000, y: -10_000_000_000 }.neighbours().size == 3
+}

@@ -26,6 +26,9 @@ const shortest_wire = 0.5
 const wire_spacing = 0.75
 const round_position = 0.25
 
+// How many metres a short wire runs from its anchor, on a side where there's no metal to meet.
+const open_reach = 3.0
+
 // Every proposal that's returned is one that `additions` accepts.
 pub fn near(probe: Probe, additions: Additions) -> List<Proposal> {
   ideas(probe, additions).filter(proposal => is_sensible(proposal, additions))
@@ -37,44 +40,58 @@ fn ideas(probe: Probe, additions: Additions) -> List<Proposal> {
     :step(_, to) => to
   }
 
-  (grid, property) = (additions.grid(), additions.design.property)
   pattern = pattern_near(spot, additions.bonded)
-  foot = nearest_place(Vec3.of(spot, plan.metres(pattern.depth)), grid, property)
-  away = pattern.compass().max_by(way => way.dot(spot - foot.point.spot())) else panic("it has 8")
+  under_spot = Vec3.of(spot, plan.metres(pattern.depth))
+  foot = nearest_place(under_spot, additions.grid(), additions.design.property)
   deeper = if probe is :step(_, _) { extra_depth } else { 0 }
   laid = Pattern { ..pattern, depth: Depth.of(pattern.depth + deeper) else return [] }
 
+  var found = rods_around(foot, pattern, additions)
+  for anchor in anchors(spot, foot, laid, additions) {
+    found.append(spurs_to(anchor, laid, additions))
+    found.append(cross_wires(anchor, laid, additions))
+  }
+
+  found
+}
+
+// Rods at a place on the grid, and to each side of it.
+fn rods_around(foot: Place, pattern: Pattern, additions: Additions) -> List<Proposal> {
   var found = rod_at(foot, pattern, additions)
   for heading in pattern.headings() {
     for along in rod_offsets {
-      top = Place {
-        ..foot,
-        point: rounded(foot.point.spot() + heading * along, property) else continue,
-      }
-
-      found.append(rod_at(top, pattern, additions))
-    }
-  }
-
-  // Copper goes under the spot itself, and then farther out from the grid.
-  for out in distances_out {
-    exact = if out == 0.0 { spot } else { foot.point.spot() + away * out }
-    aim = (exact / round_position).map(steps => steps.round()) * round_position
-    anchor = farthest(foot, aim, laid, additions)
-    spur = tie(anchor, laid, grid, property)
-    if is_outside(anchor, additions.bonded) and not spur.any(wire => plunges(wire)) {
-      found.push(spur)
-    }
-
-    found.append(rod_at(anchor, laid, additions).map(rod => spur + rod))
-    for heading in laid.headings() {
-      found.append(
-        wires_through(Place { ..anchor, depth: laid.depth }, Pattern { ..laid, heading }, additions)
-      )
+      point = rounded(foot.point.spot() + heading * along, additions.design.property) else continue
+      found.append(rod_at(Place { ..foot, point }, pattern, additions))
     }
   }
 
   found
+}
+
+// Copper goes under the spot itself, and then farther out from `foot`, its nearest place on the
+// grid.
+fn anchors(spot: Spot, foot: Place, pattern: Pattern, additions: Additions) -> List<Place> {
+  away = pattern.compass().max_by(way => way.dot(spot - foot.point.spot())) else panic("it has 8")
+  distances_out.map(out => {
+    exact = if out == 0.0 { spot } else { foot.point.spot() + away * out }
+    aim = (exact / round_position).map(steps => steps.round()) * round_position
+    farthest(foot, aim, pattern, additions)
+  })
+}
+
+// A wire from the grid to the anchor, alone and with each rod that could stand at its end.
+fn spurs_to(anchor: Place, pattern: Pattern, additions: Additions) -> List<Proposal> {
+  spur = tie(anchor, pattern, additions.grid(), additions.design.property)
+  with_rods = rod_at(anchor, pattern, additions).map(rod => spur + rod)
+  may_end_loose = is_outside(anchor, additions.bonded) and not spur.any(wire => plunges(wire))
+  if may_end_loose { [spur] + with_rods } else { with_rods }
+}
+
+// Level wires through the anchor, along the pattern and across it.
+fn cross_wires(anchor: Place, pattern: Pattern, additions: Additions) -> List<Proposal> {
+  level = Place { ..anchor, depth: pattern.depth }
+  pattern.headings()
+    .flat_map(heading => wires_through(level, Pattern { ..pattern, heading }, additions))
 }
 
 // Inside the grid, a wire is laid right across a mesh, and isn't left with a loose end.
@@ -107,9 +124,7 @@ fn rounded(spot: Spot, property: Outline) -> Point? {
   nearest = try Point.nearest_to(spot)
   if property.covers(nearest, nearest) { return nearest }
 
-  beside =
-    usual_pattern.compass().filter_map(way => Point.nearest_to(nearest.spot() + way / 1000.0))
-  inside = beside.filter(point => property.covers(point, point))
+  inside = nearest.neighbours().filter(point => property.covers(point, point))
   inside.min_by(point => (point.spot() - spot).length()) else nearest
 }
 
@@ -198,7 +213,7 @@ fn wires_through(anchor: Place, pattern: Pattern, additions: Additions) -> List<
     .map(end => end.dot(pattern.heading))
     .sorted_by(distance => distance)
   spans = [
-    (behind.max() else -3.0, ahead.min() else 3.0),
+    (behind.max() else -open_reach, ahead.min() else open_reach),
     (behind.min() else extent[0] - stand_off, ahead.max() else extent[extent.size - 1] + stand_off),
   ]
 
