@@ -78,10 +78,12 @@ pub fn assess(design: Design, added: [Conductor] = []) -> Assessment {
 
   conductors = design.conductors + added
   groups = bonding.groups(conductors, design.feed)
-  survey(design, Model.new(conductors, groups, design.segment_length, Layers.of(design.soil())))
+  model = Model.new(conductors, groups, design.segment_length, Layers.of(design.soil()))
+  assess_model(design, model)
 }
 
-pub fn survey(design: Design, take model: Model) -> Assessment {
+// Assesses metal that's already been cut into a model, as the planner's trials are.
+pub fn assess_model(design: Design, take model: Model) -> Assessment {
   require model.conductors.size > 0
 
   field = solver.solve(model, design.soil().resistivity, design.fault_current)

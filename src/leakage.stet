@@ -1,7 +1,7 @@
 // Each segment's current into the soil, as CSV.
+import ./acting_line
 import ./assessment { Assessment }
 import ./bonding { grid }
-import ./contact
 
 // `line` is the conductor's line in the design file, or "added".
 pub fn csv(site: Assessment) -> Text {
@@ -15,7 +15,7 @@ pub fn csv(site: Assessment) -> Text {
     parts = site.design.soil().in_each_layer(segment.axis)
     for part in parts {
       conductor = site.model.conductors[segment.conductor]
-      drawn = if site.field.layers is none { part } else { contact.as_drawn(part, conductor) }
+      drawn = if site.field.layers is none { part } else { acting_line.as_drawn(part, conductor) }
       ends = [drawn.from, drawn.to].flat_map(end => [end.x, end.y, end.z])
       positions = ends.map(metres => metres.to_fixed(3)).join(",")
       amperes = if parts.size == 1 {

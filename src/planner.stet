@@ -46,7 +46,7 @@ pub fn plan(drawn: Assessment) -> Additions {
   var least_risk = total_risk(drawn), idle_rounds = 0
   while not current.passes and idle_rounds < patience(least_severity) {
     if add_round(edit additions, current, aim(design.limits, idle_rounds)) is some(model) {
-      current = assessment.survey(design, model)
+      current = assessment.assess_model(design, model)
     }
 
     if current.passes or current.severity() < least_severity {

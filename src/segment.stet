@@ -4,8 +4,8 @@
 // it's the top layer that has 1 Ω·m, and each segment lies in just one layer.
 import math { pi }
 import vectors { Vec3 }
+import ./acting_line { acting_lines }
 import ./conductor { Conductor }
-import ./contact
 import ./layers { Images, Layers }
 import ./line { Line, Position }
 import ./moments { Moments }
@@ -43,7 +43,7 @@ pub fn cut(
   if layers is some(known) {
     stretches = stretches
       .flat_map(stretch => stretch.split_at(known.boundary))
-      .flat_map(stretch => contact.acting_lines(stretch, conductor, known))
+      .flat_map(stretch => acting_lines(stretch, conductor, known))
   }
 
   for stretch in stretches {

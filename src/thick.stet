@@ -2,9 +2,9 @@
 // round, so no line along its middle can stand for it. But the lines' estimate is near enough to
 // start from, and to correct the segments' totals by.
 import parallel
+import ./acting_line
 import ./bonding { grid }
 import ./conductor { Conductor }
-import ./contact
 import ./element { Element }
 import ./field { Field }
 import ./influence { Influence }
@@ -50,8 +50,8 @@ pub fn refine(balance: Balance, estimate: Field, allowed: F64) -> Field {
 fn elements_of(segment: Segment, model: Model, leaking: [Conductor]) -> List<Element> {
   conductor = model.conductors[segment.conductor]
   if is_thick(conductor) {
-    panels =
-      panelling.panels(conductor, contact.as_drawn(segment.axis, conductor), leaking, model.layers)
+    drawn = acting_line.as_drawn(segment.axis, conductor)
+    panels = panelling.panels(conductor, drawn, leaking, model.layers)
 
     // Rounding can leave a sliver past the boundary that's too short to have any.
     if not panels.is_empty() { return panels.map(panel => Element.panel(panel)) }
