@@ -4,7 +4,7 @@ import ./layers { Layers }
 import ./line { Position }
 import ./moments { Moments }
 import ./panel { Panel }
-import ./segment { Segment, gauss_high, gauss_low }
+import ./segment { Segment }
 
 pub type Element = piece(Segment) | panel(Panel)
 
@@ -30,10 +30,7 @@ pub simd fn Element.resistances(self, sources: [Element], layers: Layers?) -> Li
   for k, source in sources {
     ohms[k] = match (self, source) {
       (:piece(piece), :piece(other)) => piece.mutual_resistance(other, layers)
-      (:piece(piece), :panel(other)) => {
-        (low, high) = (piece.axis.at(gauss_low), piece.axis.at(gauss_high))
-        (other.voltage(low, layers) + other.voltage(high, layers)) / 2.0
-      }
+      (:piece(piece), :panel(other)) => piece.axis.mean(at => other.voltage(at, layers))
       (:panel(panel), :piece(other)) => other.voltage(panel.centre(), layers)
       (:panel(panel), :panel(other)) => other.voltage(panel.centre(), layers)
     }

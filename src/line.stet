@@ -12,6 +12,17 @@ pub fn Line.at(self, fraction: F64) -> Position { @from + (@to - @from) * fracti
 
 pub fn Line.part(self, start: F64, end: F64) -> Line { Line { from: @at(start), to: @at(end) } }
 
+// Gauss's two points, where the mean of a cubic is its mean along the whole line.
+pub inline fn Line.gauss_points(self) -> [Position; 2] {
+  [@at(0.21132486540518713), @at(0.7886751345948129)]
+}
+
+// The mean along the line of something that changes smoothly.
+pub inline fn Line.mean(self, value_at: fn(Position) -> F64) -> F64 {
+  [low, high] = @gauss_points()
+  (value_at(low) + value_at(high)) / 2.0
+}
+
 // The same line, from its shallower end.
 pub fn Line.downward(self) -> Line {
   if @from.z <= @to.z { self } else { Line { from: @to, to: @from } }

@@ -17,3 +17,8 @@ test "the gap is the least distance between points of the lines" (ends: [[Coordi
   expect least - 0.07 <= first.gap(second) <= least + 1e-12
   expect first.gap(second).is_near(second.gap(first), 1e-12)
 }
+
+test "the mean of a cubic along a line is exact" {
+  line = Line { from: vec3(1.0, 5.0, 0.0), to: vec3(3.0, 5.0, 1.0) }
+  expect line.mean(at => at.x.powi(3) + at.z).is_near(10.5, 1e-12)
+}

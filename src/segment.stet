@@ -189,7 +189,7 @@ pub fn Segment.voltage(self, position: Position, layers: Layers?) -> F64 {
 // For 1 A, about its middle.
 pub fn Segment.moments(self) -> Moments {
   var found = Moments { centre: @axis.at(0.5) }
-  for fraction in [gauss_low, gauss_high] { found.add_point(@axis.at(fraction), 0.5) }
+  for point in @axis.gauss_points() { found.add_point(point, 0.5) }
   found
 }
 
@@ -223,10 +223,6 @@ inline fn Segment.uniform_mean_along(self, line: Line, length: F64, blur: F64) -
   @mean_along(line, length, blur, at => mean_inverse_distance(@axis, @length, at, blur))
 }
 
-// Gauss's two points, as fractions of a line.
-pub const gauss_low = 0.21132486540518713
-pub const gauss_high = 0.7886751345948129
-
 // The field is smooth along a line that's this many of its lengths from the source.
 const clear_lengths = 3.0
 
@@ -244,5 +240,5 @@ fn Segment.mean_along(self, line: Line, length: F64, blur: F64, felt: fn(Positio
     return (first + second) / 2.0
   }
 
-  (felt(line.at(gauss_low)) + felt(line.at(gauss_high))) / 2.0
+  line.mean(felt)
 }
