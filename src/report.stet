@@ -54,20 +54,29 @@ fn highest(readings: [Reading]) -> Text {
   volts(readings.map(reading => reading.volts).max() else panic("both kinds are always sampled"))
 }
 
+fn resistance(site: Assessment) -> Text {
+  "{(site.field.grid_voltage() / site.design.fault_current).to_fixed(3)} Ω"
+}
+
+// A figure's name, its value as drawn, and its value with the additions if there are any.
+fn figure_row(name: Str, outcome: Outcome, figure: fn(Assessment) -> Text) -> List<Text> {
+  var row: List<Text> = [name, figure(outcome.drawn)]
+  if not outcome.added.is_empty() { row.push(figure(outcome.finished)) }
+  row
+}
+
 fn figures(outcome: Outcome) -> Text {
   design = outcome.drawn.design
-  var rows: List<List<Text>> = [
-    [""],
-    ["Resistance"],
-    ["Voltage rise"],
-    ["Worst touch"],
-    ["Worst step"],
-    ["Segments"],
+  rows: List<List<Text>> = [
+    if outcome.added.is_empty() { ["", "as drawn"] } else { ["", "as drawn", "with additions"] },
+    figure_row("Resistance", outcome, site => resistance(site)),
+    figure_row("Voltage rise", outcome, site => volts(site.field.grid_voltage())),
+    figure_row("Worst touch", outcome, site => highest(touches(site.readings)))
+      + ["limit {design.limits.touch} V"],
+    figure_row("Worst step", outcome, site => highest(steps(site.readings)))
+      + ["limit {design.limits.step} V"],
+    figure_row("Segments", outcome, site => "{site.field.segments.size}"),
   ]
-  add_column(edit rows, "as drawn", outcome.drawn)
-  if not outcome.added.is_empty() { add_column(edit rows, "with additions", outcome.finished) }
-  rows[3].push("limit {design.limits.touch} V")
-  rows[4].push("limit {design.limits.step} V")
 
   var alignments = List.filled(rows[0].size, Align.right)
   alignments[0] = :left
@@ -83,20 +92,6 @@ fn figures(outcome: Outcome) -> Text {
 fn soil_in_words(soil: Soil) -> Text {
   lower = soil.lower else return "{soil.resistivity} Ω·m"
   "{soil.resistivity} Ω·m to {plan.metres(lower.depth)} m, then {lower.resistivity} Ω·m"
-}
-
-fn add_column(edit rows: [List<Text>], title: Str, site: Assessment) {
-  rise = site.field.grid_voltage()
-  cells: List<Text> = [
-    title,
-    "{(rise / site.design.fault_current).to_fixed(3)} Ω",
-    volts(rise),
-    highest(touches(site.readings)),
-    highest(steps(site.readings)),
-    "{site.field.segments.size}",
-  ]
-
-  for index, cell in cells { rows[index].push(cell) }
 }
 
 fn percent(value: F64) -> Text { "{(value.round_to(1) + 0.0).to_fixed(1)}%" }
