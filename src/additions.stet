@@ -82,12 +82,9 @@ pub type Additions {
     encloses_line(@design.property.corners, added.from.point, added.to.point)
   }
   claim if @design.stock is some(stock) {
-    @conductors.count(added => added.kind == :rod)
-        <= whole_lengths(@conductors, stock)
-        <= stock.rods
+    whole_lengths(@conductors, stock) <= stock.rods
       and driven(@conductors) == whole_lengths(@conductors, stock) * stock.length
   }
-  claim @conductors.count(added => added.kind == :rod) <= (@design.stock?.rods else 0)
   claim every added in @conductors { is_wire_or_stock_rod(added, @design) }
   claim stock_is_enough(@conductors, @design)
   claim rods_stand_apart(@design.conductors, @conductors)

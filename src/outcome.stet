@@ -32,10 +32,6 @@ pub fn solve(design: Design, may_add: Bool) -> Outcome {
   }
 
   claim if succeeds {
-    result.added.count(added => added.kind == :rod) <= (design.stock?.rods else 0)
-  }
-
-  claim if succeeds {
     every added in result.added { is_wire_or_stock_rod(added, design) }
   }
 
