@@ -6,10 +6,39 @@ import ./raster { Area }
 // The whole rectangle is sampled unless it has this many times the points that are needed.
 const wasteful = 1.5
 
-// Returns areas with no lattice point in common, which reach `margin` metres past each shape. A
-// shape is the corners of a yard, or the ends of a conductor. Around a long wire that slants, one
-// rectangle would be nearly all empty ground.
-pub fn areas(shapes: [List<Spot>], margin: F64, spacing: F64) -> List<Area> {
+// One rectangle holds a whole site. But around a long wire that slants, that would be nearly all
+// empty ground, so it gets bands, which have no lattice point in common.
+pub type Cover = rectangle(Area) | bands(List<Area>)
+
+pub fn Cover.areas(self) -> List<Area> {
+  match self {
+    :rectangle(whole) => [whole]
+    :bands(all) => all
+  }
+}
+
+// The ground that reaches `margin` metres past each shape. A shape is the corners of a yard, or the
+// ends of a conductor.
+pub fn cover(shapes: [List<Spot>], margin: F64, spacing: F64) -> Cover {
+  claim if result is :rectangle(whole) and margin.is_finite() and are_finite(shapes) {
+    every shape in shapes {
+      every spot in shape { whole.surrounds(spot, margin) }
+    }
+  }
+
+  whole = Area.around(shapes.flat_map(shape => shape), margin)
+  banded = merged_bands(shapes, margin, spacing)
+  needed = banded.sum(area => area.points(spacing))
+  if whole.points(spacing) <= wasteful * needed { :rectangle(whole) } else { :bands(banded) }
+}
+
+pub spec fn are_finite(shapes: [List<Spot>]) -> Bool {
+  every shape in shapes {
+    every spot in shape { spot.x.is_finite() and spot.y.is_finite() }
+  }
+}
+
+fn merged_bands(shapes: [List<Spot>], margin: F64, spacing: F64) -> List<Area> {
   var pieces = shapes.flat_map(shape => bands(shape, margin, spacing))
   pieces.sort_by(piece => (piece.low.y, piece.low.x))
 
@@ -24,9 +53,7 @@ pub fn areas(shapes: [List<Spot>], margin: F64, spacing: F64) -> List<Area> {
     }
   }
 
-  whole = Area.around(shapes.flat_map(shape => shape), margin)
-  needed = merged.sum(area => area.points(spacing))
-  if whole.points(spacing) <= wasteful * needed { [whole] } else { merged }
+  merged
 }
 
 // The points within `margin` to the east and west of a shape, which any areas around it have.

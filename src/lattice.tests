@@ -5,7 +5,7 @@ type Shapes = List<Shape> where 1 <= it.size <= 3
 test "each spot within the margin of a shape, or inside it, is in just one cell" (shapes: Shapes) {
   spacing = each(0.3, 1.0, 20.0)
   drawn = shapes.map(shape => shape.map(((x, y)) => vec2(F64(x), F64(y)) * 17.3))
-  found = areas(drawn, 5.0, spacing)
+  found = cover(drawn, 5.0, spacing).areas()
   for shape in drawn {
     for k in 0..50 {
       on_side = shape[0].mix(shape[shape.size / 2], F64(k % 5) / 4.0)
@@ -23,5 +23,5 @@ test "each spot within the margin of a shape, or inside it, is in just one cell"
 
 test "a compact site is sampled all over its rectangle" {
   ell: List<List<Spot>> = [[vec2(0.0, 0.0), vec2(20.0, 0.0)], [vec2(0.0, 0.0), vec2(0.0, 10.0)]]
-  expect areas(ell, 5.0, 1.0) == [Area { low: vec2(-5.0, -5.0), high: vec2(25.0, 15.0) }]
+  expect cover(ell, 5.0, 1.0) == :rectangle(Area { low: vec2(-5.0, -5.0), high: vec2(25.0, 15.0) })
 }

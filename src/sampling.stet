@@ -46,6 +46,19 @@ spec fn samples_spot(found: [Probe], spot: Spot, yards: [Outline]) -> Bool {
         }
 }
 
+// The area has 5 m to spare around each corner of a yard, and each end of bonded metal.
+spec fn reaches_5_m_past(area: Area, model: Model, yards: [Outline]) -> Bool {
+  (every yard in yards {
+    every corner in yard.corners { area.surrounds(corner.spot(), 5.0) }
+  })
+    and every index, conductor in model.conductors {
+      if model.groups[index] == grid {
+        area.surrounds(conductor.from.point.spot(), 5.0)
+          and area.surrounds(conductor.to.point.spot(), 5.0)
+      }
+    }
+}
+
 pub fn readings(model: Model, field: Field, yards: [Outline], spacing: F64) -> List<Reading> {
   claim if succeeds {
     every reading in result { is_measured_in(field, reading) }
@@ -73,9 +86,14 @@ fn measure_all(field: Field, wanted: [Probe]) -> List<Reading> {
 
 pub fn probes(model: Model, field: Field, yards: [Outline], spacing: F64) -> List<Probe> {
   claim if succeeds {
-    every area in lattice.areas(shapes(model, yards), 5.0, spacing) {
+    every area in lattice.cover(shapes(model, yards), 5.0, spacing).areas() {
       includes(result, on_lattice(Raster.new(field, area, spacing), yards))
     }
+  }
+
+  claim if succeeds and lattice.cover(shapes(model, yards), 5.0, spacing) is :rectangle(whole) {
+    reaches_5_m_past(whole, model, yards)
+      and includes(result, on_lattice(Raster.new(field, whole, spacing), yards))
   }
 
   claim if succeeds {
@@ -119,7 +137,7 @@ fn sampled_ground(model: Model, yards: [Outline], spacing: F64) -> List<Area> {
     check_count(along_metal + lattice.least_points(shape, margin, spacing))
   }
 
-  areas = lattice.areas(ground, margin, spacing)
+  areas = lattice.cover(ground, margin, spacing).areas()
   check_count(along_metal + areas.sum(area => area.points(spacing)))
   areas
 }
@@ -130,6 +148,7 @@ fn check_count(points: F64) {
 
 // The corners of each yard, and the ends of each piece of bonded metal.
 fn shapes(model: Model, yards: [Outline]) -> List<List<Spot>> {
+  claim lattice.are_finite(result)
   claim every yard in yards {
     any shape in result { identical(shape, yard.corners.map(corner => corner.spot())) }
   }
