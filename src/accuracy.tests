@@ -6,7 +6,7 @@ import ./design { Design }
 import ./design_file
 import ./outcome
 import ./plan { toward }
-import ./safety { Reading }
+import ./safety { most_volts }
 import ./soil { Lower, Soil }
 
 type Across = Int where 0 <= it <= 9
@@ -71,10 +71,6 @@ fn Site.design(self) -> Design {
     {line}
     {@others.map(piece => piece.drawing().0).join("\n")}
     """)
-}
-
-fn most_volts(readings: [Reading]) -> F64 {
-  readings.map(reading => reading.volts).max() else panic("no readings")
 }
 
 // The worst step and the worst touch, as shares of what the finer assessment finds.

@@ -3,9 +3,10 @@
 import vectors { vec2 }
 import ./design { Limits }
 import ./design_file
+import ./fixtures
 import ./notation
 import ./plan { Spot }
-import ./fixtures
+import ./safety { most_volts }
 
 fn site(lines: Str) -> Assessment {
   assess(design_file.parse("""
@@ -229,10 +230,6 @@ fn lone_pile(diameter: Int, length: Int) -> Assessment {
 // Rings of current over the whole of the pile's skin give a step of 765 V from its side.
 test "a thick pile fails the design if a step from its side is dangerous" {
   expect not lone_pile(1000, 20).passes
-}
-
-fn most_volts(readings: [Reading]) -> F64 {
-  readings.map(reading => reading.volts).max() else panic("no readings")
 }
 
 type PileDiameter = Int where 16 <= it <= 2000

@@ -8,7 +8,7 @@ import ./design { Design }
 import ./design_file
 import ./fixtures
 import ./line { Position }
-import ./safety { Reading }
+import ./safety { most_volts }
 
 const staves = 20
 
@@ -60,10 +60,6 @@ table Ground | line: Str {
   uniform    | "soil 100"
   over_clay  | "soil 1000 to 1.27 then 50"
   over_rock  | "soil 100 to 0.83 then 2000"
-}
-
-fn most_volts(readings: [Reading]) -> F64 {
-  readings.map(reading => reading.volts).max() else panic("no readings")
 }
 
 test "beside thick metal, the worst step and touch are at most 3% under a cage's, and 10% over" (

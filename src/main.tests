@@ -1,5 +1,6 @@
 // These tests run the real main on a simulated machine.
 import server/scenarios { CommandResult, read_file, run_command, start_command, write_file }
+import ./excerpts { is_near, lines_under, number_after, plain_lines, section_of }
 
 const site = """
   soil 100
@@ -130,7 +131,7 @@ test "the materials list counts the rods that were taken from stock" with scenar
       result = run_command("site")
       expect result.exit_code == 1
 
-      lines = result.stdout.lines().map(line => line.words().list().join(" "))
+      lines = plain_lines(result.stdout)
       expect lines.count(line => line.starts_with("rod ")) == 3
       expect lines.has("Rod, 16 mm × 6 m 0 3 3") and lines.has("Rods used from stock: 3 of 3")
       expect lines.any(line => line.starts_with("Wire, 10 mm 40.0 m "))
@@ -158,12 +159,6 @@ const crossed_yard = """
   mesh 0,0 20,20 depth 0.5 wires 3 by 3 diameter 10
 
   """
-
-// The first number that follows the words.
-fn number_after(words: Str, report: Str) -> F64 {
-  rest = report.cut_text(words).1 else panic("the words aren't there")
-  rest.words().first()?.to_float() else panic("no number follows them")
-}
 
 test "a pass that rests on a pipe which grazes the grid says so" with scenarios {
   with_design(crossed_yard + "metal 5,-100,0.58 5,120,0.58 diameter 150", () => {
@@ -325,10 +320,6 @@ fn yard_in(soil: Str, step_limit: Int, touch_limit: Int) -> Text {
 }
 
 // The figures that these are held against come from a separate solution by images.
-fn is_near(words: Str, report: Str, wanted: F64, share: F64) -> Bool {
-  (number_after(words, report) / wanted).is_near(1.0, share)
-}
-
 fn has_voltages(report: Str, rise: F64, touch: F64, step: F64) -> Bool {
   is_near("Voltage rise", report, rise, 0.01)
     and is_near("Worst touch", report, touch, 0.02)
@@ -381,11 +372,6 @@ fn doubling(values: [Int]) -> Text {
   survey(List.filled_by(values.size, k => (2.pow(k), values[k])))
 }
 
-fn survey_section(report: Str) -> Text {
-  report.split_text("\n\n").first_where(each => each.starts_with("Soil from the survey\n"))
-    else panic("there's no such section")
-}
-
 test "rods are chosen to reach the clay that a survey shows" with scenarios {
   set_time_limit(600s)
   stock = "stock 8 rods length 6 diameter 16"
@@ -405,7 +391,7 @@ test "a noisy survey is listed in the file's order, and its soil can be pasted i
     result = run_command("site --check")
     expect result.exit_code == 1 and is_near("Worst touch", result.stdout, 1840.0, 0.02)
 
-    section = survey_section(result.stdout)
+    section = section_of("Soil from the survey", result.stdout)
     expect section == """
       Soil from the survey
         soil 102.6 to 2.086 then 999.5
@@ -432,7 +418,7 @@ test "a flat survey gives uniform soil, and pasting that in gives the same coppe
     expect result.exit_code == 0 and is_near("Worst touch", result.stdout, 1726.0, 0.02)
     expect result.stdout.starts_with("1000 A into soil of 150.1 Ω·m\n")
 
-    section = survey_section(result.stdout)
+    section = section_of("Soil from the survey", result.stdout)
     expect section.lines()[1] == "  soil 150.1" and section.ends_with("\n  Misfit 1.4%")
 
     write_file("site", yard_in(readings, 700, 1500))
@@ -473,15 +459,9 @@ fn dry_yard(stock: Str) -> Text {
 
 const threaded = "500 rods length 3 diameter 16"
 
-fn added_lines(report: Str) -> List<Text> {
-  section = report.split_text("\n\n").first_where(each => each.starts_with("Added copper\n"))
-    else panic("there's no such section")
-  section.lines()[1..].map(line => "{line.trim()}")
-}
-
 // The lengths of the added rods, in metres.
 fn rod_lengths(report: Str) -> List<F64> {
-  added_lines(report)
+  lines_under("Added copper", report)
     .filter(line => line.starts_with("rod "))
     .map(line => number_after("length", line))
 }
@@ -494,7 +474,7 @@ test "coupled rods reach the good soil, and are listed by their lengths" with sc
     expect result.exit_code == 0 and lengths.has(9.0)
     expect lengths.all(length => [3.0, 6.0, 9.0].has(length))
 
-    lines = result.stdout.lines().map(line => line.words().list().join(" "))
+    lines = plain_lines(result.stdout)
     for length in [3.0, 6.0, 9.0] {
       count = lengths.count(each => each == length)
       expect lines.has("Rod, 16 mm × {length} m 0 {count} {count}") == (count > 0)
@@ -532,7 +512,7 @@ test "short rods are coupled in whole lengths, and can be pasted in" with scenar
     expect result.exit_code == 0
     expect rod_lengths(result.stdout).all(length => multiples.has(length))
 
-    write_file("site", design + added_lines(result.stdout).join("\n"))
+    write_file("site", design + lines_under("Added copper", result.stdout).join("\n"))
     pasted = run_command("site --check")
     expect pasted.exit_code == 0
     expect pasted.stdout.cut_text("Worst remaining").1
@@ -554,7 +534,7 @@ test "a long rod at each corner gives the voltages that the owner worked out" wi
 test "`--check` adds no coupled rod" with scenarios {
   with_design(dry_yard("{threaded} coupled 3"), () => {
     result = run_command("site --check")
-    expect result.exit_code == 1 and added_lines(result.stdout) == ["none"]
+    expect result.exit_code == 1 and lines_under("Added copper", result.stdout) == ["none"]
     expect is_near("Worst touch", result.stdout, 28_020.0, 0.02)
   })
 }
@@ -573,7 +553,7 @@ test "rods stand clear of a bonded water main" with scenarios {
   set_time_limit(120s)
   with_design(dry_yard("{threaded} coupled 3") + bonded_main, () => {
     result = run_command("site")
-    rods = added_lines(result.stdout).filter(line => line.starts_with("rod "))
+    rods = lines_under("Added copper", result.stdout).filter(line => line.starts_with("rod "))
     expect result.exit_code == 0 and rods.size > 0
     expect rods.all(line => line.split(',').get(1)?.to_float() is some(y) and y >= 0.458)
   })

@@ -1,5 +1,6 @@
 import vectors { vec2 }
 import ./design_file
+import ./excerpts { lines_under }
 
 test volts {
   0.0       => "0.0 V"
@@ -50,14 +51,7 @@ fn solved(may_add: Bool) -> Outcome {
   )
 }
 
-// The lines under a title, with single spaces between their words.
-fn lines_under(title: Str, report: Str) -> List<Text> {
-  found = report.split_text("\n\n").first_where(each => each.starts_with(title))
-    else panic("no such title")
-  found.lines()[1..].map(line => line.words().list().join(" "))
-}
-
-fn most_volts(site: Assessment, is_step: Bool) -> Text {
+fn worst_as_printed(site: Assessment, is_step: Bool) -> Text {
   var most = 0.0
   for reading in site.readings {
     if (reading.probe is :step(_, _)) == is_step { most = max(most, reading.volts) }
@@ -74,8 +68,8 @@ test "the figures are the drawn grid's, and then the finished grid's" {
     "as drawn with additions",
     "Resistance {(before / 200.0).to_fixed(3)} Ω {(after / 200.0).to_fixed(3)} Ω",
     "Voltage rise {volts(before)} {volts(after)}",
-    "Worst touch {most_volts(drawn, false)} {most_volts(finished, false)} limit 190 V",
-    "Worst step {most_volts(drawn, true)} {most_volts(finished, true)} limit 280 V",
+    "Worst touch {worst_as_printed(drawn, false)} {worst_as_printed(finished, false)} limit 190 V",
+    "Worst step {worst_as_printed(drawn, true)} {worst_as_printed(finished, true)} limit 280 V",
     "Segments {drawn.field.segments.size} {finished.field.segments.size}",
     "Touch is sampled in and within 1 m of the yard 0,0 3,0 3,4 0,4",
     "Touch is sampled in and within 1 m of the yard 5,0 8,0 8,4 5,4",
@@ -164,8 +158,8 @@ test "the worst spots begin with the finished grid's worst, and say where it is"
   worst_touch = touches(site.readings).max_by(reading => reading.volts) else panic("no touches")
   feet = worst_touch.probe.spot().map(metres => metres.round_to(2) + 0.0)
   expect rows.size == 8
-  expect rows[0] == "touch {most_volts(site, false)} {mark} at {feet.x},{feet.y}"
-  expect rows[5].starts_with("step {most_volts(site, true)} ")
+  expect rows[0] == "touch {worst_as_printed(site, false)} {mark} at {feet.x},{feet.y}"
+  expect rows[5].starts_with("step {worst_as_printed(site, true)} ")
 }
 
 test "a touch on unconnected metal names that metal's line" {

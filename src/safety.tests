@@ -20,3 +20,8 @@ test "the worst spots go by each reading's own limit, and stand apart" {
   expect worst_spots(readings, 3, reading => reading.severity(limits))
     == [touch(11, 150), step(0, 330), touch(20, 90)]
 }
+
+// For the tests of other modules.
+pub fn most_volts(readings: [Reading]) -> F64 {
+  readings.map(reading => reading.volts).max() else panic("no readings")
+}
