@@ -1,6 +1,7 @@
 #!/bin/sh
 # Runs the built program, $PROGRAM, on a 40 m by 30 m yard whose rods may be coupled.
 set -eu
+. "$(dirname "$0")/timer.sh"
 
 # Takes the soil, the step and touch limits, and the end of the stock line.
 yard() {
@@ -21,12 +22,6 @@ yard '1000 to 5 then 50' 900 900 'coupled 3' > site
 "$PROGRAM" site > out
 grep -q '^  rod .* length 9 diameter 16$' out
 [ "$(grep -c '^  wire ' out)" = 0 ]
-
-# Processor time is compared, since other work on the machine hardly changes it.
-milliseconds_to_run() {
-  ("$PROGRAM" "$1" > out || [ $? = 1 ]; times > spent)
-  awk -F '[ms]' 'NR == 2 { printf "%d", ($1 * 60 + $2) * 1000 }' spent
-}
 
 # No copper meets this step limit. Single rods soon stop helping, but coupled ones go on.
 yard '1000 to 8 then 20' 30 50000 '' > single

@@ -1,6 +1,7 @@
 #!/bin/sh
 # Runs the built program, $PROGRAM, on the README's example and on a large substation.
 set -eu
+. "$(dirname "$0")/timer.sh"
 
 "$PROGRAM" "$(dirname "$0")/../examples/substation.grid" --svg map.svg --leakage leakage.csv > out
 grep -q '^PASS' out
@@ -24,15 +25,9 @@ grep -q 'Segments  *3175  *3[0-9][0-9][0-9]$' out
 grep -q '^PASS' out
 
 # The same grid in layers of the greatest contrast, which may take ten times as long to check.
-# Processor time is compared, since other work on the machine hardly changes it.
-milliseconds_to_check() {
-  ("$PROGRAM" "$1" --check > out || [ $? = 1 ]; times > spent)
-  awk -F '[ms]' 'NR == 2 { printf "%d", ($1 * 60 + $2) * 1000 }' spent
-}
-
-uniform=$(milliseconds_to_check site)
+uniform=$(milliseconds_to_run site --check)
 sed 's/^soil 150$/soil 150 to 3 then 15000/' site > layered
-layered=$(milliseconds_to_check layered)
+layered=$(milliseconds_to_run layered --check)
 grep -q 'Segments  *3175$' out
 grep -q '^FAIL' out
 echo "uniform: $uniform ms, layered: $layered ms"

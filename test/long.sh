@@ -1,10 +1,10 @@
 #!/bin/sh
 # Runs the built program, $PROGRAM, on a yard with a long bonded wire that runs west or diagonally.
 set -eu
+. "$(dirname "$0")/timer.sh"
 
-# Takes the wire's far end, and any options. Processor time is compared, since other work on the
-# machine hardly changes it.
-milliseconds_to_run() {
+# Takes the wire's far end, and any options.
+time_with_wire_to() {
   cat > site <<END
 soil 150
 fault 10000 at 0,0,0.5
@@ -16,8 +16,7 @@ mesh 0,0 40,30 depth 0.5 wires 5 by 4 diameter 10
 wire 0,0,0.5 $1,0.5 diameter 10
 END
   shift
-  ("$PROGRAM" site "$@" > out || [ $? = 1 ]; times > spent)
-  awk -F '[ms]' 'NR == 2 { printf "%d", ($1 * 60 + $2) * 1000 }' spent
+  milliseconds_to_run site "$@"
 }
 
 expect_alike() {
@@ -25,13 +24,13 @@ expect_alike() {
   [ "$2" -le $((2 * $1)) ] && [ "$1" -le $((2 * $2)) ]
 }
 
-expect_alike "$(milliseconds_to_run -2000,0 --check)" "$(milliseconds_to_run -1414,-1414 --check)"
+expect_alike "$(time_with_wire_to -2000,0 --check)" "$(time_with_wire_to -1414,-1414 --check)"
 grep -q 'Worst touch  *70[45]\.' out
 grep -q 'Worst step  *31[67]\.' out
 grep -q '^FAIL' out
 
-expect_alike "$(milliseconds_to_run -6500,0 --check)" "$(milliseconds_to_run -4596,-4596 --check)"
+expect_alike "$(time_with_wire_to -6500,0 --check)" "$(time_with_wire_to -4596,-4596 --check)"
 grep -q '^PASS' out
 
-expect_alike "$(milliseconds_to_run -2000,0)" "$(milliseconds_to_run -1414,-1414)"
+expect_alike "$(time_with_wire_to -2000,0)" "$(time_with_wire_to -1414,-1414)"
 grep -q '^PASS' out

@@ -1,6 +1,7 @@
 #!/bin/sh
 # Runs the built program, $PROGRAM, on large sites with thick metal, in layered soil.
 set -eu
+. "$(dirname "$0")/timer.sh"
 
 # Takes the diameter of the metal.
 piles() {
@@ -12,8 +13,8 @@ piles() {
 # Its underside dips into the clay.
 pipeline() { echo "metal 80,-1000,1.6 80,1000,1.6 diameter $1"; }
 
-# Processor time is compared, since other work on the machine hardly changes it.
-milliseconds_to_check() {
+# Takes the command that writes the metal.
+time_to_check() {
   cat > site <<END
 soil 300 to 2 then 30
 fault 2000 at 0,0,0.5
@@ -23,14 +24,13 @@ property 0,0 70,0 70,70 0,70
 mesh 0,0 70,70 depth 0.5 wires 8 by 8 diameter 10
 $("$@")
 END
-  ("$PROGRAM" site --check > out || [ $? = 1 ]; times > spent)
-  awk -F '[ms]' 'NR == 2 { printf "%d", ($1 * 60 + $2) * 1000 }' spent
+  milliseconds_to_run site --check
 }
 
 # Metal of 50 mm is solved as lines.
 for metal in piles pipeline; do
-  thin=$(milliseconds_to_check $metal 50)
-  thick=$(milliseconds_to_check $metal 900)
+  thin=$(time_to_check $metal 50)
+  thick=$(time_to_check $metal 900)
   grep -q '^FAIL' out
   echo "$metal: $thin ms as lines, $thick ms with panels"
   [ "$thick" -le $((5 * thin)) ]
