@@ -1,21 +1,23 @@
 import ./conductor { Place }
-import ./design_file
 import ./fixtures { place, rod, wire }
 import ./plan { Point }
+import ./sketch { Sketch }
 
 // An L, without the quarter where x and y are both above 10.
 fn site(more: Str = "", stock: Str = "2 rods length 3 diameter 16") -> Additions {
-  Additions.new(design_file.parse("""
-    soil 100
-    fault 200 at 0,0,0.5
-    step-limit 600
-    touch-limit 600
-    property 0,0 20,0 20,10 10,10 10,20 0,20
-    stock {stock}
-    wire 0,20,0.5 0,0,0.5 20,0,0.5 diameter 10
-    metal 5,4,0.5 5,6,0.5 diameter 10
-    {more}
-    """))
+  drawn = Sketch {
+    step_limit: 600,
+    touch_limit: 600,
+    property: "0,0 20,0 20,10 10,10 10,20 0,20",
+    lines: """
+      stock {stock}
+      wire 0,20,0.5 0,0,0.5 20,0,0.5 diameter 10
+      metal 5,4,0.5 5,6,0.5 diameter 10
+      {more}
+      """,
+  }
+
+  Additions.new(drawn.design())
 }
 
 test "a wire may follow the boundary, but can't pass it or cut across a notch" {

@@ -2,22 +2,21 @@
 // by its coordinates, so that they share no geometry with the code.
 import vectors { vec2 }
 import ./design { Limits }
-import ./design_file
 import ./fixtures
 import ./notation
 import ./plan { Spot }
 import ./safety { most_volts }
+import ./sketch { Sketch }
 
 fn site(lines: Str) -> Assessment {
-  assess(design_file.parse("""
-    soil 100
-    fault 100 at 0,0,0.5
-    step-limit 900
-    touch-limit 900
-    property 0,0 4,0 0,4
-    mesh 0,0 4,4 depth 0.5 wires 2 by 2 diameter 10
-    {lines}
-    """))
+  Sketch {
+    fault: "100 at 0,0,0.5",
+    property: "0,0 4,0 0,4",
+    lines: """
+      mesh 0,0 4,4 depth 0.5 wires 2 by 2 diameter 10
+      {lines}
+      """,
+  }.assessed()
 }
 
 fn Assessment.step_spots(self) -> List<Spot> {
@@ -130,15 +129,15 @@ test "the default yard reads back as it's written, and holds all the bonded meta
   tips: List<(Station, Station)>,
 ) {
   spokes = tips.map(((x, y)) => "wire 0,0,0.5 {x},{y},1 diameter 10").join("\n")
-  design = design_file.parse("""
-    soil 100
-    fault 100 at 0,0,0.5
-    step-limit 900
-    touch-limit 900
-    property 0,0 4,0 0,4
-    rod 0,0,0.5 length 3 diameter 16
-    {spokes}
-    """)
+  design = Sketch {
+    fault: "100 at 0,0,0.5",
+    property: "0,0 4,0 0,4",
+    lines: """
+      rod 0,0,0.5 length 3 diameter 16
+      {spokes}
+      """,
+  }.design()
+
   [yard] = yards(design) else panic("there's one default yard")
   written = yard.corners.map(corner => notation.point_text(corner)).join(" ")
   expect notation.outline(written.words().list()) == yard
@@ -217,14 +216,12 @@ test "a thick bonded pier fails the design if it's dangerous at arm's length" {
 }
 
 fn lone_pile(diameter: Int, length: Int) -> Assessment {
-  assess(design_file.parse("""
-    soil 100
-    fault 1000 at 0,0,0
-    step-limit 700
-    touch-limit 900
-    property 0,0 4,0 0,4
-    metal 0,0,0 0,0,{length} diameter {diameter}
-    """))
+  Sketch {
+    fault: "1000 at 0,0,0",
+    step_limit: 700,
+    property: "0,0 4,0 0,4",
+    lines: "metal 0,0,0 0,0,{length} diameter {diameter}",
+  }.assessed()
 }
 
 // Rings of current over the whole of the pile's skin give a step of 765 V from its side.

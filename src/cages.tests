@@ -5,10 +5,10 @@ import vectors { vec3 }
 import ./assessment { assess }
 import ./conductor { Conductor, Diameter }
 import ./design { Design }
-import ./design_file
 import ./fixtures
 import ./line { Position }
 import ./safety { most_volts }
+import ./sketch { Sketch }
 
 const staves = 20
 
@@ -67,16 +67,17 @@ test "beside thick metal, the worst step and touch are at most 3% under a cage's
   ground: Ground,
 ) {
   set_time_limit(300s)
-  design = design_file.parse("""
-    {ground.line}
-    fault 100 at 0,0,0.5
-    step-limit 900
-    touch-limit 900
-    property 0,0 4,0 0,4
-    yard 0,0 4,0 4,4 0,4
-    mesh 0,0 4,4 depth 0.5 wires 2 by 2 diameter 10
-    {thick.lines()}
-    """)
+  design = Sketch {
+    ground: ground.line,
+    fault: "100 at 0,0,0.5",
+    property: "0,0 4,0 0,4",
+    lines: """
+      yard 0,0 4,0 4,4 0,4
+      mesh 0,0 4,4 depth 0.5 wires 2 by 2 diameter 10
+      {thick.lines()}
+      """,
+  }.design()
+
   last = design.conductors.size - 1
   without = Design { ..design, conductors: design.conductors[..last], lines: design.lines[..last] }
   (solid, caged) =

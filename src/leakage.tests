@@ -1,16 +1,15 @@
-import ./design_file
+import ./sketch { Sketch }
 
 test "a row has its segment's ends and its own metal's voltage, and `segment` sets its length" {
-  site = assessment.assess(design_file.parse("""
-    soil 100
-    fault 200 at 1,2,0.5
-    step-limit 900
-    touch-limit 900
-    property 0,0 10,0 0,10
-    wire 1,2,0.5 2,2,0.5 diameter 10
-    metal 5,6,1 5,6,1.5 diameter 10
-    segment 0.5
-    """))
+  site = Sketch {
+    fault: "200 at 1,2,0.5",
+    lines: """
+      wire 1,2,0.5 2,2,0.5 diameter 10
+      metal 5,6,1 5,6,1.5 diameter 10
+      segment 0.5
+      """,
+  }.assessed()
+
   volts = site.field.voltages.map(value => value.to_fixed(3))
   expect csv(site).lines()[1..].map(row => row.cut_last(',').0) == [
     "6,true,1.000,2.000,0.500,1.500,2.000,0.500,{volts[0]}",
@@ -21,14 +20,8 @@ test "a row has its segment's ends and its own metal's voltage, and `segment` se
 
 // The two depths and the amperes of each row.
 fn rows_in(soil: Str) -> List<List<F64>> {
-  site = assessment.assess(design_file.parse("""
-    soil {soil}
-    fault 200 at 0,0,0.5
-    step-limit 900
-    touch-limit 900
-    property 0,0 10,0 0,10
-    wire 0,0,0.5 0,0,3.5 3,0,0.2 diameter 10
-    """))
+  site =
+    Sketch { ground: "soil {soil}", lines: "wire 0,0,0.5 0,0,3.5 3,0,0.2 diameter 10" }.assessed()
   csv(site).lines()[1..].map(row => {
     cells = row.split(',').list()
     [4, 7, 9].map(column => cells[column].to_float() else panic("no number"))
@@ -50,14 +43,12 @@ test "between equal layers, the current below the boundary is that of layers tha
 }
 
 test "metal that acts from nearer the boundary is listed where it's drawn" {
-  site = assessment.assess(design_file.parse("""
-    soil 1000 to 0.6 then 10
-    fault 200 at 1,2,0.5
-    step-limit 900
-    touch-limit 900
-    property 0,0 10,0 0,10
-    metal 1,2,0.5 2,2,0.5 diameter 300
-    """))
+  site = Sketch {
+    ground: "soil 1000 to 0.6 then 10",
+    fault: "200 at 1,2,0.5",
+    lines: "metal 1,2,0.5 2,2,0.5 diameter 300",
+  }.assessed()
+
   expect csv(site).lines()[1].starts_with("6,true,1.000,2.000,0.500,2.000,2.000,0.500,")
 }
 

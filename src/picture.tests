@@ -1,19 +1,8 @@
-import ./design_file
+import ./sketch { Sketch }
 
 fn picture(touch_limit: Int) -> Text {
-  draw(
-    outcome.solve(
-      design_file.parse("""
-        soil 100
-        fault 200 at 0,0,0.5
-        step-limit 9000
-        touch-limit {touch_limit}
-        property 0,0 10,0 0,10
-        wire 0,0,0.5 30,0,0.5 30,10,0.5 diameter 10
-        """),
-      false,
-    )
-  )
+  lines = "wire 0,0,0.5 30,0,0.5 30,10,0.5 diameter 10"
+  draw(outcome.solve(Sketch { step_limit: 9000, touch_limit, lines }.design(), false))
 }
 
 test "a design that fails says so, and only then are spots marked" {
@@ -30,21 +19,20 @@ test "north is up, and east is to the right" {
 
 // The property, a pipeline and a dangerous rail all run off the map, and a post stands beyond it.
 test "nothing is drawn or marked beyond the map" {
-  solved = outcome.solve(
-    design_file.parse("""
-      soil 100
-      fault 200 at 0,0,0.5
-      step-limit 1
-      touch-limit 9000
-      property -50,-9 10,-9 10,10 -50,10
+  drawn = Sketch {
+    step_limit: 1,
+    touch_limit: 9000,
+    property: "-50,-9 10,-9 10,10 -50,10",
+    lines: """
       yard 0,0 10,0 10,10 0,10
       wire 0,0,0.5 10,0,0.5 diameter 10
       metal 10,0,0.5 20,0,0 90,0,0 diameter 20
       metal -60,-90,1 40,110,1 diameter 100
       metal 60,5,0 60,5,1 diameter 50
-      """),
-    false,
-  )
+      """,
+  }
+
+  solved = outcome.solve(drawn.design(), false)
 
   // The map is 50 m each way, so a metre is 16 pixels.
   svg = draw(solved)

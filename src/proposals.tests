@@ -1,17 +1,13 @@
-import ./design_file
 import ./fixtures { place, rod, wire }
 import ./notation
+import ./sketch { Sketch }
+
+fn additions_to(lines: Str, property: Str) -> Additions {
+  Additions.new(Sketch { step_limit: 600, touch_limit: 600, property, lines }.design())
+}
 
 fn site(property: Str, more: Str = "") -> Additions {
-  Additions.new(design_file.parse("""
-    soil 100
-    fault 200 at 0,0,0.5
-    step-limit 600
-    touch-limit 600
-    property {property}
-    mesh 0,0 20,20 depth 0.5 wires 3 by 3 diameter 10
-    {more}
-    """))
+  additions_to("mesh 0,0 20,20 depth 0.5 wires 3 by 3 diameter 10\n{more}", property)
 }
 
 const roomy = "-9,-9 29,-9 29,29 -9,29"
@@ -71,15 +67,7 @@ test "a rod is proposed at each length that may be coupled, and that's left in s
 }
 
 fn drawing(conductors: Str, property: Str = roomy) -> Additions {
-  Additions.new(design_file.parse("""
-    soil 100
-    fault 200 at 0,0,0.5
-    step-limit 600
-    touch-limit 600
-    property {property}
-    {stock}
-    {conductors}
-    """))
+  additions_to("{stock}\n{conductors}", property)
 }
 
 // The level wires that are proposed for a touch, as their depths and diameters.

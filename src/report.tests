@@ -1,6 +1,6 @@
 import vectors { vec2 }
-import ./design_file
 import ./excerpts { lines_under }
+import ./sketch { Sketch }
 
 test volts {
   0.0       => "0.0 V"
@@ -33,22 +33,21 @@ test "the least voltage that's over a limit looks over it, and one at the limit 
 
 // It fails as it's drawn, and added copper mends it.
 fn solved(may_add: Bool) -> Outcome {
-  outcome.solve(
-    design_file.parse("""
-      soil 100
-      fault 200 at 0,0,0.5
-      step-limit 280
-      touch-limit 190
-      property -9,-9 17,-9 17,12 -9,12
+  drawn = Sketch {
+    step_limit: 280,
+    touch_limit: 190,
+    property: "-9,-9 17,-9 17,12 -9,12",
+    lines: """
       yard 0,0 3,0 3,4 0,4
       yard 5,0 8,0 8,4 5,4
       stock 2 rods length 3 diameter 16
       mesh 0,0 8,4 depth 0.5 wires 2 by 2 diameter 10
       metal 4,-9,3 4,30,3 diameter 100
       metal 30,2,0 30,2,1 diameter 50
-      """),
-    may_add,
-  )
+      """,
+  }
+
+  outcome.solve(drawn.design(), may_add)
 }
 
 fn worst_as_printed(site: Assessment, is_step: Bool) -> Text {
@@ -90,15 +89,14 @@ const bonded = "Other metal that's bonded to the grid"
 
 // The lines that are given begin at line 7.
 fn checked(lines: Str) -> Text {
-  design = design_file.parse("""
-    soil 100
-    fault 200 at 0,0,0.5
-    step-limit 900
-    touch-limit 900
-    property 0,0 4,0 0,4
-    wire 0,0,0.5 4,0,0.5 diameter 10
-    {lines}
-    """)
+  design = Sketch {
+    property: "0,0 4,0 0,4",
+    lines: """
+      wire 0,0,0.5 4,0,0.5 diameter 10
+      {lines}
+      """,
+  }.design()
+
   text(outcome.solve(design, false))
 }
 
@@ -140,8 +138,7 @@ test "every piece of metal is printed in just one list, in the file's order" (pi
 test "all the added copper is printed just as it was judged, and is weighed" {
   both = solved(true)
   printed = lines_under("Added copper", text(both)).join("\n")
-  settings = "soil 1\nstep-limit 1\ntouch-limit 1\nproperty 0,0 1,0 0,1\nfault 1 at 0,0,0"
-  read_back = design_file.parse("{settings}\nrod 0,0,0 length 1 diameter 9\n{printed}")
+  read_back = Sketch { lines: "rod 0,0,0 length 1 diameter 9\n{printed}" }.design()
   expect both.added.size > 6 and read_back.conductors[1..] == both.added
 
   // 24 m of 10 mm copper is 16.9 kg.

@@ -1,16 +1,15 @@
-import ./design_file
+import ./sketch { Sketch }
 
 // The grid is in the south-west, and a loose pipe stretches the map to the north-east.
 fn map_lines(touch_limit: Int) -> List<Text> {
-  design = design_file.parse("""
-    soil 100
-    fault 200 at 0,0,0.5
-    step-limit 900
-    touch-limit {touch_limit}
-    property 0,0 10,0 0,10
-    mesh 0,0 11,11 depth 0.5 wires 3 by 3 diameter 10
-    metal 60,30,1 62,30,1 diameter 50
-    """)
+  design = Sketch {
+    touch_limit,
+    lines: """
+      mesh 0,0 11,11 depth 0.5 wires 3 by 3 diameter 10
+      metal 60,30,1 62,30,1 diameter 50
+      """,
+  }.design()
+
   draw(assessment.assess(design)).lines().map(line => copy line)
 }
 
