@@ -3,10 +3,10 @@ import math
 import vectors { vec2 }
 import ./assessment { Assessment, assess }
 import ./design { Design }
-import ./design_file
 import ./outcome
 import ./plan { toward }
 import ./safety { most_volts }
+import ./sketch { Sketch }
 import ./soil { Lower, Soil }
 
 type Across = Int where 0 <= it <= 9
@@ -61,16 +61,15 @@ data Site { first: Piece, others: Others, has_yard: Bool }
 
 fn Site.design(self) -> Design {
   (line, entry) = @first.drawing()
-  design_file.parse("""
-    soil 100
-    fault 100 at {entry}
-    step-limit 900
-    touch-limit 900
-    property -2,-2 8,-2 8,8 -2,8
-    {if @has_yard { "yard 1,1 5,1.3 4,4 1,3.5" } else { "" }}
-    {line}
-    {@others.map(piece => piece.drawing().0).join("\n")}
-    """)
+  Sketch {
+    fault: "100 at {entry}",
+    property: "-2,-2 8,-2 8,8 -2,8",
+    lines: """
+      {if @has_yard { "yard 1,1 5,1.3 4,4 1,3.5" } else { "" }}
+      {line}
+      {@others.map(piece => piece.drawing().0).join("\n")}
+      """,
+  }.design()
 }
 
 // The worst step and the worst touch, as shares of what the finer assessment finds.
@@ -138,55 +137,71 @@ test "two equal layers give the uniform answer" (site: Site, boundary: Boundary)
   expect equal.readings == uniform.readings and equal.field.voltages == uniform.field.voltages
 }
 
-const square = "fault 100 at 0,0,0.5\nmesh 0,0 10,10 depth 0.5 wires 2 by 2 diameter 10\n"
-const surfacing_wire = square + "wire 0,0,0.5 -7,-4,0 diameter 10"
-const thick_rim = square + "metal -2.654,0.403,0.1 10,-0.018,0.1 diameter 600"
+const square = Sketch {
+  fault: "100 at 0,0,0.5",
+  lines: "mesh 0,0 10,10 depth 0.5 wires 2 by 2 diameter 10",
+}
 
-const loose_pile_in_reach = """
-  fault 100 at 0,0,0.02
-  mesh 0,0 8.108,13.3 depth 0.02 wires 6 by 3 diameter 12
-  metal 2.6,9,0.02 2.6,9,3.02 diameter 600
-  yard 3,3 5.108,3 5.108,10.3 3,10.3
-  """
+const surfacing_wire = square.plus("wire 0,0,0.5 -7,-4,0 diameter 10")
+const thick_rim = square.plus("metal -2.654,0.403,0.1 10,-0.018,0.1 diameter 600")
 
-const post_beside_loose_pipe = """
-  fault 100 at 2.8,2.8,0.5
-  metal 2.8,2.8,0.5 2.8,2.8,3.6 diameter 50
-  metal 4.9,1.4,0 4.9,1.4,3.1 diameter 10
-  metal 6.3,0,0.3 0,4.2,0.03 diameter 600
-  """
+const loose_pile_in_reach = Sketch {
+  fault: "100 at 0,0,0.02",
+  lines: """
+    mesh 0,0 8.108,13.3 depth 0.02 wires 6 by 3 diameter 12
+    metal 2.6,9,0.02 2.6,9,3.02 diameter 600
+    yard 3,3 5.108,3 5.108,10.3 3,10.3
+    """,
+}
 
-const outnumbered_peak = """
-  fault 100 at 3.5,0.7,1.5
-  metal 3.5,0.7,1.5 3.5,0.7,4.6 diameter 50
-  metal 1.4,2.8,0.5 1.4,2.8,3.6 diameter 10
-  metal 0,1.4,0.4 5.6,2.1,0 diameter 600
-  metal 2.1,1.4,0.5 2.1,1.4,3.6 diameter 150
-  yard 1,1 5,1.3 4,4 1,3.5
-  """
+const post_beside_loose_pipe = Sketch {
+  fault: "100 at 2.8,2.8,0.5",
+  lines: """
+    metal 2.8,2.8,0.5 2.8,2.8,3.6 diameter 50
+    metal 4.9,1.4,0 4.9,1.4,3.1 diameter 10
+    metal 6.3,0,0.3 0,4.2,0.03 diameter 600
+    """,
+}
 
-const rim_of_a_pile = """
-  fault 100 at 2.8,1.4,0
-  metal 2.8,1.4,0 2.8,1.4,3.1 diameter 600
-  mesh 0,0 6.3,4.9 depth 0 wires 3 by 2 diameter 10
-  mesh 0,0 6.3,4.9 depth 0.2 wires 3 by 2 diameter 10
-  yard 1,1 5,1.3 4,4 1,3.5
-  """
+const outnumbered_peak = Sketch {
+  fault: "100 at 3.5,0.7,1.5",
+  lines: """
+    metal 3.5,0.7,1.5 3.5,0.7,4.6 diameter 50
+    metal 1.4,2.8,0.5 1.4,2.8,3.6 diameter 10
+    metal 0,1.4,0.4 5.6,2.1,0 diameter 600
+    metal 2.1,1.4,0.5 2.1,1.4,3.6 diameter 150
+    yard 1,1 5,1.3 4,4 1,3.5
+    """,
+}
 
-const post_at_the_end_of_reach = """
-  fault 100 at 2.8,5.6,0
-  metal 2.8,5.6,0 2.8,5.6,3.1 diameter 150
-  metal 0.7,4.9,0.3 3.5,2.8,0.8 diameter 1500
-  mesh 0,0 6.3,4.9 depth 0.5 wires 3 by 2 diameter 10
-  """
+const rim_of_a_pile = Sketch {
+  fault: "100 at 2.8,1.4,0",
+  lines: """
+    metal 2.8,1.4,0 2.8,1.4,3.1 diameter 600
+    mesh 0,0 6.3,4.9 depth 0 wires 3 by 2 diameter 10
+    mesh 0,0 6.3,4.9 depth 0.2 wires 3 by 2 diameter 10
+    yard 1,1 5,1.3 4,4 1,3.5
+    """,
+}
 
-const trough_a_stride_from_a_tip = """
-  fault 100 at 0,2,0.5
-  metal 0,2,0.5 0,3.1,0.05 diameter 10
-  mesh 0,0 6.3,4.9 depth 0 wires 3 by 2 diameter 10
-  """
+const post_at_the_end_of_reach = Sketch {
+  fault: "100 at 2.8,5.6,0",
+  lines: """
+    metal 2.8,5.6,0 2.8,5.6,3.1 diameter 150
+    metal 0.7,4.9,0.3 3.5,2.8,0.8 diameter 1500
+    mesh 0,0 6.3,4.9 depth 0.5 wires 3 by 2 diameter 10
+    """,
+}
 
-const narrow_peaks: List<Text> = [
+const trough_a_stride_from_a_tip = Sketch {
+  fault: "100 at 0,2,0.5",
+  lines: """
+    metal 0,2,0.5 0,3.1,0.05 diameter 10
+    mesh 0,0 6.3,4.9 depth 0 wires 3 by 2 diameter 10
+    """,
+}
+
+const narrow_peaks: List<Sketch> = [
   trough_a_stride_from_a_tip,
   surfacing_wire,
   thick_rim,
@@ -199,30 +214,26 @@ const narrow_peaks: List<Text> = [
 
 test "the default samples don't miss a narrow peak above shallow metal" {
   set_time_limit(120s)
-  design = design_file.parse("""
-    soil 100
-    step-limit 900
-    touch-limit 900
-    property 0,0 10,0 0,10
-    {each(narrow_peaks)}
-    """)
+  design = each(narrow_peaks).design()
   finer = assess(Design { ..design, sample_spacing: 0.25 })
   expect shares(assess(design), finer).all(share => share >= 0.98)
 }
 
 test "a step from a loose wire at the surface, just past a buried tip, is found" {
   set_time_limit(120s)
-  design = design_file.parse("""
-    soil 100
-    fault 1000 at 0,1.4,0.5
-    step-limit 1000
-    touch-limit 1000
-    property -5,-5 15,-5 15,15 -5,15
-    metal 0,1.4,0.5 0,4.2,0.03 diameter 10
-    metal 5.6,1.4,0.5 5.6,1.4,3.6 diameter 150
-    mesh 0,0 6.3,4.9 depth 0 wires 3 by 2 diameter 10
-    mesh 0,0 6.3,4.9 depth 0.8 wires 3 by 2 diameter 10
-    """)
+  design = Sketch {
+    fault: "1000 at 0,1.4,0.5",
+    step_limit: 1000,
+    touch_limit: 1000,
+    property: "-5,-5 15,-5 15,15 -5,15",
+    lines: """
+      metal 0,1.4,0.5 0,4.2,0.03 diameter 10
+      metal 5.6,1.4,0.5 5.6,1.4,3.6 diameter 150
+      mesh 0,0 6.3,4.9 depth 0 wires 3 by 2 diameter 10
+      mesh 0,0 6.3,4.9 depth 0.8 wires 3 by 2 diameter 10
+      """,
+  }.design()
+
   (site, finer) =
     (assess(design), assess(Design { ..design, segment_length: 0.25, sample_spacing: 0.25 }))
   expect not site.passes and not finer.passes
@@ -237,15 +248,14 @@ test "wherever a tip comes close under a loose wire, the worst step is found" (t
   set_time_limit(120s)
   (y, depth) = (3.0 + F64(tip.along) * 0.11, 0.02 + F64(tip.depth) * 0.01)
   start = "{F64(tip.aside) * 0.03},1,{depth + F64(tip.rise + 1) * 0.05}"
-  site = assess(design_file.parse("""
-    soil 100
-    fault 100 at {start}
-    step-limit 900
-    touch-limit 900
-    property 0,0 10,0 0,10
-    wire {start} 0,{y},{depth} diameter 10
-    wire 0,0,0 0,5,0 5,5,0 diameter 10
-    """))
+  site = Sketch {
+    fault: "100 at {start}",
+    lines: """
+      wire {start} 0,{y},{depth} diameter 10
+      wire 0,0,0 0,5,0 5,5,0 diameter 10
+      """,
+  }.assessed()
+
   searched = List.filled_by(60 * 100, k => {
     foot = vec2(0.0, y + F64(k / 100 - 30) / 100.0)
     safety.measure(site.field, :step(foot, foot + toward(F64(k % 100) * math.tau / 100.0)))
@@ -255,30 +265,32 @@ test "wherever a tip comes close under a loose wire, the worst step is found" (t
 }
 
 test "a loose wire at the surface feels how the current shifts in a pier that's metres away" {
-  design = design_file.parse("""
-    soil 100
-    fault 100 at 0.7,4.9,0.8
-    step-limit 900
-    touch-limit 900
-    property 0,0 10,0 0,10
-    metal 0.7,4.9,0.8 0.7,4.9,3.9 diameter 1500
-    metal 0.7,3.5,0.5 0.7,3.5,3.6 diameter 50
-    metal 4.2,6.3,0 0.7,4.2,0.3 diameter 50
-    """)
+  design = Sketch {
+    fault: "100 at 0.7,4.9,0.8",
+    lines: """
+      metal 0.7,4.9,0.8 0.7,4.9,3.9 diameter 1500
+      metal 0.7,3.5,0.5 0.7,3.5,3.6 diameter 50
+      metal 4.2,6.3,0 0.7,4.2,0.3 diameter 50
+      """,
+  }.design()
+
   finer = assess(Design { ..design, segment_length: 0.25 })
   expect shares(assess(design), finer).all(share => share.is_near(1.0, 0.005))
 }
 
 test "a design with added copper is judged as finely as a drawn one" {
   set_time_limit(120s)
-  design = design_file.parse("""
-    soil 100
-    fault 200 at 0,0,0.5
-    {each("step-limit 150\ntouch-limit 900", "step-limit 900\ntouch-limit 400")}
-    property -4,-4 9,-4 9,9 -4,9
-    stock 2 rods length 3 diameter 16
-    mesh 0,0 5,4 depth 0.5 wires 2 by 2 diameter 10
-    """)
+  (step_limit, touch_limit) = each((150, 900), (900, 400))
+  design = Sketch {
+    step_limit,
+    touch_limit,
+    property: "-4,-4 9,-4 9,9 -4,9",
+    lines: """
+      stock 2 rods length 3 diameter 16
+      mesh 0,0 5,4 depth 0.5 wires 2 by 2 diameter 10
+      """,
+  }.design()
+
   solved = outcome.solve(design, true)
   finer = assess(Design { ..design, segment_length: 0.25, sample_spacing: 0.25 }, solved.added)
   expect solved.finished.passes and not solved.added.is_empty()
@@ -287,15 +299,17 @@ test "a design with added copper is judged as finely as a drawn one" {
 
 test "coupled rods that cross into good soil are judged as finely too" {
   set_time_limit(120s)
-  design = design_file.parse("""
-    soil 1000 to 8 then 20
-    fault 500 at 0,0,0.5
-    step-limit 600
-    touch-limit 900
-    property 0,0 6,0 6,4 0,4
-    stock 500 rods {each("length 3 diameter 16 coupled 3", "length 2.4 diameter 16 coupled 10")}
-    mesh 0,0 6,4 depth 0.5 wires 2 by 2 diameter 10
-    """)
+  design = Sketch {
+    ground: "soil 1000 to 8 then 20",
+    fault: "500 at 0,0,0.5",
+    step_limit: 600,
+    property: "0,0 6,0 6,4 0,4",
+    lines: """
+      stock 500 rods {each("length 3 diameter 16 coupled 3", "length 2.4 diameter 16 coupled 10")}
+      mesh 0,0 6,4 depth 0.5 wires 2 by 2 diameter 10
+      """,
+  }.design()
+
   solved = outcome.solve(design, true)
   finer = assess(Design { ..design, segment_length: 0.25, sample_spacing: 0.25 }, solved.added)
   expect solved.finished.passes and solved.added.any(added => added.to.depth > 8000)
@@ -303,16 +317,16 @@ test "coupled rods that cross into good soil are judged as finely too" {
 }
 
 test "layers that hardly differ give the uniform steps and touches beside a pile" {
-  [layered, uniform] = ["100 to 0.5 then 99.9", "100"].map(soil => assess(design_file.parse("""
-    soil {soil}
-    fault 1000 at 10,8,0.5
-    step-limit 1200
-    touch-limit 3000
-    property 0,0 10,0 0,10
-    mesh 0,0 10,8 depth 0.5 wires 2 by 2 diameter 10
-    metal 0,0,0.45 0,0,3 diameter 600
-    """)))
-    else panic("there are 2")
+  drawn = Sketch {
+    fault: "1000 at 10,8,0.5",
+    step_limit: 1200,
+    touch_limit: 3000,
+    lines: """
+      mesh 0,0 10,8 depth 0.5 wires 2 by 2 diameter 10
+      metal 0,0,0.45 0,0,3 diameter 600
+      """,
+  }
 
-  expect shares(layered, uniform).all(share => share.is_near(1.0, 0.005))
+  layered = Sketch { ..drawn, ground: "soil 100 to 0.5 then 99.9" }
+  expect shares(layered.assessed(), drawn.assessed()).all(share => share.is_near(1.0, 0.005))
 }

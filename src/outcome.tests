@@ -1,44 +1,45 @@
-import ./design_file
 import ./fixtures { place, wire }
 import ./notation
+import ./sketch { Sketch }
 
-fn design(lines: Str) -> Design { design_file.parse("soil 100\nfault 200 at 0,0,0.5\n{lines}") }
+const roomy = Sketch {
+  property: "-9,-9 17,-9 17,17 -9,17",
+  lines: "mesh 0,0 8,8 depth 0.5 wires 2 by 2 diameter 10",
+}
 
-const square = "mesh 0,0 8,8 depth 0.5 wires 2 by 2 diameter 10\n"
-const roomy = "property -9,-9 17,-9 17,17 -9,17\n"
-const tight = "property 0,0 8,0 8,8 0,8\n"
+// Its touches are too high, and it has no room to spread.
+const tight = Sketch { ..roomy, touch_limit: 250, property: "0,0 8,0 8,8 0,8" }
 
 test "a design that passes is left alone" {
-  outcome = solve(design(square + roomy + "step-limit 900\ntouch-limit 900"), true)
+  outcome = solve(roomy.design(), true)
   expect outcome.finished.passes and outcome.added.is_empty()
 }
 
 test "wire mends touches, and steps too" {
-  limits = each("step-limit 900\ntouch-limit 250", "step-limit 100\ntouch-limit 900")
-  outcome = solve(design(square + roomy + limits), true)
+  (step_limit, touch_limit) = each((900, 250), (100, 900))
+  outcome = solve(Sketch { ..roomy, step_limit, touch_limit }.design(), true)
   expect not outcome.drawn.passes and outcome.finished.passes
 }
 
 test "the planner doesn't give up a few volts short" {
   set_time_limit(120s)
-  site = design("""
-    mesh 0,0 30,30 depth 0.5 wires 4 by 4 diameter 10
-    property -10,-10 40,-10 40,40 -10,40
-    step-limit 20
-    touch-limit 80
-    """)
+  site = Sketch {
+    step_limit: 20,
+    touch_limit: 80,
+    property: "-10,-10 40,-10 40,40 -10,40",
+    lines: "mesh 0,0 30,30 depth 0.5 wires 4 by 4 diameter 10",
+  }.design()
+
   expect solve(site, true).finished.passes
 }
 
 test "with no room to spread, a design passes only if there are rods" {
-  lines = square + tight + "step-limit 900\ntouch-limit 250\n"
-  expect not solve(design(lines), true).finished.passes
-  expect solve(design(lines + "stock 12 rods length 6 diameter 16"), true).finished.passes
+  expect not solve(tight.design(), true).finished.passes
+  expect solve(tight.plus("stock 12 rods length 6 diameter 16").design(), true).finished.passes
 }
 
 test "a design that needs more rods than are in stock fails, and gets no deep wire" {
-  lines = "step-limit 900\ntouch-limit 250\nstock 1 rods length 6 diameter 16"
-  outcome = solve(design(square + tight + lines), true)
+  outcome = solve(tight.plus("stock 1 rods length 6 diameter 16").design(), true)
   expect not outcome.finished.passes and outcome.added.count(added => added.kind == :rod) <= 1
   expect outcome.added.all(
     added => added.kind == :rod or max(added.from.depth, added.to.depth) <= 1200
@@ -46,11 +47,17 @@ test "a design that needs more rods than are in stock fails, and gets no deep wi
 }
 
 test "a spur that would only work as a rod isn't added" {
-  deep = "mesh 0,0 8,8 depth 5 wires 2 by 2 diameter 10\nmetal 0,0,5 -3,0,0 -3,8,0 diameter 20\n"
-  site = design_file.parse(
-    "soil 100\nfault 200 at 0,0,5\nstep-limit 900\ntouch-limit 250\n{deep}{roomy}"
-  )
-  outcome = solve(site, true)
+  deep = Sketch {
+    ..roomy,
+    fault: "200 at 0,0,5",
+    touch_limit: 250,
+    lines: """
+      mesh 0,0 8,8 depth 5 wires 2 by 2 diameter 10
+      metal 0,0,5 -3,0,0 -3,8,0 diameter 20
+      """,
+  }
+
+  outcome = solve(deep.design(), true)
   expect outcome.finished.passes
 
   // Wire that goes steeply down has to lead to more copper.
@@ -59,13 +66,15 @@ test "a spur that would only work as a rod isn't added" {
 }
 
 test "rods that are added in one round stand a metre apart" {
-  site = design("""
-    mesh 0,0 8,4 depth 0.5 wires 2 by 2 diameter 10
-    property 0,0 8,0 8,4 0,4
-    stock 12 rods length 2.4 diameter 16
-    step-limit 900
-    touch-limit 300
-    """)
+  site = Sketch {
+    touch_limit: 300,
+    property: "0,0 8,0 8,4 0,4",
+    lines: """
+      mesh 0,0 8,4 depth 0.5 wires 2 by 2 diameter 10
+      stock 12 rods length 2.4 diameter 16
+      """,
+  }.design()
+
   rods = solve(site, true).added.filter(added => added.kind == :rod)
   tops = rods.map(rod => rod.from.point.spot())
   expect tops.size > 1
@@ -75,7 +84,7 @@ test "rods that are added in one round stand a metre apart" {
 }
 
 test "copper that makes the worst spot worse is left out, whatever planned it" {
-  site = design(square + roomy + "step-limit 100\ntouch-limit 9000")
+  site = Sketch { ..roomy, step_limit: 100, touch_limit: 9000 }.design()
   var helpful = Additions.new(site), harmful = Additions.new(site)
   expect helpful.add(wire(4, 0, 4, 8))
   expect assess_if_no_worse(assess(site), helpful) is not none
@@ -100,14 +109,17 @@ test "whatever the site, the rules hold" {
   (touch, step) = each((20, 20), (300, 900), (900, 200))
   stranger = each(Stranger.all)
   (low, notch, high) = (-room, 3 + room, 6 + room)
-  site = design("""
-    wire 0,0,0.5 6,0,0.5 6,3,0.5 3,3,0.5 3,6,0.5 0,6,0.5 0,0,0.5 diameter 10
-    {stranger.line}
-    property {low},{low} {high},{low} {high},{notch} {notch},{notch} {notch},{high} {low},{high}
-    stock {rods} rods length 3 diameter 16
-    touch-limit {touch}
-    step-limit {step}
-    """)
+  site = Sketch {
+    step_limit: step,
+    touch_limit: touch,
+    property: "{low},{low} {high},{low} {high},{notch} {notch},{notch} {notch},{high} {low},{high}",
+    lines: """
+      wire 0,0,0.5 6,0,0.5 6,3,0.5 3,3,0.5 3,6,0.5 0,6,0.5 0,0,0.5 diameter 10
+      {stranger.line}
+      stock {rods} rods length 3 diameter 16
+      """,
+  }.design()
+
   outcome = solve(site, true)
 
   for added in outcome.added {
@@ -131,18 +143,17 @@ test "whatever the site, the rules hold" {
   expect outcome.finished.passes == (outcome.finished.severity() <= 1.0)
 }
 
-fn small_yard(soil: Str, touch_limit: Int, more: Str) -> Text {
-  """
-    soil {soil}
-    fault 200 at 0,0,0.5
-    step-limit 900
-    touch-limit {touch_limit}
-    property 0,0 6,0 6,4 0,4
-    yard 0,0 6,0 6,4 0,4
-    mesh 0,0 6,4 depth 0.5 wires 2 by 2 diameter 10
-    {more}
-
-    """
+fn small_yard(soil: Str, touch_limit: Int, more: Str) -> Sketch {
+  Sketch {
+    ground: "soil {soil}",
+    touch_limit,
+    property: "0,0 6,0 6,4 0,4",
+    lines: """
+      yard 0,0 6,0 6,4 0,4
+      mesh 0,0 6,4 depth 0.5 wires 2 by 2 diameter 10
+      {more}
+      """,
+  }
 }
 
 // In millimetres.
@@ -153,9 +164,9 @@ fn rod_lengths(outcome: Outcome) -> List<Int> {
 test "a rod is coupled as far as the good soil, and no farther" {
   set_time_limit(120s)
   (boundary, wanted) = each((1, 3000), (4, 6000), (7, 9000))
-  text =
+  drawn =
     small_yard("1000 to {boundary} then 10", 1500, "stock 99 rods length 3 diameter 16 coupled 10")
-  outcome = solve(design_file.parse(text), true)
+  outcome = solve(drawn.design(), true)
   expect outcome.finished.passes and rod_lengths(outcome) == [wanted]
 }
 
@@ -163,11 +174,11 @@ test "a rod is coupled as far as the good soil, and no farther" {
 test "whatever the stock, coupled rods keep to it, and give the same readings when pasted in" {
   set_time_limit(120s)
   (rods, coupled) = each((0, 3), (1, 3), (5, 2), (7, 3), (11, 10))
-  text = small_yard(each("100", "1000 to 5 then 20"), 100, """
+  drawn = small_yard(each("100", "1000 to 5 then 20"), 100, """
     stock {rods} rods length 2.4 diameter 16 coupled {coupled}
     metal -2,0,5.5 8,0,5.5 diameter 100
     """)
-  outcome = solve(design_file.parse(text), true)
+  outcome = solve(drawn.design(), true)
 
   lengths = rod_lengths(outcome)
   expect lengths.all(length => length % 2400 == 0 and 2400 <= length <= coupled * 2400)
@@ -175,6 +186,6 @@ test "whatever the stock, coupled rods keep to it, and give the same readings wh
   expect outcome.finished.unbonded() == [4]
 
   added = outcome.added.map(added => notation.conductor_text(added)).join("\n")
-  pasted = solve(design_file.parse(text + added), false).finished
+  pasted = solve(drawn.plus(added).design(), false).finished
   expect pasted.readings == outcome.finished.readings and pasted.passes == outcome.finished.passes
 }
