@@ -1,7 +1,7 @@
 // Holds the command to the owner's whole reports, character for character. Their voltage rises,
 // worst steps and worst touches agree with a separate solution within 0.2%.
 import server/scenarios { CommandResult, run_command }
-import ./main { with_design }
+import ./main { with_file }
 
 const thin_design = """
   soil 120
@@ -93,7 +93,7 @@ const thin_report = """
 test "thin metal in uniform soil: a bonded pipe, a loose post and a shallow loose pipe"
     with scenarios {
   set_time_limit(120s)
-  with_design(thin_design, () => {
+  with_file(thin_design, () => {
     expect run_command("site --check") == CommandResult { exit_code: 1, stdout: thin_report }
   })
 }
@@ -184,7 +184,7 @@ const thick_report = """
 
 test "a loose pile and a loose main in two layers" with scenarios {
   set_time_limit(120s)
-  with_design(thick_design, () => {
+  with_file(thick_design, () => {
     expect run_command("site --check") == CommandResult { exit_code: 1, stdout: thick_report }
   })
 }
@@ -294,7 +294,7 @@ const search_report = """
 
 test "a search adds coupled rods, a single rod and wire to a slanting property" with scenarios {
   set_time_limit(120s)
-  with_design(search_design, () => {
+  with_file(search_design, () => {
     expect run_command("site") == CommandResult { exit_code: 0, stdout: search_report }
   })
 }
@@ -302,7 +302,7 @@ test "a search adds coupled rods, a single rod and wire to a slanting property" 
 test "a picture can't overwrite the design, and a missing folder is lost output" with scenarios {
   (output, exit_code, word) =
     each(("--svg site", 2, "overwrite"), ("--leakage missing/out.csv", 3, "lost"))
-  with_design(thin_design, () => {
+  with_file(thin_design, () => {
     result = run_command("site --check {output}")
     expect result.exit_code == exit_code and result.stdout == "" and result.stderr.contains(word)
   })
@@ -313,20 +313,20 @@ fn expect_refusal(result: CommandResult, words: Str) {
 }
 
 test "a fault that enters just outside the metal is refused, with its line" with scenarios {
-  with_design(thin_design.replace("at 0,0,0.5", "at 0,0.006,0.51"), () => {
+  with_file(thin_design.replace("at 0,0,0.5", "at 0,0.006,0.51"), () => {
     expect_refusal(run_command("site"), "line 2")
   })
 }
 
 test "four readings at only three spacings are refused" with scenarios {
   readings = "wenner 1 100\nwenner 2 95\nwenner 4 90\nwenner 2.0 97\n"
-  with_design(thin_design.replace("soil 120\n", "") + readings, () => {
+  with_file(thin_design.replace("soil 120\n", "") + readings, () => {
     expect_refusal(run_command("site"), "spacings")
   })
 }
 
 test "a yard with too many samples is refused" with scenarios {
-  with_design(thin_design + "yard 0,0 9000,0 0,9000\n", () => {
+  with_file(thin_design + "yard 0,0 9000,0 0,9000\n", () => {
     expect_refusal(run_command("site --check"), "sample")
   })
 }
