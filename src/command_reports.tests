@@ -3,7 +3,7 @@
 import server/scenarios { CommandResult, run_command }
 import ./main { with_file }
 
-const thin_design = """
+pub const thin_design = """
   soil 120
   fault 400 at 0,0,0.5
   step-limit 500
@@ -296,37 +296,5 @@ test "a search adds coupled rods, a single rod and wire to a slanting property" 
   set_time_limit(120s)
   with_file(search_design, () => {
     expect run_command("site") == CommandResult { exit_code: 0, stdout: search_report }
-  })
-}
-
-test "a picture can't overwrite the design, and a missing folder is lost output" with scenarios {
-  (output, exit_code, word) =
-    each(("--svg site", 2, "overwrite"), ("--leakage missing/out.csv", 3, "lost"))
-  with_file(thin_design, () => {
-    result = run_command("site --check {output}")
-    expect result.exit_code == exit_code and result.stdout == "" and result.stderr.contains(word)
-  })
-}
-
-fn expect_refusal(result: CommandResult, words: Str) {
-  expect result.exit_code == 2 and result.stdout == "" and result.stderr.contains(words)
-}
-
-test "a fault that enters just outside the metal is refused, with its line" with scenarios {
-  with_file(thin_design.replace("at 0,0,0.5", "at 0,0.006,0.51"), () => {
-    expect_refusal(run_command("site"), "line 2")
-  })
-}
-
-test "four readings at only three spacings are refused" with scenarios {
-  readings = "wenner 1 100\nwenner 2 95\nwenner 4 90\nwenner 2.0 97\n"
-  with_file(thin_design.replace("soil 120\n", "") + readings, () => {
-    expect_refusal(run_command("site"), "spacings")
-  })
-}
-
-test "a yard with too many samples is refused" with scenarios {
-  with_file(thin_design + "yard 0,0 9000,0 0,9000\n", () => {
-    expect_refusal(run_command("site --check"), "sample")
   })
 }
