@@ -81,6 +81,8 @@
 
 ### The output
 - The report's voltages are rounded up, to a tenth.
+- A survey's readings are listed with their errors, and the materials have a row for each length of
+  rod.
 - Each bonded straight piece of `metal` is listed after the unconnected metal, in the file's order,
   with its current into the soil to the nearest tenth of an ampere.
 - Both maps reach 5 m past the yards and all the metal, but stop 20 m past the rectangle that holds

@@ -1,5 +1,5 @@
 #!/bin/sh
-# Runs the built program, $PROGRAM, on the README's example and on a large substation.
+# Runs the built program, $PROGRAM, on the larger example and on a large substation.
 set -eu
 . "$(dirname "$0")/timer.sh"
 
