@@ -9,11 +9,11 @@ import ./spreads { Spreads }
 // `leakage` and `spreads` have an item for each segment.
 pub data Field {
   segments: List<Segment>,
-  leakage: List<F64>,  // amperes into the soil
-  spreads: Spreads,
+  leakage: List<F64>,   // amperes into the soil
   voltages: List<F64>,  // each group's rise above remote earth
   resistivity: F64,     // the top layer's
   layers: Layers?,
+  spreads: Spreads,
 }
 
 pub fn Field.grid_voltage(self) -> F64 { @voltages[grid] }
